@@ -1,0 +1,18 @@
+# Notes
+
+## Open questions
+- SPEC.md gives no ringing delay limit. Each tablet is given its own, and the default is 1 second.
+- SPEC.md doesn't say what a store that's full of calls should do with another. So that one unreachable tablet can't stop the others from ringing, a tablet's first call packet then replaces the newest call packet of the tablet that has the most, if that has more than one. Any other call packet is refused.
+- SPEC.md names no radio standard. The layer follows the outline of Wi-Fi's power saving, but its beacons aren't Wi-Fi's. It only carries packets toward the tablets.
+
+## Rules that must always hold
+1. My tablet's bit in a beacon is set exactly when packets are waiting for it.
+2. Nothing is sent to my tablet while the access point knows that it's asleep.
+3. My tablet never dozes for longer than its ringing delay limit.
+4. Background traffic never pushes out a call that's waiting for me, and never keeps one out.
+5. Every packet that was accepted for me arrives once and intact, unless the access point's owner is told that it was dropped.
+6. Held packets never take more memory than the store that was set aside at the start.
+
+## Other rules
+- The packets of one kind reach a tablet in the order in which they were accepted.
+- Calls are sent before any background traffic, and tablets that are awake take turns.
