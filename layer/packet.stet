@@ -1,0 +1,21 @@
+// What an access point and its tablets exchange, apart from beacons.
+
+import ./bitmap { TabletId }
+
+// A reading of a clock that never goes back, counted from any start. Each device can have its own.
+pub type Uptime = Duration
+
+pub type Kind = call | background
+
+pub data Header {
+  tablet: TabletId,
+  kind: Kind,
+  // The access point numbers the packets that it accepts, so that a repeat can be recognized.
+  serial: u64,
+  // The time since the access point accepted the tablet's previous packet, or since it joined.
+  // The tablet can't measure this itself, as packets that were held reach it all at once.
+  gap: Duration,
+}
+
+// The payload is borrowed from the access point's store.
+pub data Packet { header: Header, payload: [u8] }
