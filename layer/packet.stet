@@ -1,5 +1,6 @@
 // What an access point and its tablets exchange, apart from beacons.
 
+import ./beacon { BeaconInterval }
 import ./bitmap { TabletId }
 
 // A reading of a clock that never goes back, counted from any start. Each device can have its own.
@@ -19,3 +20,15 @@ pub data Header {
 
 // The payload is borrowed from the access point's store.
 pub data Packet { header: Header, payload: [u8] }
+
+// A packet on its way to a tablet. `has_more` says that others are waiting behind it.
+pub data Frame { header: Header, payload: [u8], has_more: Bool }
+
+// What a tablet tells the access point about its radio.
+pub type Power = awake | asleep
+
+// What a tablet is given when it joins.
+pub data Membership { tablet: TabletId, beacon_interval: BeaconInterval }
+
+// How many times in a row something is sent without an answer before the sender gives up.
+pub type Tries = Int where it >= 1

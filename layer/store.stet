@@ -52,6 +52,11 @@ pub fn Store.has(self, tablet: TabletId, kind: Kind) -> Bool {
   @by_tablet.first(tablet_queue(tablet, kind)) is not none
 }
 
+pub fn Store.has_several(self, tablet: TabletId, kind: Kind) -> Bool {
+  queue = tablet_queue(tablet, kind)
+  @by_tablet.first(queue) != @by_tablet.last(queue)
+}
+
 // Returns the tablet's oldest packet of this kind.
 pub fn Store.first(self, tablet: TabletId, kind: Kind) -> Packet? {
   slot = try @by_tablet.first(tablet_queue(tablet, kind))
@@ -85,9 +90,7 @@ fn Store.slot_to_displace(self, tablet: TabletId, kind: Kind) -> Size? {
 
   // A call to a tablet that's out of range can fill the store, and the others still have to ring.
   longest = try @call_counts.find_max_by(count => count)
-  queue = tablet_queue(longest, :call)
-  newest = @by_tablet.last(queue)
-  if newest == @by_tablet.first(queue) { none } else { newest }
+  if @has_several(longest, :call) { @by_tablet.last(tablet_queue(longest, :call)) } else { none }
 }
 
 // Removes the packet that `first` returns.
