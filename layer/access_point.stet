@@ -3,7 +3,7 @@
 
 import ./beacon { BeaconBuffer, BeaconInterval }
 import ./bitmap { Bitmap, TabletId, max_tablets }
-import ./packet { Header, Kind, Membership, Packet, Power, Uptime }
+import ./packet { Frame, Header, Kind, Membership, Packet, Power, Tries, Uptime }
 import ./store { Refusal, SlotCount, Store }
 
 pub data AccessPointSettings {
@@ -11,6 +11,8 @@ pub data AccessPointSettings {
   slot_count: SlotCount = 1024,
   max_packet_size: u32 = 1500,
   beacon_interval: BeaconInterval = 100ms,
+  // A tablet that misses this many frames in a row is taken to be asleep.
+  max_tries: Tries = 7,
 }
 
 pub data NoFreeId {}
@@ -25,7 +27,7 @@ NotJoined is Shown {
   fn text(self) -> Text { "tablet {@tablet} hasn't joined the access point" }
 }
 
-type Member { power: Power, last_arrival: Uptime }
+type Member { power: Power, last_arrival: Uptime, misses: Int = 0 }
 
 pub type AccessPoint {
   pub readonly settings: AccessPointSettings,
@@ -33,6 +35,9 @@ pub type AccessPoint {
   store: Store,
   next_serial: u64,
   waiting: Bitmap,
+  // For each kind, the tablets that are awake and have a packet of it, and the one last sent to.
+  ready: [Bitmap; 2],
+  last_served: [TabletId; 2],
 }
 
 // Sets aside all the memory that the access point will use.
@@ -43,6 +48,8 @@ pub fn AccessPoint.new(settings: AccessPointSettings = AccessPointSettings {}) -
     store: Store.new(settings.slot_count, settings.max_packet_size),
     next_serial: 0,
     waiting: Bitmap.new(),
+    ready: [Bitmap.new(); 2],
+    last_served: [max_tablets - 1; 2],
   }
 }
 
@@ -92,6 +99,48 @@ pub fn AccessPoint.write_beacon(self, now: Uptime, edit out: BeaconBuffer) -> Si
   beacon.write(@waiting, @until_next_beacon(now), edit out)
 }
 
+// Takes a tablet's notice that it has woken, or is about to doze.
+pub fn AccessPoint.hear_notice(edit self, tablet: TabletId, power: Power) fails NotJoined {
+  edit member = @members[tablet] else fail NotJoined { tablet }
+  member.power = power
+  member.misses = 0
+  @refresh(tablet)
+}
+
+// Returns what to send now. Its packet stays in the store until `frame_sent` is told that it was
+// acknowledged.
+pub fn AccessPoint.next_frame(self) -> Frame? {
+  kind: Kind = if @ready[Int(Kind.call)].first() is none { :background } else { :call }
+  ready = @ready[Int(kind)]
+  tablet = try (ready.first_after(@last_served[Int(kind)]) else ready.first())
+  held = @store.first(tablet, kind) else panic("a tablet that's ready has a packet")
+  has_more = @store.has_several(tablet, kind) or (kind is :call and @store.has(tablet, :background))
+  Frame { header: held.header, payload: held.payload, has_more }
+}
+
+// Records how the sending of a frame ended. It's fine if its packet has been dropped meanwhile.
+pub fn AccessPoint.frame_sent(edit self, header: Header, was_acknowledged: Bool) {
+  Header { tablet, kind, serial, .. } = header
+  edit member = @members[tablet] else return
+  @last_served[Int(kind)] = tablet
+  if was_acknowledged {
+    member.misses = 0
+    if @store.first(tablet, kind)?.header.serial == serial { _ = @store.remove_first(tablet, kind) }
+  } else if member.misses + 1 < @settings.max_tries {
+    member.misses += 1
+  } else {
+    member.power = :asleep
+  }
+
+  @refresh(tablet)
+}
+
+// Brings a tablet's bits up to date, after any change to its packets or its power.
 fn AccessPoint.refresh(edit self, tablet: TabletId) {
-  @waiting.set(tablet, @store.has(tablet, :call) or @store.has(tablet, :background))
+  has_call = @store.has(tablet, :call)
+  has_background = @store.has(tablet, :background)
+  is_awake = @power(tablet) == :awake
+  @waiting.set(tablet, has_call or has_background)
+  @ready[Int(Kind.call)].set(tablet, has_call and is_awake)
+  @ready[Int(Kind.background)].set(tablet, has_background and is_awake)
 }

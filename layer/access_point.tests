@@ -44,3 +44,60 @@ test "a late beacon doesn't delay the next" {
   expect access_point.until_next_beacon(303ms) == 97ms
   expect access_point.until_next_beacon(-3ms) == 3ms
 }
+
+// Sends all that can be sent, and returns the payloads, with a + where more was promised.
+fn AccessPoint.drain(edit self) -> Text {
+  var sent = List<Text>()
+  while @next_frame() is some(frame) {
+    sent.push(frame.payload.utf8_lossy() + if frame.has_more { "+" } else { "" })
+    @frame_sent(frame.header, was_acknowledged: true)
+  }
+
+  sent.join(" ")
+}
+
+test "packets are sent only while their tablet is awake" {
+  var access_point = with_tablets(1)
+  _ = access_point.hold(0, :call, "ring", 0s)
+  expect access_point.drain() == ""
+  access_point.hear_notice(0, :awake)
+  expect access_point.flagged() == [0]
+  expect access_point.drain() == "ring"
+  expect access_point.flagged() == []
+
+  _ = access_point.hold(0, :call, "hello", 0s)
+  access_point.hear_notice(0, :asleep)
+  expect access_point.drain() == ""
+}
+
+test "calls go first, and tablets take turns" {
+  var access_point = with_tablets(2)
+  for payload in ["a1", "a2", "a3"] { _ = access_point.hold(0, :background, payload, 0s) }
+  for payload in ["b1", "b2"] { _ = access_point.hold(1, :background, payload, 0s) }
+  _ = access_point.hold(1, :call, "ring", 0s)
+  for tablet in 0..2 { access_point.hear_notice(tablet, :awake) }
+  expect access_point.drain() == "ring+ a1+ b1+ a2+ b2 a3"
+}
+
+test "a tablet that doesn't answer is taken to be asleep, and keeps its packet" {
+  var access_point = with_tablets(1)
+  _ = access_point.hold(0, :call, "ring", 0s)
+  access_point.hear_notice(0, :awake)
+  for _ in 0..7 {
+    access_point.frame_sent((try access_point.next_frame()).header, was_acknowledged: false)
+  }
+
+  expect access_point.next_frame() is none and access_point.flagged() == [0]
+  access_point.hear_notice(0, :awake)
+  expect access_point.drain() == "ring"
+}
+
+test "acknowledging a packet that was displaced in flight doesn't remove another" {
+  var access_point = with_tablets(1, slot_count: 1)
+  access_point.hear_notice(0, :awake)
+  _ = access_point.hold(0, :background, "old", 0s)
+  in_flight = (try access_point.next_frame()).header
+  _ = access_point.hold(0, :background, "new", 0s)
+  access_point.frame_sent(in_flight, was_acknowledged: true)
+  expect access_point.drain() == "new"
+}
