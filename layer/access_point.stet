@@ -60,6 +60,18 @@ pub fn AccessPoint.join(edit self, now: Uptime) -> Membership fails NoFreeId {
   Membership { tablet, beacon_interval: @settings.beacon_interval }
 }
 
+// Removes a tablet, and returns how many packets were dropped with it. Its id will be given out
+// again, so the tablet has to stop using it.
+pub fn AccessPoint.leave(edit self, tablet: TabletId) -> Int fails NotJoined {
+  if @members[tablet] is none { fail NotJoined { tablet } }
+  var dropped = 0
+  while @store.remove_first(tablet, :call) is not none { dropped += 1 }
+  while @store.remove_first(tablet, :background) is not none { dropped += 1 }
+  @members[tablet] = none
+  @refresh(tablet)
+  dropped
+}
+
 // Returns what the access point believes of a tablet's radio, or none if it hasn't joined.
 pub fn AccessPoint.power(self, tablet: TabletId) -> Power? { @members[tablet]?.power }
 
@@ -85,6 +97,14 @@ pub fn AccessPoint.hold(
   @refresh(tablet)
   if displaced is some(dropped) { @refresh(dropped.tablet) }
   displaced
+}
+
+// Drops the oldest packet of a kind if it was accepted before the cutoff, and returns its header.
+// Packets never expire by themselves, so to clear out stale ones, call this until it returns none.
+pub fn AccessPoint.drop_stale(edit self, kind: Kind, cutoff: Uptime) -> Header? {
+  dropped = try @store.remove_stale(kind, cutoff)
+  @refresh(dropped.tablet)
+  dropped
 }
 
 // Beacons are due at each multiple of the beacon interval.

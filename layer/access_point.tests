@@ -101,3 +101,24 @@ test "acknowledging a packet that was displaced in flight doesn't remove another
   access_point.frame_sent(in_flight, was_acknowledged: true)
   expect access_point.drain() == "new"
 }
+
+test "a tablet that takes over an id gets none of the last one's packets" {
+  var access_point = with_tablets(3)
+  for kind in Kind.all { _ = access_point.hold(1, kind, "private", 0s) }
+  expect access_point.leave(1) == 2
+  expect access_point.leave(1) fails NotJoined { tablet: 1 }
+  expect access_point.hear_notice(1, :awake) fails NotJoined { tablet: 1 }
+
+  expect access_point.join(0s).tablet == 1
+  access_point.hear_notice(1, :awake)
+  expect access_point.flagged() == [] and access_point.next_frame() is none
+}
+
+test "dropping a stale packet clears its tablet's bit" {
+  var access_point = with_tablets(2)
+  _ = access_point.hold(0, :call, "ring", 1s)
+  _ = access_point.hold(1, :call, "ring", 50s)
+  expect access_point.drop_stale(:call, 30s)?.tablet == 0
+  expect access_point.drop_stale(:call, 30s) is none
+  expect access_point.flagged() == [1]
+}
