@@ -1,0 +1,165 @@
+// Compares the access point with a plain version, which keeps its packets in one list.
+
+import dozemail { AccessPoint, AccessPointSettings, Beacon, Header, Kind, NotJoined, Power }
+import random { Rng }
+
+// The tablets that get traffic. They're at the edges of the bitmap's bytes and words.
+const busy_tablets = [0, 7, 63, 64, 2039]
+const max_packet_size = 3
+const max_tries = 2
+
+data Held { header: Header, payload: List<u8>, arrived: Duration }
+data Member { power: Power = :asleep, misses: Int = 0, last_arrival: Duration }
+
+data Plain {
+  slot_count: Int,
+  members: Map<Int, Member>,
+  held: List<Held> = [],
+  accepted: u64 = 0,
+  last_served: Map<Kind, Int> = Map(),
+}
+
+fn Plain.queue(self, tablet: Int, kind: Kind) -> List<Held> {
+  @held.filter(held => held.header.tablet == tablet and held.header.kind == kind)
+}
+
+fn Plain.remove(edit self, header: Header?) { @held.retain(held => held.header != header) }
+
+fn Plain.to_displace(self, tablet: Int, kind: Kind) -> Header? {
+  if @held.first_where(held => held.header.kind is :background) is some(oldest) {
+    return oldest.header
+  }
+
+  if kind is :background or not @queue(tablet, :call).is_empty() { return none }
+  var longest = List<Held>()
+  for other in busy_tablets {
+    if @queue(other, :call).size > max(longest.size, 1) { longest = @queue(other, :call) }
+  }
+
+  longest.last()?.header
+}
+
+fn Plain.to_send(self) -> Held? {
+  for kind in [Kind.call, Kind.background] {
+    last_served = @last_served.get(kind) else -1
+    for tablet in busy_tablets.sorted_by(id => id <= last_served) {
+      if @members.get(tablet)?.power != :awake { continue }
+      queue = @queue(tablet, kind)
+      if not queue.is_empty() { return queue[0] }
+    }
+  }
+
+  none
+}
+
+// Each method takes one step in both versions, and expects the same outcome.
+data Pair { real: AccessPoint, plain: Plain, in_flight: Header? = none }
+
+fn Pair.new(slot_count: Int) -> Pair {
+  var real = AccessPoint.new(AccessPointSettings { slot_count, max_packet_size, max_tries })
+  for _ in 0..dozemail.max_tablets { _ = real.join(0s) }
+  members = Map.of(busy_tablets, tablet => (tablet, Member { last_arrival: 0s }))
+  Pair { real, plain: Plain { slot_count, members } }
+}
+
+fn Pair.hold(edit self, tablet: Int, kind: Kind, payload: [u8], now: Duration) {
+  is_full = @plain.held.size == @plain.slot_count
+  displaced = if is_full { @plain.to_displace(tablet, kind) } else { none }
+  edit member = @plain.members.get(tablet) else {
+    expect @real.hold(tablet, kind, payload, now) fails NotJoined { .. }
+    return
+  }
+
+  if payload.size > max_packet_size {
+    expect @real.hold(tablet, kind, payload, now) fails :too_large
+  } else if is_full and displaced is none {
+    expect @real.hold(tablet, kind, payload, now) fails :store_full
+  } else {
+    expect @real.hold(tablet, kind, payload, now) == displaced
+    header = Header { tablet, kind, serial: @plain.accepted, gap: now - member.last_arrival }
+    member.last_arrival = now
+    @plain.remove(displaced)
+    @plain.held.push(Held { header, payload, arrived: now })
+    @plain.accepted += 1
+  }
+}
+
+fn Pair.hear_notice(edit self, tablet: Int, power: Power) {
+  edit member = @plain.members.get(tablet) else return
+  member = Member { ..member, power, misses: 0 }
+  @real.hear_notice(tablet, power)
+}
+
+// Ends the sending of one frame and starts the next, so other steps happen while it's in flight.
+fn Pair.send(edit self, was_acknowledged: Bool) {
+  if @in_flight is some(header) {
+    @real.frame_sent(header, was_acknowledged)
+    if was_acknowledged { @plain.remove(header) }
+    if edit @plain.members.get(header.tablet) is some(member) {
+      member.misses = if was_acknowledged { 0 } else { member.misses + 1 }
+      if member.misses >= max_tries { member.power = :asleep }
+      @plain.last_served[header.kind] = header.tablet
+    }
+  }
+
+  @in_flight = @real.next_frame()?.header
+}
+
+fn Pair.drop_stale(edit self, kind: Kind, cutoff: Duration) {
+  stale =
+    @plain.held.first_where(held => held.header.kind == kind and held.arrived < cutoff)?.header
+  expect @real.drop_stale(kind, cutoff) == stale
+  @plain.remove(stale)
+}
+
+fn Pair.leave_or_rejoin(edit self, tablet: Int, now: Duration) {
+  if busy_tablets.first_where(id => not @plain.members.has(id)) is some(absent) {
+    expect @real.join(now).tablet == absent
+    @plain.members[absent] = Member { last_arrival: now }
+  } else {
+    expect @real.leave(tablet) == @plain.held.count(held => held.header.tablet == tablet)
+    @plain.held.retain(held => held.header.tablet != tablet)
+    _ = @plain.members.swap_remove(tablet)
+  }
+}
+
+fn Pair.take_random_step(edit self, edit rng: Rng, now: Duration) {
+  tablet = busy_tablets[rng.below(busy_tablets.size)]
+  kind = Kind.all[rng.below(2)]
+  match rng.below(20) {
+    0..=8 => @hold(tablet, kind, rng.bytes(rng.below(max_packet_size + 2)), now)
+    9..=12 => @hear_notice(tablet, Power.all[rng.below(2)])
+    13..=17 => @send(rng.chance(0.6))
+    18 => @drop_stale(kind, now - rng.below(20) * 1s)
+    else => @leave_or_rejoin(tablet, now)
+  }
+}
+
+fn Pair.expect_same_on_air(self) {
+  var out = [u8(0); dozemail.max_beacon_size]
+  size = @real.write_beacon(0s, edit out)
+  beacon = Beacon.read(out[..size])
+  for tablet in busy_tablets {
+    expect beacon.flags(tablet) == @plain.held.any(held => held.header.tablet == tablet)
+    expect @real.power(tablet) == @plain.members.get(tablet)?.power
+  }
+
+  expect beacon.slice.sum(byte => byte.count_ones()) == busy_tablets.count(id => beacon.flags(id))
+
+  expected = @plain.to_send()
+  expect @real.next_frame()?.header == expected?.header
+  if @real.next_frame() is some(frame) and expected is some(next) {
+    expect frame.payload == next.payload
+    expect frame.has_more
+      == (@plain.held.count(held => held.header.tablet == next.header.tablet) > 1)
+  }
+}
+
+test "the access point agrees with a plain list of packets" {
+  slot_count = each(1, 2, 3, 5, 8, 40)
+  var pair = Pair.new(slot_count), rng = random.new(slot_count)
+  for step in 0..20_000 {
+    pair.take_random_step(edit rng, step * 1s)
+    pair.expect_same_on_air()
+  }
+}
