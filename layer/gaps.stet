@@ -1,0 +1,40 @@
+// Learns from the recent gaps between packets how long a tablet should wait for another.
+
+const remembered = 16
+
+type Position = Int where 0 <= it < remembered
+
+pub type RecentGaps { gaps: [Duration; remembered], oldest: Position }
+
+// A new tablet starts as if its traffic had been sparse.
+pub fn RecentGaps.new() -> RecentGaps { RecentGaps { gaps: [24h; remembered], oldest: 0 } }
+
+pub fn RecentGaps.record(edit self, gap: Duration) {
+  @gaps[@oldest] = gap
+  @oldest = (@oldest + 1) % remembered
+}
+
+// Returns the time to stay awake after a packet that would have cost the least over the recent
+// gaps. The candidates are no time at all and twice each gap, which leaves room for jitter.
+pub fn RecentGaps.best_linger(self, wake_cost: Duration) -> Duration {
+  var best = 0s, lowest_cost = @cost(0s, wake_cost)
+  for gap in @gaps {
+    // Waiting out a gap costs at least the gap, so most long ones needn't be priced.
+    if gap <= 0s or gap >= lowest_cost { continue }
+    cost = @cost(gap * 2, wake_cost)
+    if cost < lowest_cost { (best, lowest_cost) = (gap * 2, cost) }
+  }
+
+  best
+}
+
+// A gap that's waited out costs its length. Any other costs the wasted wait, and then a wake-up.
+fn RecentGaps.cost(self, linger: Duration, wake_cost: Duration) -> Duration {
+  giving_up = linger + wake_cost
+  var total = 0s
+  for gap in @gaps {
+    total += if gap <= linger { gap } else { giving_up }
+  }
+
+  total
+}
