@@ -1,5 +1,5 @@
 // A power-saving wireless layer. An access point holds packets for sleeping tablets, and flags them
-// in its beacons.
+// in its beacons. Each tablet fetches what's waiting, and learns when to doze.
 
 pub module
 
@@ -8,6 +8,7 @@ import ./layer/beacon
 import ./layer/bitmap
 import ./layer/packet
 import ./layer/store
+import ./layer/tablet
 
 pub const max_tablets = bitmap.max_tablets
 pub const max_beacon_size = beacon.max_beacon_size
@@ -16,6 +17,13 @@ pub const max_beacon_size = beacon.max_beacon_size
 pub type AccessPoint = access_point.AccessPoint
 pub type AccessPointSettings = access_point.AccessPointSettings
 pub type SlotCount = store.SlotCount
+
+// A tablet.
+pub type Phase = tablet.Phase
+pub type Reception = tablet.Reception
+pub type Span = tablet.Span
+pub type Tablet = tablet.Tablet
+pub type TabletSettings = tablet.TabletSettings
 
 // What goes over the air.
 pub type Beacon = beacon.Beacon
@@ -35,3 +43,4 @@ pub type DamagedBeacon = beacon.DamagedBeacon
 pub type NoFreeId = access_point.NoFreeId
 pub type NotJoined = access_point.NotJoined
 pub type Refusal = store.Refusal
+pub type RingLimitTooShort = tablet.RingLimitTooShort

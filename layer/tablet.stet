@@ -1,0 +1,167 @@
+// A tablet's side of the layer, which decides when its radio is on.
+//
+//   dozing -> listening -> waking -> fetching -> lingering -> leaving -> dozing
+//
+// A beacon that doesn't flag the tablet takes it straight from listening back to dozing. Like the
+// access point, it has no radio or clock of its own.
+
+import ./beacon { Beacon }
+import ./gaps { RecentGaps }
+import ./packet { Frame, Membership, Power, Tries, Uptime }
+
+pub type Span = Duration where it >= 0s
+
+pub data TabletSettings {
+  // The longest that a call should wait for a dozing tablet.
+  ring_limit: Span = 1s,
+  // How long it's worth staying awake to save a doze, and the delay and wake-up that come with it.
+  wake_cost: Span = 200ms,
+  // The time that's allowed before a beacon for clock drift, and after it for fetching a call.
+  margin: Span = 2ms,
+  // How many times a notice is sent without an answer.
+  max_tries: Tries = 7,
+}
+
+pub data RingLimitTooShort { shortest: Duration }
+
+RingLimitTooShort is Shown {
+  fn text(self) -> Text {
+    "with these beacons, ring_limit has to be at least {@shortest}"
+  }
+}
+
+pub type Phase =
+  | dozing     // The radio is off.
+  | listening  // Waiting for a beacon.
+  | waking     // Telling the access point that it's awake.
+  | fetching   // Waiting for a packet that's known to be held.
+  | lingering  // Waiting in case another packet comes.
+  | leaving    // Telling the access point that it will doze.
+
+// Only a fresh frame's payload should be passed on. A repeat still has to be acknowledged.
+pub type Reception = fresh | repeat | for_another
+
+pub type Tablet {
+  pub readonly membership: Membership,
+  pub readonly settings: TabletSettings,
+  pub readonly phase: Phase,
+  // When `tick` is next due. It's none while the tablet has a notice to send.
+  pub readonly deadline: Uptime?,
+  // Any stretch of this length has a beacon in it, however far the tablet's clock has drifted.
+  beacon_window: Duration,
+  // A time at which a beacon is due, by this tablet's clock.
+  beacon_time: Uptime,
+  failed_notices: Int = 0,
+  last_serials: [u64?; 2] = [none; 2],
+  gaps: RecentGaps = RecentGaps.new(),
+}
+
+// The tablet starts by listening for a beacon.
+pub fn Tablet.new(
+  membership: Membership,
+  now: Uptime,
+  settings: TabletSettings = TabletSettings {},
+) -> Tablet fails RingLimitTooShort {
+  beacon_window = membership.beacon_interval + settings.margin * 2
+  if settings.ring_limit < beacon_window { fail RingLimitTooShort { shortest: beacon_window } }
+  deadline = now + beacon_window
+  Tablet { membership, settings, phase: :listening, deadline, beacon_window, beacon_time: now }
+}
+
+pub fn Tablet.is_radio_on(self) -> Bool { @phase is not :dozing }
+
+// How long the tablet has learned to stay awake after its last packet.
+pub fn Tablet.linger(self) -> Duration { @gaps.best_linger(@settings.wake_cost) }
+
+// Ends the current wait, if its deadline has come.
+pub fn Tablet.tick(edit self, now: Uptime) {
+  deadline = @deadline else return
+  if now < deadline { return }
+  match @phase {
+    :dozing => @wait(:listening, until: now + @beacon_window)
+    :listening => @doze(now, @longest_doze())
+    :fetching | :lingering => @announce(:asleep)
+    :waking | :leaving => {}
+  }
+}
+
+pub fn Tablet.hear_beacon(edit self, heard: Beacon, now: Uptime) {
+  @beacon_time = now + heard.until_next
+  if heard.flags(@membership.tablet) {
+    // Even a tablet that's awake says so again, as the access point may have given up on it.
+    @announce(:awake)
+  } else {
+    match @phase {
+      :listening => @doze(now, @longest_doze())
+      :waking | :fetching => @announce(:asleep)
+      :dozing | :lingering | :leaving => {}
+    }
+  }
+}
+
+pub fn Tablet.hear_frame(edit self, frame: Frame, now: Uptime) -> Reception {
+  header = frame.header
+  if header.tablet != @membership.tablet { return :for_another }
+
+  // A packet is only sent again while it's the oldest of its kind, so one serial each is enough.
+  is_fresh = @last_serials[Int(header.kind)] != header.serial
+  if is_fresh {
+    @last_serials[Int(header.kind)] = header.serial
+    @gaps.record(header.gap)
+  }
+
+  if frame.has_more {
+    @wait(:fetching, until: now + @beacon_window)
+  } else {
+    @wait(:lingering, until: now + @linger())
+  }
+
+  if is_fresh { :fresh } else { :repeat }
+}
+
+// Returns what the tablet has to tell the access point, if anything.
+pub fn Tablet.next_notice(self) -> Power? {
+  match @phase {
+    :waking => :awake
+    :leaving => :asleep
+    :dozing | :listening | :fetching | :lingering => none
+  }
+}
+
+// Records how the sending of a notice ended. It's ignored if the tablet has since changed its mind.
+pub fn Tablet.notice_sent(edit self, notice: Power, was_acknowledged: Bool, now: Uptime) {
+  if @next_notice() != notice { return }
+  if not was_acknowledged and @failed_notices + 1 < @settings.max_tries {
+    @failed_notices += 1
+    return
+  }
+
+  match notice {
+    :awake if was_acknowledged => @wait(:fetching, until: now + @beacon_window)
+    // A tablet that can hear but isn't heard would go flat if it stayed awake to try again.
+    :awake => @doze(now, longest: @membership.beacon_interval)
+    // Dozing unheard loses nothing, as the access point keeps a packet until it's acknowledged.
+    :asleep => @doze(now, @longest_doze())
+  }
+}
+
+fn Tablet.wait(edit self, phase: Phase, until: Uptime) {
+  @phase = phase
+  @deadline = until
+}
+
+fn Tablet.announce(edit self, power: Power) {
+  @phase = if power is :awake { :waking } else { :leaving }
+  @deadline = none
+  @failed_notices = 0
+}
+
+// This leaves room within the ring limit for the margins on both sides of a beacon.
+fn Tablet.longest_doze(self) -> Duration { @settings.ring_limit - @settings.margin * 2 }
+
+// Starts the longest doze, up to `longest`, that ends one margin before a beacon.
+fn Tablet.doze(edit self, now: Uptime, longest: Duration) {
+  to_known_wake = @beacon_time - @settings.margin - now
+  overshoot = (longest - to_known_wake).micros().floor_mod(@membership.beacon_interval.micros())
+  @wait(:dozing, until: now + (longest - overshoot * 1us))
+}

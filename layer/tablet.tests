@@ -1,0 +1,102 @@
+import ./packet { Header, Kind }
+
+const membership = Membership { tablet: 3, beacon_interval: 100ms }
+
+fn Tablet.hear(edit self, is_flagged: Bool, now: Uptime, until_next: Duration = 100ms) {
+  slice = [if is_flagged { u8(0b1000) } else { 0b0100 }]
+  @hear_beacon(Beacon { until_next, offset: 0, slice }, now)
+}
+
+fn Tablet.get(edit self, serial: u64, kind: Kind = :call, has_more: Bool = false) -> Reception {
+  header = Header { tablet: 3, kind, serial, gap: 20ms }
+  @hear_frame(Frame { header, payload: [], has_more }, 0s)
+}
+
+fn fetching() -> Tablet {
+  var tablet = Tablet.new(membership, 0s)
+  tablet.hear(is_flagged: true, now: 0s)
+  tablet.notice_sent(:awake, true, 0s)
+  tablet
+}
+
+test "an unflagged tablet dozes until just before the last beacon that would ring in time" {
+  var tablet = Tablet.new(membership, 0s)
+  tablet.hear(is_flagged: false, now: 0s)
+  tablet.tick(897ms)
+  expect not tablet.is_radio_on() and tablet.deadline == 898ms
+  tablet.tick(898ms)
+  expect tablet.is_radio_on()
+
+  // This beacon is 30ms late.
+  tablet.hear(is_flagged: false, now: 930ms, until_next: 70ms)
+  expect tablet.deadline == 1898ms
+}
+
+test "a flagged tablet fetches all that's waiting, and gives notice before it dozes" {
+  var tablet = fetching()
+  expect tablet.get(1, has_more: true) == :fresh and tablet.phase == :fetching
+  expect tablet.get(2) == :fresh
+  tablet.tick(0s)
+  expect tablet.next_notice() == :asleep and tablet.is_radio_on()
+  tablet.notice_sent(:asleep, true, 0s)
+  expect not tablet.is_radio_on()
+}
+
+test "a tablet stays awake for a stream, even through a beacon that doesn't flag it" {
+  var tablet = fetching()
+  for serial in 0..3 { _ = tablet.get(u64(serial)) }
+  tablet.hear(is_flagged: false, now: 10ms)
+  expect tablet.phase == :lingering and tablet.deadline == 40ms
+}
+
+test "a repeat is recognized after a call has overtaken it, and teaches nothing" {
+  var tablet = fetching()
+  expect tablet.get(0, :background) == :fresh and tablet.get(1, :call) == :fresh
+  expect tablet.get(1, :call) == :repeat and tablet.get(0, :background) == :repeat
+  expect tablet.linger() == 0s
+}
+
+test "another tablet's frame is ignored" {
+  var tablet = Tablet.new(Membership { ..membership, tablet: 4 }, 0s)
+  expect tablet.get(1) == :for_another and tablet.phase == :listening
+}
+
+test "a frame that crosses a doze notice keeps the tablet awake" {
+  var tablet = fetching()
+  tablet.tick(1s)
+  _ = tablet.get(1, has_more: true)
+  tablet.notice_sent(:asleep, true, 1s)
+  expect tablet.phase == :fetching
+}
+
+test "a tablet that loses its access point still dozes" {
+  var tablet = fetching()
+  tablet.tick(104ms)
+  for _ in 0..7 {
+    expect tablet.next_notice() == :asleep
+    tablet.notice_sent(:asleep, false, 104ms)
+  }
+
+  expect tablet.phase == :dozing and tablet.deadline == 1098ms
+  tablet.tick(1098ms)
+  expect tablet.phase == :listening and tablet.deadline == 1202ms
+  tablet.tick(1202ms)
+  expect tablet.phase == :dozing
+}
+
+test "a flagged tablet that isn't heard dozes only until the next beacon" {
+  var tablet = Tablet.new(membership, 0s)
+  tablet.hear(is_flagged: true, now: 0s)
+  for _ in 0..7 { tablet.notice_sent(:awake, false, 2ms) }
+  expect tablet.phase == :dozing and tablet.deadline == 98ms
+}
+
+test "a ring limit that the beacons can't meet is refused" {
+  expect Tablet.new(membership, 0s, TabletSettings { ring_limit: 103ms }) fails RingLimitTooShort {
+    ..,
+  }
+
+  var tablet = Tablet.new(membership, 0s, TabletSettings { ring_limit: 104ms })
+  tablet.hear(is_flagged: false, now: 0s)
+  expect tablet.deadline == 98ms
+}
