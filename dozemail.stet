@@ -6,6 +6,7 @@ pub module
 import ./layer/access_point
 import ./layer/beacon
 import ./layer/bitmap
+import ./layer/network
 import ./layer/packet
 import ./layer/store
 import ./layer/tablet
@@ -24,6 +25,12 @@ pub type Reception = tablet.Reception
 pub type Span = tablet.Span
 pub type Tablet = tablet.Tablet
 pub type TabletSettings = tablet.TabletSettings
+
+// A simulation of both, on a channel that can lose things.
+pub type AirCounts = network.AirCounts
+pub type Network = network.Network
+pub type NetworkSettings = network.NetworkSettings
+pub type Probability = network.Probability
 
 // What goes over the air.
 pub type Beacon = beacon.Beacon

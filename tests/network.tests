@@ -1,0 +1,31 @@
+import dozemail { Network, NotJoined, RingLimitTooShort, TabletSettings }
+
+test "a call rings within the limit, whenever it comes" {
+  ring_limit = each(104ms, 250ms, 1s, 1002ms)
+  var network = Network.new()
+  tablet = network.add_tablet(TabletSettings { ring_limit })
+  for pause in 0..1000 {
+    network.run_until(network.now + pause * 1037us, (_, _) => {})
+    _ = network.hold(tablet, :call, "ring")
+    var rings = 0
+    network.run_until(network.now + ring_limit, (_, _) => { rings += 1 })
+    expect rings == 1
+  }
+
+  expect network.counts.frames_to_dozing == 0
+}
+
+test "an idle tablet's radio is on for one margin in every nine beacons" {
+  var network = Network.new()
+  tablet = network.add_tablet()
+  network.run_until(90s, (_, _) => {})
+  expect network.radio_time(tablet) == 2ms * 100
+  expect network.counts.beacons == 900 and network.counts.beacon_bytes == 900 * 6
+}
+
+test "a tablet that's refused takes no id" {
+  var network = Network.new()
+  expect network.add_tablet(TabletSettings { ring_limit: 50ms }) fails RingLimitTooShort { .. }
+  expect network.set_loss(0, 0.5) fails NotJoined { .. }
+  expect network.add_tablet() == 0
+}
