@@ -16,3 +16,4 @@
 ## Other rules
 - The packets of one kind reach a tablet in the order in which they were accepted.
 - Calls are sent before any background traffic, and tablets that are awake take turns.
+- A packet that's reported as dropped may have arrived all the same, if its acknowledgment was lost.

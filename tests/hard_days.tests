@@ -1,0 +1,117 @@
+// Whole networks under loss, floods and long calls.
+
+import dozemail { AccessPoint, AccessPointSettings, Kind, Network, NetworkSettings }
+import random
+
+fn with_tablets(count: Int, slot_count: Int, seed: Int = 0) -> Network {
+  access_point = AccessPointSettings { slot_count, max_packet_size: 16 }
+  var network = Network.new(NetworkSettings { access_point, seed })
+  for _ in 0..count { _ = network.add_tablet() }
+  network
+}
+
+// This includes any that have arrived but whose acknowledgment was lost.
+fn calls_held(take access_point: AccessPoint) -> Int {
+  var count = 0
+  while access_point.drop_stale(:call, cutoff: 24h) is not none { count += 1 }
+  count
+}
+
+test "every packet arrives once, intact and in order, or is reported as dropped" {
+  loss = each(0.0, 0.2, 0.6)
+  seed = each(0..4)
+  var network = with_tablets(6, slot_count: 24, seed: seed), rng = random.new(seed + 100)
+  for tablet in 0..6 { network.set_loss(tablet, loss) }
+
+  var owed = Map<u64, (Int, Kind, List<u8>)>(), latest = Map<(Int, Kind), u64>()
+  var accepted: u64 = 0, delivered = 0
+  for step in 0..=3000 {
+    tablet = rng.below(6)
+    kind: Kind = if rng.chance(0.2) { :call } else { :background }
+    payload = rng.bytes(rng.below(17))
+    {
+      if network.hold(tablet, kind, payload) is some(dropped) {
+        expect kind is :call or dropped.kind is :background
+        if owed.swap_remove(dropped.serial) is none {
+          // It had just arrived, but its acknowledgment was lost.
+          expect loss > 0.0 and latest.get((dropped.tablet, dropped.kind)) == dropped.serial
+        }
+      }
+
+      owed[accepted] = (tablet, kind, payload)
+      accepted += 1
+    } catch :store_full {
+      expect calls_held(network.access_point) == 24
+    }
+
+    pause = if step == 3000 {
+      5m
+    } else {
+      rng.below(if rng.chance(0.05) { 2000 } else { 9 }) * 1ms
+    }
+
+    network.run_until(network.now + pause, (frame, _) => {
+      header = frame.header
+      expect owed.swap_remove(header.serial) == (header.tablet, header.kind, copy frame.payload)
+      if latest.get((header.tablet, header.kind)) is some(serial) { expect serial < header.serial }
+      latest[(header.tablet, header.kind)] = header.serial
+      delivered += 1
+    })
+  }
+
+  expect owed.is_empty() and delivered > 1000
+  expect loss > 0.0 or network.counts.frames_to_dozing == 0
+}
+
+test "a call rings in time through a flood that's more than the channel can carry" {
+  var network = with_tablets(5, slot_count: 32), rings = 0
+  for _ in 0..20 {
+    _ = network.hold(4, :call, "ring")
+    called = network.now
+    for step in 0..10_370 {
+      _ = network.hold(step % 4, :background, "update")
+      network.run_until(network.now + 100us, (frame, now) => {
+        if frame.header.kind is :call and now - called <= 1s { rings += 1 }
+      })
+    }
+  }
+
+  expect rings == 20
+}
+
+test "a tablet stays awake through a jittery conversation, and dozes after it" {
+  var network = with_tablets(1, slot_count: 128), rng = random.new(1)
+  var sent = List<Duration>(), prompt = 0
+  for _ in 0..3000 {
+    sent.push(network.now)
+    _ = network.hold(0, :call, "voice")
+    network.run_until(network.now + 15ms + rng.below(10_000) * 1us, (frame, now) => {
+      if frame.header.serial >= 100 and now - sent[Int(frame.header.serial)] < 1ms { prompt += 1 }
+    })
+  }
+
+  expect prompt == 2900
+  during_call = network.radio_time(0)
+  network.run_until(network.now + 10s, (_, _) => {})
+  expect network.radio_time(0) - during_call < 80ms
+}
+
+test "a tablet that's out of range saves power, blocks nobody, and rings when it's back" {
+  var network = with_tablets(2, slot_count: 8), heard = List<Text>()
+  network.set_loss(0, 1.0)
+  for number in 0..8 { _ = network.hold(0, :call, "a{number}") }
+  _ = network.hold(1, :call, "b")
+  network.run_until(100s, (frame, _) => heard.push(frame.payload.utf8_lossy()))
+  expect heard == ["b"] and network.radio_time(0) < 11s
+
+  network.set_loss(0, 0.0)
+  network.run_until(101.1s, (frame, _) => heard.push(frame.payload.utf8_lossy()))
+  expect heard.join(" ") == "b a0 a1 a2 a3 a4 a5 a6"
+}
+
+test "every tablet of a full access point can be called at once" {
+  var network = with_tablets(2040, slot_count: 2040), rang = Set<Int>()
+  for tablet in 0..2040 { _ = network.hold(tablet, :call, "ring") }
+  network.run_until(2s, (frame, _) => { expect rang.add(frame.header.tablet) })
+  expect rang.size == 2040 and network.counts.frames == 2040
+}
