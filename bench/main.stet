@@ -1,0 +1,84 @@
+// Times an access point that has as many tablets as it can take.
+
+import dozemail { AccessPoint, AccessPointSettings, Kind, Network, max_beacon_size, max_tablets }
+import random
+
+const slot_count = 4096
+const payload = [u8(7); 160]
+
+fn full_house() -> AccessPoint {
+  var access_point = AccessPoint.new(AccessPointSettings { slot_count })
+  for _ in 0..max_tablets { _ = access_point.join(0s) }
+  access_point
+}
+
+// Each job returns a count, which is printed so that the compiler can't drop its work.
+fn time<E>(name: Str, rounds: Int, job: fn(Int) -> Int fails E) fails E {
+  start = Clock.monotonic()
+  var total = 0
+  for round in 0..rounds { total += job(round) }
+  nanoseconds = (Clock.monotonic() - start).micros() * 1000 / rounds
+  Console.print("{name}: {nanoseconds.with_commas()} ns (count {total})")
+}
+
+fn scattered(round: Int) -> Int { round * 811 % max_tablets }
+
+fn time_delivery() {
+  var access_point = full_house()
+  for tablet in 0..max_tablets { access_point.hear_notice(tablet, :awake) }
+  time("hold, send and acknowledge a packet", 10_000_000, round => {
+    _ = access_point.hold(scattered(round), Kind.all[round % 2], payload, round * 1us)
+    if round < slot_count / 2 { return 0 }
+    frame = access_point.next_frame() else panic("packets are waiting")
+    size = frame.payload.size
+    access_point.frame_sent(frame.header, was_acknowledged: true)
+    size
+  })
+}
+
+fn time_full_store() {
+  var access_point = full_house()
+  time("hold a packet in a full store", 10_000_000, round => {
+    Int(access_point.hold(scattered(round), :background, payload, 0s) is not none)
+  })
+
+  var buffer = [u8(0); max_beacon_size]
+  time("write the longest beacon", 10_000_000, round => {
+    access_point.write_beacon(round * 1us, edit buffer) + buffer[round % max_beacon_size]
+  })
+}
+
+// The worst case for `hold`, in which tablet 0 keeps the store full of calls.
+fn time_store_of_calls() {
+  var access_point = full_house()
+  for _ in 1..slot_count { _ = access_point.hold(0, :call, payload, 0s) }
+  access_point.hear_notice(1, :awake)
+  time("ring through a store that's full of calls", 500_000, _ => {
+    _ = access_point.hold(0, :call, payload, 0s)
+    displaced = access_point.hold(1, :call, payload, 0s)
+    frame = access_point.next_frame() else panic("a call is waiting")
+    access_point.frame_sent(frame.header, was_acknowledged: true)
+    Int(displaced is not none)
+  })
+}
+
+fn time_simulation() {
+  var network = Network.new(), rng = random.new(1)
+  for _ in 0..max_tablets { network.set_loss(network.add_tablet(), 0.02) }
+  time("simulate each second of three days", 72h / 1s, _ => {
+    var delivered = 0
+    for _ in 0..20 {
+      _ = network.hold(rng.below(max_tablets), :background, payload)
+    }
+
+    network.run_until(network.now + 1s, (_, _) => { delivered += 1 })
+    delivered
+  })
+}
+
+fn main() {
+  time_delivery()
+  time_full_store()
+  time_store_of_calls()
+  time_simulation()
+}
