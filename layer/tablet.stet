@@ -55,6 +55,8 @@ pub type Tablet {
   last_serials: [u64?; 2] = [none; 2],
   gaps: RecentGaps = RecentGaps.new(),
 }
+  claim @membership.beacon_interval + @settings.margin * 2 <= @settings.ring_limit
+  claim (@deadline is none) == (@phase is :waking | :leaving)
 
 // The tablet starts by listening for a beacon.
 pub fn Tablet.new(
@@ -62,6 +64,9 @@ pub fn Tablet.new(
   now: Uptime,
   settings: TabletSettings = TabletSettings {},
 ) -> Tablet fails RingLimitTooShort {
+  claim fails == (settings.ring_limit < membership.beacon_interval + settings.margin * 2)
+  claim if succeeds { result.is_radio_on() and result.settings == settings }
+
   beacon_window = membership.beacon_interval + settings.margin * 2
   if settings.ring_limit < beacon_window { fail RingLimitTooShort { shortest: beacon_window } }
   deadline = now + beacon_window
@@ -73,8 +78,19 @@ pub fn Tablet.is_radio_on(self) -> Bool { @phase is not :dozing }
 // How long the tablet has learned to stay awake after its last packet.
 pub fn Tablet.linger(self) -> Duration { @gaps.best_linger(@settings.wake_cost) }
 
+// A step may start a doze that ends within the ring limit. It never lengthens one that has begun.
+pub spec fn keeps_ring_limit(before: Tablet, after: Tablet, now: Uptime) -> Bool {
+  if after.settings != before.settings { return false }
+  if after.is_radio_on() { return true }
+  if not before.is_radio_on() { return after.deadline == before.deadline }
+  after.deadline is some(end) and end - now <= before.settings.ring_limit
+}
+
 // Ends the current wait, if its deadline has come.
 pub fn Tablet.tick(edit self, now: Uptime) {
+  claim keeps_ring_limit(old self, self, now)
+  claim if old @phase is :dozing and old @deadline is some(end) and now >= end { @is_radio_on() }
+
   deadline = @deadline else return
   if now < deadline { return }
   match @phase {
@@ -86,6 +102,9 @@ pub fn Tablet.tick(edit self, now: Uptime) {
 }
 
 pub fn Tablet.hear_beacon(edit self, heard: Beacon, now: Uptime) {
+  claim keeps_ring_limit(old self, self, now)
+  claim if heard.flags(@membership.tablet) { @is_radio_on() and @next_notice() == :awake }
+
   @beacon_time = now + heard.until_next
   if heard.flags(@membership.tablet) {
     // Even a tablet that's awake says so again, as the access point may have given up on it.
@@ -100,6 +119,8 @@ pub fn Tablet.hear_beacon(edit self, heard: Beacon, now: Uptime) {
 }
 
 pub fn Tablet.hear_frame(edit self, frame: Frame, now: Uptime) -> Reception {
+  claim keeps_ring_limit(old self, self, now)
+
   header = frame.header
   if header.tablet != @membership.tablet { return :for_another }
 
@@ -130,6 +151,8 @@ pub fn Tablet.next_notice(self) -> Power? {
 
 // Records how the sending of a notice ended. It's ignored if the tablet has since changed its mind.
 pub fn Tablet.notice_sent(edit self, notice: Power, was_acknowledged: Bool, now: Uptime) {
+  claim keeps_ring_limit(old self, self, now)
+
   if @next_notice() != notice { return }
   if not was_acknowledged and @failed_notices + 1 < @settings.max_tries {
     @failed_notices += 1
@@ -146,6 +169,8 @@ pub fn Tablet.notice_sent(edit self, notice: Power, was_acknowledged: Bool, now:
 }
 
 fn Tablet.wait(edit self, phase: Phase, until: Uptime) {
+  proved require phase is not :waking | :leaving
+
   @phase = phase
   @deadline = until
 }
