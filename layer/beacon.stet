@@ -7,7 +7,7 @@
 //
 // Tablet t is bit t % 8 of the bitmap's byte t / 8. Checksums are left to the radio.
 
-import ./bitmap { Bitmap, TabletId, bitmap_bytes }
+import ./bitmap { Bitmap, TabletId, bitmap_bytes, max_tablets }
 
 const header_size = 6
 pub const max_beacon_size = header_size + bitmap_bytes
@@ -34,6 +34,14 @@ DamagedBeacon is Shown {
 
 // Writes a beacon at the start of `out`, and returns its size.
 pub fn write(waiting: Bitmap, until_next: BeaconInterval, edit out: BeaconBuffer) -> Size {
+  claim result <= max_beacon_size and Beacon.read(out[..result]).until_next == until_next
+  claim every tablet in 0..max_tablets {
+    Beacon.read(out[..result]).flags(tablet) == waiting.has(tablet)
+  }
+
+  // The slice is as short as it can be.
+  claim result == header_size or (out[header_size] != 0 and out[result - 1] != 0)
+
   (start, end) = if waiting.first() is some(first) and waiting.last() is some(last) {
     (first / 8, last / 8 + 1)
   } else {
