@@ -3,16 +3,50 @@
 
 type Link { previous: u32, next: u32 }
 
+// Ranks rise from a queue's head to its back, so every item can be reached from its head.
+spec data Place { queue: Int, rank: Int }
+
 // Each queue is a doubly linked ring through a head of its own, so a move has no special cases.
 // `links` has the items, and then the heads.
-pub type Queues { links: List<Link>, pub readonly item_count: Size }
+pub type Queues { links: List<Link>, pub readonly item_count: Size, places: ProofOnly<List<Place>> }
+  claim @item_count < @links.size <= 1 << 32 and @places.size == @links.size
+  claim every node, link in @links {
+    link.next < @links.size
+      and @links[link.next].previous == node
+      and @places[link.next].queue == @places[node].queue
+  }
+  claim every node, link in @links {
+    link.previous < @links.size
+      and @links[link.previous].next == node
+      and (node >= @item_count or @places[link.previous].rank < @places[node].rank)
+  }
+  claim every node, place in @places {
+    place.rank >= 0 and (node < @item_count or place.queue == node - @item_count)
+  }
+
+pub spec fn Queues.queue_of(self, item: Int) -> Int { @places.get(item)?.queue else -1 }
 
 // All the items start in queue 0, in order.
 pub fn Queues.new(item_count: Size, queue_count: Size) -> Queues {
   require queue_count > 0, item_count + queue_count <= 1 << 32
 
+  claim result.item_count == item_count and result.queue_count() == queue_count
+  claim every item in 0..item_count { result.queue_of(item) == 0 }
+
   links = List.filled_by(item_count + queue_count, node => starting_link(node, item_count))
-  Queues { links, item_count }
+  Queues {
+    links,
+    item_count,
+    places: proof_only(range_list(0, links.size).map(node => starting_place(node, item_count))),
+  }
+}
+
+spec fn starting_place(node: Int, first_head: Int) -> Place {
+  if node < first_head {
+    Place { queue: 0, rank: node + 1 }
+  } else {
+    Place { queue: node - first_head, rank: 0 }
+  }
 }
 
 fn starting_link(node: Int, first_head: Int) -> Link {
@@ -28,11 +62,23 @@ pub fn Queues.queue_count(self) -> Int { @links.size - @item_count }
 pub fn Queues.first(self, queue: Size) -> Size? {
   require queue < @queue_count()
 
+  claim @is_sample(result, queue)
+
+  prove every item in 0..@item_count { @head_has_items(@queue_of(item)) } by {
+    reaches_head(self, item)
+  }
+
   @item_at(@links[@item_count + queue].next)
 }
 
 pub fn Queues.last(self, queue: Size) -> Size? {
   require queue < @queue_count()
+
+  claim @is_sample(result, queue)
+
+  prove every item in 0..@item_count { @head_has_items(@queue_of(item)) } by {
+    reaches_head(self, item)
+  }
 
   @item_at(@links[@item_count + queue].previous)
 }
@@ -44,6 +90,12 @@ fn Queues.item_at(self, node: u32) -> Size? {
 pub fn Queues.move_to_back(edit self, item: Size, queue: Size) {
   require item < @item_count, queue < @queue_count()
 
+  claim @item_count == old @item_count and @queue_count() == (old self).queue_count()
+  claim @queue_of(item) == queue
+  claim every other in 0..@item_count {
+    other == item or @queue_of(other) == (old self).queue_of(other)
+  }
+
   Link { previous, next } = @links[item]
   @links[previous].next = next
   @links[next].previous = previous
@@ -53,4 +105,27 @@ pub fn Queues.move_to_back(edit self, item: Size, queue: Size) {
   @links[item] = Link { previous: back, next: u32(head) }
   @links[back].next = u32(item)
   @links[head].previous = u32(item)
+  @places = proof_only(
+    @places[..item] + [Place { queue, rank: @places[back].rank + 1 }] + @places[item + 1..]
+  )
+}
+
+// Whether `found` is one of the queue's items, or else is none because the queue has no items.
+pub spec fn Queues.is_sample(self, found: Size?, queue: Int) -> Bool {
+  if found is some(item) { return item < @item_count and @queue_of(item) == queue }
+  every item in 0..@item_count { @queue_of(item) != queue }
+}
+
+spec fn Queues.head_has_items(self, queue: Int) -> Bool {
+  @links.get(@item_count + queue) is some(head) and head.next < @item_count
+}
+
+proof fn reaches_head(queues: Queues, item: Int) {
+  require 0 <= item < queues.item_count
+  decreases queues.places[item].rank
+
+  claim queues.head_has_items(queues.queue_of(item))
+
+  previous = queues.links[item].previous
+  if previous < queues.item_count { reaches_head(queues, previous) }
 }

@@ -24,11 +24,21 @@ type Slot { header: Header, arrived: Uptime, size: Size }
 pub type Store {
   slots: List<Slot>,
   payloads: List<u8>,
-  max_packet_size: Size,
+  pub readonly max_packet_size: Size,
   by_tablet: Queues,  // The order for sending.
   by_kind: Queues,    // The order for dropping.
   call_counts: [u32; max_tablets],
 }
+  claim @by_tablet.item_count == @slots.size and @by_kind.item_count == @slots.size
+  // A slot is either free in both orders, or in the two queues that its header names.
+  claim every at, slot in @slots {
+    if @by_kind.queue_of(at) == free_queue {
+      @by_tablet.queue_of(at) == free_queue
+    } else {
+      @by_kind.queue_of(at) == kind_queue(slot.header.kind)
+        and @by_tablet.queue_of(at) == tablet_queue(slot.header.tablet, slot.header.kind)
+    }
+  }
 
 const free_queue = 0
 
@@ -37,6 +47,9 @@ fn kind_queue(kind: Kind) -> Size { 1 + Int(kind) }
 fn tablet_queue(tablet: TabletId, kind: Kind) -> Size { 2 * tablet + kind_queue(kind) }
 
 pub fn Store.new(slot_count: SlotCount, max_packet_size: u32) -> Store {
+  claim result.slot_count() == slot_count
+  claim every slot in 0..slot_count { result.header_in(slot) is none }
+
   header = Header { tablet: 0, kind: :background, serial: 0, gap: 0s }
   Store {
     slots: List.filled(slot_count, Slot { header, arrived: 0s, size: 0 }),
@@ -49,6 +62,8 @@ pub fn Store.new(slot_count: SlotCount, max_packet_size: u32) -> Store {
 }
 
 pub fn Store.has(self, tablet: TabletId, kind: Kind) -> Bool {
+  claim result == @holds(tablet, kind)
+
   @by_tablet.first(tablet_queue(tablet, kind)) is not none
 }
 
@@ -59,6 +74,9 @@ pub fn Store.has_several(self, tablet: TabletId, kind: Kind) -> Bool {
 
 // Returns the tablet's oldest packet of this kind.
 pub fn Store.first(self, tablet: TabletId, kind: Kind) -> Packet? {
+  claim (result is not none) == @holds(tablet, kind)
+  claim if result is some(found) { found.header.tablet == tablet and found.header.kind == kind }
+
   slot = try @by_tablet.first(tablet_queue(tablet, kind))
   start = slot * @max_packet_size
   Packet { header: @slots[slot].header, payload: @payloads[start..start + @slots[slot].size] }
@@ -66,6 +84,17 @@ pub fn Store.first(self, tablet: TabletId, kind: Kind) -> Packet? {
 
 // Copies a packet into the store, and returns the header of any packet that it displaced.
 pub fn Store.add(edit self, packet: Packet, now: Uptime) -> Header? fails Refusal {
+  claim if fails { identical(self, old self) }
+  claim if succeeds { @holds(packet.header.tablet, packet.header.kind) }
+  claim if succeeds {
+    differs_only_for(old self, self, packet.header.tablet, result?.tablet)
+  }
+
+  claim if packet.header.kind is :background { keeps_calls(old self, self) }
+  claim if packet.payload.size <= @max_packet_size and not (old self).is_full_of_calls() {
+    succeeds
+  }
+
   Packet { header, payload } = packet
   if payload.size > @max_packet_size { fail :too_large }
 
@@ -85,6 +114,12 @@ pub fn Store.add(edit self, packet: Packet, now: Uptime) -> Header? fails Refusa
 
 // Chooses what a full store gives up for a new packet.
 fn Store.slot_to_displace(self, tablet: TabletId, kind: Kind) -> Size? {
+  claim if result is some(slot) {
+    @header_in(slot) is some(header) and (kind is :call or header.kind is :background)
+  }
+
+  claim every slot in 0..@slots.size { @header_in(slot)?.kind != :background or result is not none }
+
   if @by_kind.first(kind_queue(:background)) is some(oldest) { return oldest }
   if kind is :background or @has(tablet, :call) { return none }
 
@@ -95,11 +130,17 @@ fn Store.slot_to_displace(self, tablet: TabletId, kind: Kind) -> Size? {
 
 // Removes the packet that `first` returns.
 pub fn Store.remove_first(edit self, tablet: TabletId, kind: Kind) -> Header? {
+  claim differs_only_for(old self, self, tablet, none)
+  claim if kind is :background { keeps_calls(old self, self) }
+
   @release(try @by_tablet.first(tablet_queue(tablet, kind)))
 }
 
 // Removes the oldest packet of this kind, if it arrived before the cutoff.
 pub fn Store.remove_stale(edit self, kind: Kind, cutoff: Uptime) -> Header? {
+  claim differs_only_for(old self, self, result?.tablet, none)
+  claim if kind is :background { keeps_calls(old self, self) }
+
   slot = try @by_kind.first(kind_queue(kind))
   if @slots[slot].arrived < cutoff { @release(slot) } else { none }
 }
@@ -110,4 +151,43 @@ fn Store.release(edit self, slot: Size) -> Header {
   @by_kind.move_to_back(slot, free_queue)
   if header.kind is :call { @call_counts[header.tablet] -= 1 }
   header
+}
+
+// The claims are written in terms of what the slots hold.
+
+pub spec fn Store.slot_count(self) -> Int { @slots.size }
+
+pub spec fn Store.header_in(self, slot: Int) -> Header? {
+  if @by_kind.queue_of(slot) == free_queue { none } else { @slots.get(slot)?.header }
+}
+
+pub spec fn Store.holds(self, tablet: Int, kind: Kind) -> Bool {
+  any slot in 0..@slot_count() {
+    @header_in(slot) is some(header) and header.tablet == tablet and header.kind == kind
+  }
+}
+
+pub spec fn Store.is_full_of_calls(self) -> Bool {
+  every slot in 0..@slot_count() { @header_in(slot)?.kind == :call }
+}
+
+// Every call that was waiting is still in its slot.
+pub spec fn keeps_calls(before: Store, after: Store) -> Bool {
+  every slot in 0..before.slot_count() {
+    if before.header_in(slot)?.kind == :call { after.header_in(slot) == before.header_in(slot) }
+  }
+}
+
+// Apart from these two, every tablet has the same kinds of packet waiting as before.
+pub spec fn differs_only_for(
+  before: Store,
+  after: Store,
+  one: TabletId?,
+  another: TabletId?,
+) -> Bool {
+  every tablet in 0..max_tablets {
+    if one != tablet and another != tablet {
+      every kind: Kind { after.holds(tablet, kind) == before.holds(tablet, kind) }
+    }
+  }
 }
