@@ -1,10 +1,10 @@
 // The access point holds packets, flags them in beacons, and sends them to tablets that are awake.
 // It has no radio or clock. Its owner passes in the time and what was heard, and does the sending.
 
-import ./beacon { BeaconBuffer, BeaconInterval }
+import ./beacon { Beacon, BeaconBuffer, BeaconInterval }
 import ./bitmap { Bitmap, TabletId, max_tablets }
 import ./packet { Frame, Header, Kind, Membership, Packet, Power, Tries, Uptime }
-import ./store { Refusal, SlotCount, Store }
+import ./store { Refusal, SlotCount, Store, keeps_calls }
 
 pub data AccessPointSettings {
   // The store holds this many packets, and sets aside max_packet_size bytes for each.
@@ -28,16 +28,37 @@ NotJoined is Shown {
 }
 
 type Member { power: Power, last_arrival: Uptime, misses: Int = 0 }
+type Members = [Member?; max_tablets]
 
 pub type AccessPoint {
   pub readonly settings: AccessPointSettings,
-  members: [Member?; max_tablets],
+  members: Members,
   store: Store,
   next_serial: u64,
-  waiting: Bitmap,
-  // For each kind, the tablets that are awake and have a packet of it, and the one last sent to.
-  ready: [Bitmap; 2],
+  marks: Marks,
+  // For each kind, the tablet that had the last turn.
   last_served: [TabletId; 2],
+}
+  claim every tablet in 0..max_tablets { @marks.waiting.has(tablet) == @has_packets_for(tablet) }
+  claim every tablet in 0..max_tablets {
+    every kind: Kind {
+      @marks.ready[Int(kind)].has(tablet) == @can_send(tablet, kind)
+    }
+  }
+  // Only a tablet's own notice makes the access point believe that it's awake.
+  claim every pub method except [hear_notice] {
+    every tablet in 0..max_tablets {
+      @power(tablet) != :awake or (old self).power(tablet) == :awake
+    }
+  }
+
+// Whether any slot of the store holds a packet for the tablet.
+pub spec fn AccessPoint.has_packets_for(self, tablet: TabletId) -> Bool {
+  @store.holds(tablet, :call) or @store.holds(tablet, :background)
+}
+
+pub spec fn AccessPoint.can_send(self, tablet: TabletId, kind: Kind) -> Bool {
+  @members[tablet]?.power == :awake and @store.holds(tablet, kind)
 }
 
 // Sets aside all the memory that the access point will use.
@@ -47,14 +68,15 @@ pub fn AccessPoint.new(settings: AccessPointSettings = AccessPointSettings {}) -
     members: [none; max_tablets],
     store: Store.new(settings.slot_count, settings.max_packet_size),
     next_serial: 0,
-    waiting: Bitmap.new(),
-    ready: [Bitmap.new(); 2],
+    marks: Marks {},
     last_served: [max_tablets - 1; 2],
   }
 }
 
 // Adds a tablet, which counts as asleep. It gets the lowest free id, which keeps beacons short.
 pub fn AccessPoint.join(edit self, now: Uptime) -> Membership fails NoFreeId {
+  claim never allocates
+
   tablet = @members.find_where(member => member is none) else fail NoFreeId {}
   @members[tablet] = Member { power: :asleep, last_arrival: now }
   Membership { tablet, beacon_interval: @settings.beacon_interval }
@@ -63,12 +85,13 @@ pub fn AccessPoint.join(edit self, now: Uptime) -> Membership fails NoFreeId {
 // Removes a tablet, and returns how many packets were dropped with it. Its id will be given out
 // again, so the tablet has to stop using it.
 pub fn AccessPoint.leave(edit self, tablet: TabletId) -> Int fails NotJoined {
+  claim never allocates
+  claim if succeeds { not @has_packets_for(tablet) }
+
   if @members[tablet] is none { fail NotJoined { tablet } }
-  var dropped = 0
-  while @store.remove_first(tablet, :call) is not none { dropped += 1 }
-  while @store.remove_first(tablet, :background) is not none { dropped += 1 }
+  dropped = @store.remove_all(tablet)
   @members[tablet] = none
-  @refresh(tablet)
+  @marks.refresh(tablet, @store, @members)
   dropped
 }
 
@@ -88,22 +111,34 @@ pub fn AccessPoint.hold(
   payload: [u8],
   now: Uptime,
 ) -> Header? fails NotJoined | Refusal {
+  claim never allocates
+  claim if fails { identical(self, old self) } else { @is_holding(tablet, kind) }
+
+  // Background traffic never displaces a call, and never keeps one out.
+  claim if kind is :background { keeps_calls(old @store, @store) }
+  claim if @power(tablet) is not none and payload.size <= @store.max_packet_size {
+    succeeds or @store.is_full_of_calls()
+  }
+
   edit member = @members[tablet] else fail NotJoined { tablet }
   header = Header { tablet, kind, serial: @next_serial, gap: now - member.last_arrival }
   displaced = @store.add(Packet { header, payload }, now)
   member.last_arrival = now
   @next_serial += 1
 
-  @refresh(tablet)
-  if displaced is some(dropped) { @refresh(dropped.tablet) }
+  @marks.refresh(tablet, @store, @members)
+  if displaced is some(dropped) { @marks.refresh(dropped.tablet, @store, @members) }
   displaced
 }
 
 // Drops the oldest packet of a kind if it was accepted before the cutoff, and returns its header.
 // Packets never expire by themselves, so to clear out stale ones, call this until it returns none.
 pub fn AccessPoint.drop_stale(edit self, kind: Kind, cutoff: Uptime) -> Header? {
+  claim never allocates
+  claim if kind is :background { keeps_calls(old @store, @store) }
+
   dropped = try @store.remove_stale(kind, cutoff)
-  @refresh(dropped.tablet)
+  @marks.refresh(dropped.tablet, @store, @members)
   dropped
 }
 
@@ -116,22 +151,47 @@ pub fn AccessPoint.until_next_beacon(self, now: Uptime) -> BeaconInterval {
 // Writes a beacon to be sent now at the start of `out`, and returns its size. One that's sent late
 // doesn't delay the next.
 pub fn AccessPoint.write_beacon(self, now: Uptime, edit out: BeaconBuffer) -> Size {
-  beacon.write(@waiting, @until_next_beacon(now), edit out)
+  claim never allocates
+  claim every tablet in 0..max_tablets {
+    Beacon.read(out[..result]).flags(tablet) == @has_packets_for(tablet)
+  }
+
+  beacon.write(@marks.waiting, @until_next_beacon(now), edit out)
 }
 
 // Takes a tablet's notice that it has woken, or is about to doze.
 pub fn AccessPoint.hear_notice(edit self, tablet: TabletId, power: Power) fails NotJoined {
+  claim never allocates
+  claim @power(tablet) == if succeeds { some(power) } else { none }
+  claim every other in 0..max_tablets {
+    other == tablet or @power(other) == (old self).power(other)
+  }
+
   edit member = @members[tablet] else fail NotJoined { tablet }
   member.power = power
   member.misses = 0
-  @refresh(tablet)
+  @marks.refresh(tablet, @store, @members)
 }
 
 // Returns what to send now. Its packet stays in the store until `frame_sent` is told that it was
 // acknowledged.
 pub fn AccessPoint.next_frame(self) -> Frame? {
-  kind: Kind = if @ready[Int(Kind.call)].first() is none { :background } else { :call }
-  ready = @ready[Int(kind)]
+  claim never allocates
+
+  // Nothing is sent to a tablet that's known to be asleep.
+  claim if result is some(frame) { @power(frame.header.tablet) == :awake }
+
+  // Something is sent whenever it can be, and a call if there is one.
+  claim every id in 0..max_tablets {
+    if @can_send(id, :background) { result is not none }
+  }
+
+  claim every id in 0..max_tablets {
+    if @can_send(id, :call) { result?.header.kind == :call }
+  }
+
+  kind: Kind = if @marks.ready[Int(Kind.call)].first() is none { :background } else { :call }
+  ready = @marks.ready[Int(kind)]
   tablet = try (ready.first_after(@last_served[Int(kind)]) else ready.first())
   held = @store.first(tablet, kind) else panic("a tablet that's ready has a packet")
   has_more = @store.has_several(tablet, kind) or (kind is :call and @store.has(tablet, :background))
@@ -140,6 +200,9 @@ pub fn AccessPoint.next_frame(self) -> Frame? {
 
 // Records how the sending of a frame ended. It's fine if its packet has been dropped meanwhile.
 pub fn AccessPoint.frame_sent(edit self, header: Header, was_acknowledged: Bool) {
+  claim never allocates
+  claim if header.kind is :background or not was_acknowledged { keeps_calls(old @store, @store) }
+
   Header { tablet, kind, serial, .. } = header
   edit member = @members[tablet] else return
   @last_served[Int(kind)] = tablet
@@ -152,14 +215,21 @@ pub fn AccessPoint.frame_sent(edit self, header: Header, was_acknowledged: Bool)
     member.power = :asleep
   }
 
-  @refresh(tablet)
+  @marks.refresh(tablet, @store, @members)
+}
+
+// What the store and the members say about each tablet, as bitmaps that are quick to search.
+type Marks {
+  waiting: Bitmap = Bitmap.new(),
+  // For each kind, the tablets that are awake and have a packet of it.
+  ready: [Bitmap; 2] = [Bitmap.new(); 2],
 }
 
 // Brings a tablet's bits up to date, after any change to its packets or its power.
-fn AccessPoint.refresh(edit self, tablet: TabletId) {
-  has_call = @store.has(tablet, :call)
-  has_background = @store.has(tablet, :background)
-  is_awake = @power(tablet) == :awake
+fn Marks.refresh(edit self, tablet: TabletId, held: Store, members: Members) {
+  has_call = held.has(tablet, :call)
+  has_background = held.has(tablet, :background)
+  is_awake = members[tablet]?.power == :awake
   @waiting.set(tablet, has_call or has_background)
   @ready[Int(Kind.call)].set(tablet, has_call and is_awake)
   @ready[Int(Kind.background)].set(tablet, has_background and is_awake)

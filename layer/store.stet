@@ -136,6 +136,22 @@ pub fn Store.remove_first(edit self, tablet: TabletId, kind: Kind) -> Header? {
   @release(try @by_tablet.first(tablet_queue(tablet, kind)))
 }
 
+// Removes all of a tablet's packets, and returns how many there were.
+pub fn Store.remove_all(edit self, tablet: TabletId) -> Int {
+  claim differs_only_for(old self, self, tablet, none)
+  claim not @holds(tablet, :call) and not @holds(tablet, :background)
+
+  var count = 0
+  while @has(tablet, :call) or @has(tablet, :background) {
+    invariant differs_only_for(old self, self, tablet, none)
+
+    _ = @remove_first(tablet, if @has(tablet, :call) { :call } else { :background })
+    count += 1
+  }
+
+  count
+}
+
 // Removes the oldest packet of this kind, if it arrived before the cutoff.
 pub fn Store.remove_stale(edit self, kind: Kind, cutoff: Uptime) -> Header? {
   claim differs_only_for(old self, self, result?.tablet, none)
