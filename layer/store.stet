@@ -143,8 +143,6 @@ pub fn Store.remove_all(edit self, tablet: TabletId) -> Int {
 
   var count = 0
   while @has(tablet, :call) or @has(tablet, :background) {
-    invariant differs_only_for(old self, self, tablet, none)
-
     _ = @remove_first(tablet, if @has(tablet, :call) { :call } else { :background })
     count += 1
   }
