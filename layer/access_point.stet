@@ -52,6 +52,9 @@ pub type AccessPoint {
     }
   }
 
+// Lets the claims of other modules speak of the store.
+internal spec fn AccessPoint.held(self) -> Store { @store }
+
 // Whether any slot of the store holds a packet for the tablet.
 pub spec fn AccessPoint.has_packets_for(self, tablet: TabletId) -> Bool {
   @store.holds(tablet, :call) or @store.holds(tablet, :background)

@@ -6,7 +6,7 @@ import ./access_point { AccessPoint, AccessPointSettings, NoFreeId, NotJoined }
 import ./beacon { Beacon, max_beacon_size }
 import ./bitmap { Bitmap, TabletId }
 import ./packet { Frame, Header, Kind, Uptime }
-import ./store { Refusal }
+import ./store { Refusal, Store, keeps_calls }
 import ./tablet { RingLimitTooShort, Tablet, TabletSettings }
 
 pub type Probability = F64 where 0.0 <= it <= 1.0
@@ -59,6 +59,8 @@ pub type Network {
   busy_until: Uptime = 0s,
 }
 
+spec fn Network.held(self) -> Store { @access_point.held() }
+
 pub fn Network.new(settings: NetworkSettings = NetworkSettings {}) -> Network {
   Network {
     access_point: AccessPoint.new(settings.access_point),
@@ -95,11 +97,16 @@ pub fn Network.radio_time(self, id: TabletId) -> Duration fails NotJoined {
 // See `AccessPoint.hold`.
 pub fn Network.hold(edit self, id: TabletId, kind: Kind, payload: [u8]) -> Header?
     fails NotJoined | Refusal {
+  claim if fails { identical(self, old self) } else { @access_point.is_holding(id, kind) }
+  claim if kind is :background { keeps_calls((old self).held(), @held()) }
+
   @access_point.hold(id, kind, payload, @now)
 }
 
 // See `AccessPoint.drop_stale`.
 pub fn Network.drop_stale(edit self, kind: Kind, cutoff: Uptime) -> Header? {
+  claim if kind is :background { keeps_calls((old self).held(), @held()) }
+
   @access_point.drop_stale(kind, cutoff)
 }
 

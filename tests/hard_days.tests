@@ -1,6 +1,6 @@
 // Whole networks under loss, floods and long calls.
 
-import dozemail { AccessPoint, AccessPointSettings, Kind, Network, NetworkSettings }
+import dozemail { AccessPoint, AccessPointSettings, Frame, Header, Kind, Network, NetworkSettings }
 import random
 
 fn with_tablets(count: Int, slot_count: Int, seed: Int = 0) -> Network {
@@ -17,14 +17,43 @@ fn calls_held(take access_point: AccessPoint) -> Int {
   count
 }
 
+// What the owner of a network has been told, from which it knows what should still arrive.
+data Ledger {
+  loss: F64,
+  owed: Map<u64, (Int, Kind, List<u8>)> = Map(),
+  latest: Map<(Int, Kind), u64> = Map(),
+  accepted: u64 = 0,
+  delivered: Int = 0,
+}
+
+fn Ledger.record_accepted(edit self, tablet: Int, kind: Kind, take payload: List<u8>) {
+  @owed[@accepted] = (tablet, kind, payload)
+  @accepted += 1
+}
+
+fn Ledger.record_dropped(edit self, dropped: Header) {
+  if @owed.swap_remove(dropped.serial) is none {
+    // It had just arrived, but its acknowledgment was lost.
+    expect @loss > 0.0 and @latest.get((dropped.tablet, dropped.kind)) == dropped.serial
+  }
+}
+
+fn Ledger.record_delivered(edit self, frame: Frame) {
+  header = frame.header
+  expect @owed.swap_remove(header.serial) == (header.tablet, header.kind, copy frame.payload)
+  if @latest.get((header.tablet, header.kind)) is some(serial) { expect serial < header.serial }
+  @latest[(header.tablet, header.kind)] = header.serial
+  @delivered += 1
+}
+
 test "every packet arrives once, intact and in order, or is reported as dropped" {
   loss = each(0.0, 0.2, 0.6)
   seed = each(0..4)
+  stale_kind: Kind? = each(none, some(Kind.background), some(Kind.call))
   var network = with_tablets(6, slot_count: 24, seed: seed), rng = random.new(seed + 100)
   for tablet in 0..6 { network.set_loss(tablet, loss) }
 
-  var owed = Map<u64, (Int, Kind, List<u8>)>(), latest = Map<(Int, Kind), u64>()
-  var accepted: u64 = 0, delivered = 0
+  var ledger = Ledger { loss }, stale_count = 0
   for step in 0..=3000 {
     tablet = rng.below(6)
     kind: Kind = if rng.chance(0.2) { :call } else { :background }
@@ -32,16 +61,18 @@ test "every packet arrives once, intact and in order, or is reported as dropped"
     {
       if network.hold(tablet, kind, payload) is some(dropped) {
         expect kind is :call or dropped.kind is :background
-        if owed.swap_remove(dropped.serial) is none {
-          // It had just arrived, but its acknowledgment was lost.
-          expect loss > 0.0 and latest.get((dropped.tablet, dropped.kind)) == dropped.serial
-        }
+        ledger.record_dropped(dropped)
       }
 
-      owed[accepted] = (tablet, kind, payload)
-      accepted += 1
+      ledger.record_accepted(tablet, kind, payload)
     } catch :store_full {
       expect calls_held(network.access_point) == 24
+    }
+
+    if stale_kind is some(asked) and network.drop_stale(asked, network.now - 200ms) is some(stale) {
+      expect stale.kind == asked
+      ledger.record_dropped(stale)
+      stale_count += 1
     }
 
     pause = if step == 3000 {
@@ -50,16 +81,11 @@ test "every packet arrives once, intact and in order, or is reported as dropped"
       rng.below(if rng.chance(0.05) { 2000 } else { 9 }) * 1ms
     }
 
-    network.run_until(network.now + pause, (frame, _) => {
-      header = frame.header
-      expect owed.swap_remove(header.serial) == (header.tablet, header.kind, copy frame.payload)
-      if latest.get((header.tablet, header.kind)) is some(serial) { expect serial < header.serial }
-      latest[(header.tablet, header.kind)] = header.serial
-      delivered += 1
-    })
+    network.run_until(network.now + pause, (frame, _) => ledger.record_delivered(frame))
   }
 
-  expect owed.is_empty() and delivered > 1000
+  expect ledger.owed.is_empty() and ledger.delivered > 1000
+  expect stale_kind is none or stale_count > 0
   expect loss > 0.0 or network.counts.frames_to_dozing == 0
 }
 

@@ -1,4 +1,4 @@
-import dozemail { Network, NotJoined, RingLimitTooShort, TabletSettings }
+import dozemail { Kind, Network, NotJoined, RingLimitTooShort, TabletSettings }
 
 test "a call rings within the limit, whenever it comes" {
   ring_limit = each(104ms, 250ms, 1s, 1002ms)
@@ -28,4 +28,24 @@ test "a tablet that's refused takes no id" {
   expect network.add_tablet(TabletSettings { ring_limit: 50ms }) fails RingLimitTooShort { .. }
   expect network.set_loss(0, 0.5) fails NotJoined { .. }
   expect network.add_tablet() == 0
+}
+
+test "only packets of the given kind, from before the cutoff, are dropped as stale" {
+  (kind, other) = each((Kind.background, Kind.call), (Kind.call, Kind.background))
+  var network = Network.new(), heard = List<Text>()
+  tablet = network.add_tablet()
+  network.run_until(10ms, (_, _) => {})
+  _ = network.hold(tablet, other, "other")
+  expect network.drop_stale(kind, cutoff: 24h) is none
+
+  _ = network.hold(tablet, kind, "stale")
+  network.run_until(20ms, (_, _) => {})
+  _ = network.hold(tablet, kind, "fresh")
+  network.run_until(30ms, (_, _) => {})
+  expect network.drop_stale(kind, cutoff: 10ms) is none
+  expect network.drop_stale(kind, cutoff: 10ms + 1us)?.serial == 1
+  expect network.drop_stale(kind, cutoff: 20ms) is none
+
+  network.run_until(1s, (frame, _) => heard.push(frame.payload.utf8_lossy()))
+  expect heard.sorted() == ["fresh", "other"]
 }
