@@ -39,6 +39,8 @@ pub type AccessPoint {
   // For each kind, the tablet that had the last turn.
   last_served: [TabletId; 2],
 }
+  claim @store.slot_count() == @settings.slot_count
+  claim @store.max_packet_size == @settings.max_packet_size
   claim every tablet in 0..max_tablets { @marks.waiting.has(tablet) == @has_packets_for(tablet) }
   claim every tablet in 0..max_tablets {
     every kind: Kind {
@@ -119,7 +121,8 @@ pub fn AccessPoint.hold(
 
   // Background traffic never displaces a call, and never keeps one out.
   claim if kind is :background { keeps_calls(old @store, @store) }
-  claim if @power(tablet) is not none and payload.size <= @store.max_packet_size {
+  claim keeps_calls(old @store, @store) or (old @store).is_full_of_calls()
+  claim if @power(tablet) is not none and payload.size <= @settings.max_packet_size {
     succeeds or @store.is_full_of_calls()
   }
 

@@ -99,6 +99,7 @@ pub fn Network.hold(edit self, id: TabletId, kind: Kind, payload: [u8]) -> Heade
     fails NotJoined | Refusal {
   claim if fails { identical(self, old self) } else { @access_point.is_holding(id, kind) }
   claim if kind is :background { keeps_calls((old self).held(), @held()) }
+  claim keeps_calls((old self).held(), @held()) or (old self).held().is_full_of_calls()
 
   @access_point.hold(id, kind, payload, @now)
 }

@@ -30,6 +30,8 @@ pub type Store {
   call_counts: [u32; max_tablets],
 }
   claim @by_tablet.item_count == @slots.size and @by_kind.item_count == @slots.size
+  claim @payloads.size == @slots.size * @max_packet_size
+  claim every slot in @slots { slot.size <= @max_packet_size }
   // A slot is either free in both orders, or in the two queues that its header names.
   claim every at, slot in @slots {
     if @by_kind.queue_of(at) == free_queue {
@@ -91,6 +93,7 @@ pub fn Store.add(edit self, packet: Packet, now: Uptime) -> Header? fails Refusa
   }
 
   claim if packet.header.kind is :background { keeps_calls(old self, self) }
+  claim keeps_calls(old self, self) or (old self).is_full_of_calls()
   claim if packet.payload.size <= @max_packet_size and not (old self).is_full_of_calls() {
     succeeds
   }
@@ -114,10 +117,13 @@ pub fn Store.add(edit self, packet: Packet, now: Uptime) -> Header? fails Refusa
 
 // Chooses what a full store gives up for a new packet.
 fn Store.slot_to_displace(self, tablet: TabletId, kind: Kind) -> Size? {
+  proved require every slot in 0..@slots.size { @header_in(slot) is not none }
+
   claim if result is some(slot) {
     @header_in(slot) is some(header) and (kind is :call or header.kind is :background)
   }
 
+  claim if result is some(slot) { @header_in(slot)?.kind == :background or @is_full_of_calls() }
   claim every slot in 0..@slots.size { @header_in(slot)?.kind != :background or result is not none }
 
   if @by_kind.first(kind_queue(:background)) is some(oldest) { return oldest }
@@ -175,6 +181,12 @@ pub spec fn Store.header_in(self, slot: Int) -> Header? {
   if @by_kind.queue_of(slot) == free_queue { none } else { @slots.get(slot)?.header }
 }
 
+// One byte of a slot's payload, or none past its end.
+pub spec fn Store.byte_in(self, slot: Int, at: Int) -> u8? {
+  size = try @slots.get(slot)?.size
+  if 0 <= at < size { @payloads.get(slot * @max_packet_size + at) } else { none }
+}
+
 pub spec fn Store.holds(self, tablet: Int, kind: Kind) -> Bool {
   any slot in 0..@slot_count() {
     @header_in(slot) is some(header) and header.tablet == tablet and header.kind == kind
@@ -185,10 +197,15 @@ pub spec fn Store.is_full_of_calls(self) -> Bool {
   every slot in 0..@slot_count() { @header_in(slot)?.kind == :call }
 }
 
-// Every call that was waiting is still in its slot.
+pub spec fn keeps_slot(before: Store, after: Store, slot: Int) -> Bool {
+  after.header_in(slot) == before.header_in(slot)
+    and every at: Int { after.byte_in(slot, at) == before.byte_in(slot, at) }
+}
+
+// Every call that was waiting is still in its slot, byte for byte.
 pub spec fn keeps_calls(before: Store, after: Store) -> Bool {
   every slot in 0..before.slot_count() {
-    if before.header_in(slot)?.kind == :call { after.header_in(slot) == before.header_in(slot) }
+    if before.header_in(slot)?.kind == :call { keeps_slot(before, after, slot) }
   }
 }
 
