@@ -4,7 +4,7 @@
 import ./beacon { Beacon, BeaconBuffer, BeaconInterval }
 import ./bitmap { Bitmap, TabletId, max_tablets }
 import ./packet { Frame, Header, Kind, Membership, Packet, Power, Tries, Uptime }
-import ./store { Refusal, SlotCount, Store, keeps_calls }
+import ./store { Refusal, SlotCount, Store, keeps_all_but, keeps_calls, keeps_other_tablets }
 
 pub data AccessPointSettings {
   // The store holds this many packets, and sets aside max_packet_size bytes for each.
@@ -41,11 +41,27 @@ pub type AccessPoint {
 }
   claim @store.slot_count() == @settings.slot_count
   claim @store.max_packet_size == @settings.max_packet_size
+  // A serial names just one packet.
+  claim every slot in 0..@store.slot_count() {
+    if @store.header_in(slot) is some(header) { header.serial < @next_serial }
+  }
+  claim every slot in 0..@store.slot_count() {
+    every other in 0..slot {
+      if @store.header_in(slot) is some(header) { @store.header_in(other)?.serial != header.serial }
+    }
+  }
   claim every tablet in 0..max_tablets { @marks.waiting.has(tablet) == @has_packets_for(tablet) }
+  claim every tablet in 0..max_tablets {
+    @members[tablet] is not none or not @has_packets_for(tablet)
+  }
   claim every tablet in 0..max_tablets {
     every kind: Kind {
       @marks.ready[Int(kind)].has(tablet) == @can_send(tablet, kind)
     }
+  }
+  // Each of these four says which packets it may remove.
+  claim every pub method except [hold, drop_stale, frame_sent, leave] {
+    identical(@store, old @store)
   }
   // Only a tablet's own notice makes the access point believe that it's awake.
   claim every pub method except [hear_notice] {
@@ -68,6 +84,9 @@ pub spec fn AccessPoint.can_send(self, tablet: TabletId, kind: Kind) -> Bool {
 
 // Sets aside all the memory that the access point will use.
 pub fn AccessPoint.new(settings: AccessPointSettings = AccessPointSettings {}) -> AccessPoint {
+  claim result.settings == settings
+  claim every tablet in 0..max_tablets { result.power(tablet) is none }
+
   AccessPoint {
     settings,
     members: [none; max_tablets],
@@ -81,6 +100,7 @@ pub fn AccessPoint.new(settings: AccessPointSettings = AccessPointSettings {}) -
 // Adds a tablet, which counts as asleep. It gets the lowest free id, which keeps beacons short.
 pub fn AccessPoint.join(edit self, now: Uptime) -> Membership fails NoFreeId {
   claim never allocates
+  claim if succeeds { not @has_packets_for(result.tablet) }
 
   tablet = @members.find_where(member => member is none) else fail NoFreeId {}
   @members[tablet] = Member { power: :asleep, last_arrival: now }
@@ -92,6 +112,7 @@ pub fn AccessPoint.join(edit self, now: Uptime) -> Membership fails NoFreeId {
 pub fn AccessPoint.leave(edit self, tablet: TabletId) -> Int fails NotJoined {
   claim never allocates
   claim if succeeds { not @has_packets_for(tablet) }
+  claim keeps_other_tablets(old @store, @store, tablet)
 
   if @members[tablet] is none { fail NotJoined { tablet } }
   dropped = @store.remove_all(tablet)
@@ -118,6 +139,8 @@ pub fn AccessPoint.hold(
 ) -> Header? fails NotJoined | Refusal {
   claim never allocates
   claim if fails { identical(self, old self) } else { @is_holding(tablet, kind) }
+  claim if succeeds { @store.holds_packet(tablet, kind, old @next_serial, payload) }
+  claim if succeeds { keeps_all_but(old @store, @store, result?.serial) }
 
   // Background traffic never displaces a call, and never keeps one out.
   claim if kind is :background { keeps_calls(old @store, @store) }
@@ -141,6 +164,8 @@ pub fn AccessPoint.hold(
 // Packets never expire by themselves, so to clear out stale ones, call this until it returns none.
 pub fn AccessPoint.drop_stale(edit self, kind: Kind, cutoff: Uptime) -> Header? {
   claim never allocates
+  claim keeps_all_but(old @store, @store, result?.serial)
+  claim if result is some(dropped) { dropped.kind == kind }
   claim if kind is :background { keeps_calls(old @store, @store) }
 
   dropped = try @store.remove_stale(kind, cutoff)
@@ -187,6 +212,11 @@ pub fn AccessPoint.next_frame(self) -> Frame? {
   // Nothing is sent to a tablet that's known to be asleep.
   claim if result is some(frame) { @power(frame.header.tablet) == :awake }
 
+  // A frame carries a held packet, byte for byte.
+  claim if result is some(Frame { header, payload, .. }) {
+    @store.holds_packet(header.tablet, header.kind, header.serial, payload)
+  }
+
   // Something is sent whenever it can be, and a call if there is one.
   claim every id in 0..max_tablets {
     if @can_send(id, :background) { result is not none }
@@ -207,6 +237,7 @@ pub fn AccessPoint.next_frame(self) -> Frame? {
 // Records how the sending of a frame ended. It's fine if its packet has been dropped meanwhile.
 pub fn AccessPoint.frame_sent(edit self, header: Header, was_acknowledged: Bool) {
   claim never allocates
+  claim keeps_all_but(old @store, @store, if was_acknowledged { header.serial } else { none })
   claim if header.kind is :background or not was_acknowledged { keeps_calls(old @store, @store) }
 
   Header { tablet, kind, serial, .. } = header

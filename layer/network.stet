@@ -6,7 +6,7 @@ import ./access_point { AccessPoint, AccessPointSettings, NoFreeId, NotJoined }
 import ./beacon { Beacon, max_beacon_size }
 import ./bitmap { Bitmap, TabletId }
 import ./packet { Frame, Header, Kind, Uptime }
-import ./store { Refusal, Store, keeps_calls }
+import ./store { Refusal, Store, keeps_all_but, keeps_calls }
 import ./tablet { RingLimitTooShort, Tablet, TabletSettings }
 
 pub type Probability = F64 where 0.0 <= it <= 1.0
@@ -58,6 +58,9 @@ pub type Network {
   next_beacon: Uptime = 0s,
   busy_until: Uptime = 0s,
 }
+  claim every pub method except [hold, drop_stale, run_until] {
+    keeps_all_but((old self).held(), @held(), none)
+  }
 
 spec fn Network.held(self) -> Store { @access_point.held() }
 
@@ -98,6 +101,7 @@ pub fn Network.radio_time(self, id: TabletId) -> Duration fails NotJoined {
 pub fn Network.hold(edit self, id: TabletId, kind: Kind, payload: [u8]) -> Header?
     fails NotJoined | Refusal {
   claim if fails { identical(self, old self) } else { @access_point.is_holding(id, kind) }
+  claim if succeeds { keeps_all_but((old self).held(), @held(), result?.serial) }
   claim if kind is :background { keeps_calls((old self).held(), @held()) }
   claim keeps_calls((old self).held(), @held()) or (old self).held().is_full_of_calls()
 
@@ -106,6 +110,8 @@ pub fn Network.hold(edit self, id: TabletId, kind: Kind, payload: [u8]) -> Heade
 
 // See `AccessPoint.drop_stale`.
 pub fn Network.drop_stale(edit self, kind: Kind, cutoff: Uptime) -> Header? {
+  claim keeps_all_but((old self).held(), @held(), result?.serial)
+  claim if result is some(dropped) { dropped.kind == kind }
   claim if kind is :background { keeps_calls((old self).held(), @held()) }
 
   @access_point.drop_stale(kind, cutoff)

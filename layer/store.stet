@@ -78,6 +78,9 @@ pub fn Store.has_several(self, tablet: TabletId, kind: Kind) -> Bool {
 pub fn Store.first(self, tablet: TabletId, kind: Kind) -> Packet? {
   claim (result is not none) == @holds(tablet, kind)
   claim if result is some(found) { found.header.tablet == tablet and found.header.kind == kind }
+  claim if result is some(found) {
+    @holds_packet(tablet, kind, found.header.serial, found.payload)
+  }
 
   slot = try @by_tablet.first(tablet_queue(tablet, kind))
   start = slot * @max_packet_size
@@ -88,6 +91,12 @@ pub fn Store.first(self, tablet: TabletId, kind: Kind) -> Packet? {
 pub fn Store.add(edit self, packet: Packet, now: Uptime) -> Header? fails Refusal {
   claim if fails { identical(self, old self) }
   claim if succeeds { @holds(packet.header.tablet, packet.header.kind) }
+  claim if succeeds {
+    @holds_packet(packet.header.tablet, packet.header.kind, packet.header.serial, packet.payload)
+  }
+
+  claim if succeeds { keeps_all_but(old self, self, result?.serial) }
+  claim if succeeds { adds_only(old self, self, packet.header) }
   claim if succeeds {
     differs_only_for(old self, self, packet.header.tablet, result?.tablet)
   }
@@ -136,6 +145,8 @@ fn Store.slot_to_displace(self, tablet: TabletId, kind: Kind) -> Size? {
 
 // Removes the packet that `first` returns.
 pub fn Store.remove_first(edit self, tablet: TabletId, kind: Kind) -> Header? {
+  claim keeps_all_but(old self, self, (old self).first(tablet, kind)?.header.serial)
+  claim adds_nothing(old self, self)
   claim differs_only_for(old self, self, tablet, none)
   claim if kind is :background { keeps_calls(old self, self) }
 
@@ -144,11 +155,15 @@ pub fn Store.remove_first(edit self, tablet: TabletId, kind: Kind) -> Header? {
 
 // Removes all of a tablet's packets, and returns how many there were.
 pub fn Store.remove_all(edit self, tablet: TabletId) -> Int {
+  claim keeps_other_tablets(old self, self, tablet)
+  claim adds_nothing(old self, self)
   claim differs_only_for(old self, self, tablet, none)
   claim not @holds(tablet, :call) and not @holds(tablet, :background)
 
   var count = 0
   while @has(tablet, :call) or @has(tablet, :background) {
+    invariant keeps_other_tablets(old self, self, tablet)
+
     _ = @remove_first(tablet, if @has(tablet, :call) { :call } else { :background })
     count += 1
   }
@@ -158,6 +173,9 @@ pub fn Store.remove_all(edit self, tablet: TabletId) -> Int {
 
 // Removes the oldest packet of this kind, if it arrived before the cutoff.
 pub fn Store.remove_stale(edit self, kind: Kind, cutoff: Uptime) -> Header? {
+  claim keeps_all_but(old self, self, result?.serial)
+  claim adds_nothing(old self, self)
+  claim if result is some(dropped) { dropped.kind == kind }
   claim differs_only_for(old self, self, result?.tablet, none)
   claim if kind is :background { keeps_calls(old self, self) }
 
@@ -193,6 +211,14 @@ pub spec fn Store.holds(self, tablet: Int, kind: Kind) -> Bool {
   }
 }
 
+pub spec fn Store.holds_packet(self, tablet: Int, kind: Kind, serial: u64, payload: [u8]) -> Bool {
+  any slot in 0..@slot_count() {
+    @header_in(slot) is some(header)
+      and (header.tablet, header.kind, header.serial) == (tablet, kind, serial)
+      and every at: Int { @byte_in(slot, at) == payload.get(at) }
+  }
+}
+
 pub spec fn Store.is_full_of_calls(self) -> Bool {
   every slot in 0..@slot_count() { @header_in(slot)?.kind == :call }
 }
@@ -206,6 +232,38 @@ pub spec fn keeps_slot(before: Store, after: Store, slot: Int) -> Bool {
 pub spec fn keeps_calls(before: Store, after: Store) -> Bool {
   every slot in 0..before.slot_count() {
     if before.header_in(slot)?.kind == :call { keeps_slot(before, after, slot) }
+  }
+}
+
+// Every packet is still in its slot, byte for byte, unless it has this serial.
+pub spec fn keeps_all_but(before: Store, after: Store, serial: u64?) -> Bool {
+  every slot in 0..before.slot_count() {
+    if before.header_in(slot) is some(header) and header.serial != serial {
+      keeps_slot(before, after, slot)
+    }
+  }
+}
+
+pub spec fn keeps_other_tablets(before: Store, after: Store, tablet: TabletId) -> Bool {
+  every slot in 0..before.slot_count() {
+    if before.header_in(slot) is some(header) and header.tablet != tablet {
+      keeps_slot(before, after, slot)
+    }
+  }
+}
+
+pub spec fn adds_nothing(before: Store, after: Store) -> Bool {
+  every slot in 0..before.slot_count() {
+    after.header_in(slot) is none or after.header_in(slot) == before.header_in(slot)
+  }
+}
+
+// One slot now has this header, and the others have the headers that they had.
+pub spec fn adds_only(before: Store, after: Store, header: Header) -> Bool {
+  any slot in 0..before.slot_count() {
+    every other in 0..before.slot_count() {
+      after.header_in(other) == if other == slot { some(header) } else { before.header_in(other) }
+    }
   }
 }
 
