@@ -57,6 +57,18 @@ pub type Tablet {
 }
   claim @membership.beacon_interval + @settings.margin * 2 <= @settings.ring_limit
   claim (@deadline is none) == (@phase is :waking | :leaving)
+  claim @beacon_window == @membership.beacon_interval + @settings.margin * 2
+  claim every pub method {
+    @membership == old @membership and @settings == old @settings
+  }
+  // Only a beacon, or the end of the wait for one, lets a tablet that's listening doze.
+  claim every pub method except [tick, hear_beacon] {
+    @is_radio_on() or old @phase is not :listening
+  }
+  // A tablet that may have said that it's awake never dozes without sending another notice.
+  claim every pub method except [notice_sent] {
+    @is_radio_on() or old @phase is :dozing | :listening
+  }
 
 // The tablet starts by listening for a beacon.
 pub fn Tablet.new(
@@ -66,6 +78,9 @@ pub fn Tablet.new(
 ) -> Tablet fails RingLimitTooShort {
   claim fails == (settings.ring_limit < membership.beacon_interval + settings.margin * 2)
   claim if succeeds { result.is_radio_on() and result.settings == settings }
+  claim if succeeds {
+    result.phase is :listening and result.waits_for_a_beacon(now)
+  }
 
   beacon_window = membership.beacon_interval + settings.margin * 2
   if settings.ring_limit < beacon_window { fail RingLimitTooShort { shortest: beacon_window } }
@@ -86,10 +101,22 @@ pub spec fn keeps_ring_limit(before: Tablet, after: Tablet, now: Uptime) -> Bool
   after.deadline is some(end) and end - now <= before.settings.ring_limit
 }
 
+// The radio is to stay on for a whole beacon interval from now, and a margin on each side of it.
+pub spec fn Tablet.waits_for_a_beacon(self, now: Uptime) -> Bool {
+  @is_radio_on() and @deadline == now + (@membership.beacon_interval + @settings.margin * 2)
+}
+
 // Ends the current wait, if its deadline has come.
 pub fn Tablet.tick(edit self, now: Uptime) {
   claim keeps_ring_limit(old self, self, now)
   claim if old @phase is :dozing and old @deadline is some(end) and now >= end { @is_radio_on() }
+
+  // A tablet that wakes listens for long enough to hear a beacon, and no wait ends early.
+  claim if old @phase is :dozing and @is_radio_on() {
+    @phase is :listening and @waits_for_a_beacon(now)
+  }
+
+  claim (old @deadline is some(end) and now >= end) or identical(self, old self)
 
   deadline = @deadline else return
   if now < deadline { return }
@@ -120,6 +147,11 @@ pub fn Tablet.hear_beacon(edit self, heard: Beacon, now: Uptime) {
 
 pub fn Tablet.hear_frame(edit self, frame: Frame, now: Uptime) -> Reception {
   claim keeps_ring_limit(old self, self, now)
+  claim if frame.header.tablet == @membership.tablet {
+    @is_radio_on() and (not frame.has_more or @waits_for_a_beacon(now))
+  } else {
+    identical(self, old self)
+  }
 
   header = frame.header
   if header.tablet != @membership.tablet { return :for_another }
@@ -152,6 +184,15 @@ pub fn Tablet.next_notice(self) -> Power? {
 // Records how the sending of a notice ended. It's ignored if the tablet has since changed its mind.
 pub fn Tablet.notice_sent(edit self, notice: Power, was_acknowledged: Bool, now: Uptime) {
   claim keeps_ring_limit(old self, self, now)
+  claim if (old self).next_notice() != notice {
+    identical(self, old self)
+  } else if not was_acknowledged {
+    @next_notice() == notice or old @failed_notices + 1 >= @settings.max_tries
+  } else if notice is :awake {
+    @phase is :fetching and @waits_for_a_beacon(now)
+  } else {
+    @phase is :dozing
+  }
 
   if @next_notice() != notice { return }
   if not was_acknowledged and @failed_notices + 1 < @settings.max_tries {
