@@ -61,6 +61,7 @@ pub type Tablet {
   claim every pub method {
     @membership == old @membership and @settings == old @settings
   }
+  claim every pub method except [hear_beacon] { @beacon_time == old @beacon_time }
   // Only a beacon, or the end of the wait for one, lets a tablet that's listening doze.
   claim every pub method except [tick, hear_beacon] {
     @is_radio_on() or old @phase is not :listening
@@ -106,9 +107,25 @@ pub spec fn Tablet.waits_for_a_beacon(self, now: Uptime) -> Bool {
   @is_radio_on() and @deadline == now + (@membership.beacon_interval + @settings.margin * 2)
 }
 
+// Any doze that a step starts is timed to end one margin before a beacon.
+pub spec fn aims_at_a_beacon(before: Tablet, after: Tablet, now: Uptime) -> Bool {
+  if after.is_radio_on() or not before.is_radio_on() { return true }
+  if is_huge(now) or is_huge(after.beacon_time) or is_huge(after.settings.ring_limit) {
+    return true
+  }
+
+  end = after.deadline else return false
+  since_beacon = end.micros() + after.settings.margin.micros() - after.beacon_time.micros()
+  end > now and since_beacon.floor_mod(after.membership.beacon_interval.micros()) == 0
+}
+
+// This is over 4,000 years. Sums of such times may be clamped.
+spec fn is_huge(time: Duration) -> Bool { time.micros().abs() > 1 << 57 }
+
 // Ends the current wait, if its deadline has come.
 pub fn Tablet.tick(edit self, now: Uptime) {
   claim keeps_ring_limit(old self, self, now)
+  claim aims_at_a_beacon(old self, self, now)
   claim if old @phase is :dozing and old @deadline is some(end) and now >= end { @is_radio_on() }
 
   // A tablet that wakes listens for long enough to hear a beacon, and no wait ends early.
@@ -130,7 +147,11 @@ pub fn Tablet.tick(edit self, now: Uptime) {
 
 pub fn Tablet.hear_beacon(edit self, heard: Beacon, now: Uptime) {
   claim keeps_ring_limit(old self, self, now)
+  claim aims_at_a_beacon(old self, self, now)
   claim if heard.flags(@membership.tablet) { @is_radio_on() and @next_notice() == :awake }
+
+  // Each beacon sets the schedule anew, so that drift doesn't add up.
+  claim @beacon_time == now + heard.until_next
 
   @beacon_time = now + heard.until_next
   if heard.flags(@membership.tablet) {
@@ -184,6 +205,7 @@ pub fn Tablet.next_notice(self) -> Power? {
 // Records how the sending of a notice ended. It's ignored if the tablet has since changed its mind.
 pub fn Tablet.notice_sent(edit self, notice: Power, was_acknowledged: Bool, now: Uptime) {
   claim keeps_ring_limit(old self, self, now)
+  claim aims_at_a_beacon(old self, self, now)
   claim if (old self).next_notice() != notice {
     identical(self, old self)
   } else if not was_acknowledged {
