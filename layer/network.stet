@@ -104,6 +104,10 @@ pub fn Network.hold(edit self, id: TabletId, kind: Kind, payload: [u8]) -> Heade
   claim if succeeds { keeps_all_but((old self).held(), @held(), result?.serial) }
   claim if kind is :background { keeps_calls((old self).held(), @held()) }
   claim keeps_calls((old self).held(), @held()) or (old self).held().is_full_of_calls()
+  claim if @access_point.power(id) is not none
+      and payload.size <= @access_point.settings.max_packet_size {
+    succeeds or @held().is_full_of_calls()
+  }
 
   @access_point.hold(id, kind, payload, @now)
 }
@@ -120,6 +124,18 @@ pub fn Network.drop_stale(edit self, kind: Kind, cutoff: Uptime) -> Header? {
 // Runs everything that happens before `end`, and calls `deliver` when a tablet gets a new packet.
 pub fn Network.run_until(edit self, end: Uptime, deliver: fn(Frame, Uptime)) {
   require end >= @now
+
+  // A radio that's off hears nothing, and a packet only leaves the store once it has been heard.
+  claim before Tablet.hear_frame(listener, _, _) { listener.is_radio_on() } except [deliver]
+  claim before AccessPoint.frame_sent(_, header, was_acknowledged) {
+    if was_acknowledged {
+      last Tablet.hear_frame(_, frame, _) returned _ and frame.header == header
+    }
+  } except [deliver]
+
+  claim AccessPoint.hold never called except [deliver]
+  claim AccessPoint.drop_stale never called except [deliver]
+  claim AccessPoint.leave never called except [deliver]
 
   loop {
     has_traffic = @with_notice.first() is not none or @access_point.next_frame() is not none

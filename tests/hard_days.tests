@@ -87,6 +87,35 @@ test "every packet arrives once, intact and in order, or is reported as dropped"
   expect ledger.owed.is_empty() and ledger.delivered > 1000
   expect stale_kind is none or stale_count > 0
   expect loss > 0.0 or network.counts.frames_to_dozing == 0
+  expect loss > 0.0 or network.counts.frames == ledger.delivered
+}
+
+// Everything here happens at a multiple of the airtime, so each step has one transmission at most,
+// and a radio that's on for a frame is on for its whole step.
+test "a frame finds a radio off only after a loss, and every such frame is counted" {
+  loss = each(0.0, 0.6, 0.8)
+  var network = with_tablets(3, slot_count: 24), rng = random.new(7), unheard = 0
+  for tablet in 0..3 { network.set_loss(tablet, loss) }
+  for _ in 0..100s / 250us {
+    if rng.chance(0.001) { _ = network.hold(rng.below(3), :background, "news") }
+    target = network.access_point.next_frame()?.header.tablet else 0
+    belief = network.access_point.power(target)
+    (frames, radio_time) = (network.counts.frames, network.radio_time(target))
+    var delivered = 0
+    network.run_until(network.now + 250us, (_, _) => { delivered += 1 })
+
+    if network.counts.frames > frames {
+      expect network.counts.frames == frames + 1 and belief == :awake
+      if network.radio_time(target) == radio_time {
+        expect delivered == 0
+        unheard += 1
+      }
+    }
+
+    expect network.counts.frames_to_dozing == unheard
+  }
+
+  expect network.counts.frames > 300 and (unheard > 0) == (loss > 0.0)
 }
 
 test "a call rings in time through a flood that's more than the channel can carry" {

@@ -12,7 +12,28 @@ test "a call rings within the limit, whenever it comes" {
     expect rings == 1
   }
 
-  expect network.counts.frames_to_dozing == 0
+  expect network.counts.frames_to_dozing == 0 and network.counts.frames == 1000
+}
+
+test "a tablet whose doze notices were lost is tried seven times, and then left to wake" {
+  var network = Network.new(), rings = List<Duration>()
+  tablet = network.add_tablet()
+  _ = network.hold(tablet, :background, "news")
+
+  // This leaves time for the beacon, the wake notice and the frame.
+  network.run_until(750us, (_, _) => {})
+  network.set_loss(tablet, 1.0)
+  network.run_until(10ms, (_, _) => {})
+  expect network.access_point.power(tablet) == :awake and network.counts.frames == 1
+
+  network.set_loss(tablet, 0.0)
+  _ = network.hold(tablet, :call, "ring")
+  network.run_until(1s, (_, now) => rings.push(now))
+  expect network.access_point.power(tablet) == :asleep and rings.is_empty()
+  expect network.counts.frames == 1 + 7 and network.counts.frames_to_dozing == 7
+
+  network.run_until(2s, (_, now) => rings.push(now))
+  expect rings == [1000.5ms] and network.counts.frames_to_dozing == 7
 }
 
 test "an idle tablet's radio is on for one margin in every nine beacons" {
