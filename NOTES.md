@@ -2,6 +2,7 @@
 
 ## Open questions
 - SPEC.md gives no ringing delay limit. Each tablet is given its own, and the default is 1 second.
+- SPEC.md limits the doze, and not the time until the ring. Should a margin that's too short to fetch a call within the limit be refused? It's accepted, since a tablet knows neither the airtime nor how many share the channel. README.md says what's enough.
 - SPEC.md doesn't say what a store that's full of calls should do with another. So that one unreachable tablet can't stop the others from ringing, a tablet's first call packet then replaces the newest call packet of the tablet that has the most, if that has more than one. Any other call packet is refused.
 - SPEC.md names no radio standard. The layer follows the outline of Wi-Fi's power saving, but its beacons aren't Wi-Fi's. It only carries packets toward the tablets.
 

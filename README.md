@@ -71,9 +71,18 @@ Each tablet spent 30 of the day's 1440 minutes on calls.
 - **Beacons** go out every 100 ms by default. One takes 6 bytes, plus the slice of the bitmap from its first flagged tablet to its last (layer/beacon.stet).
 - **The store** has 1,024 slots of 1,500 bytes by default. When it's full, a new packet displaces the oldest background packet. If it holds only calls, a tablet with no call waiting can take a slot from the tablet that has the most, which always keeps its first. Anything else is refused.
 - **A packet is kept** until it's acknowledged or displaced, or you remove it with `drop_stale` or `leave`. Call `drop_stale` now and then, so that a tablet that has been away doesn't get old calls.
-- **A tablet dozes** until just before the last beacon that's within its `ring_limit`. The limit bounds the doze, so a lost beacon or a crowded channel can still make a call ring later than that.
+- **A tablet dozes** until just before the last beacon that's within its `ring_limit`. The limit bounds the doze, and the next section says when it bounds the ring too.
 - **After a packet,** it stays awake for the time that would have cost the least over its last 16 gaps, counting each doze as `wake_cost`. So it stays up through a conversation, and dozes at once if traffic is sparse.
 - **If it misses a beacon,** it listens for one more and then dozes again. Out of range, its radio is on about a tenth of the time by default, against 0.2% when it's idle and in range.
+
+## When a call rings within the limit
+`margin` has to cover the time that it takes to fetch a call. In a `Network` that loses nothing, a call rings within `ring_limit` if no other call packet is held meanwhile, and `margin` and the beacon interval are each at least:
+- 3 times `airtime`, with one tablet. The default margin of 2 ms covers an airtime of up to 666 µs.
+- 2n + 3 times `airtime`, with n tablets, whatever their background traffic. The defaults cover two tablets, and five call for 3.25 ms.
+
+Less than that is accepted, but a call can then be late. With one tablet, a `margin` of 0s and a limit of 1 s, it can take 1000.499 ms. A lost beacon or other calls can make it late too.
+
+On your own channel, `margin` also has to cover what the tablet's clock drifts between two beacons that it hears. With the defaults, that allows 0.2%. A slower clock can miss a beacon, and ring one interval later.
 
 ## What's proved
 These hold for all inputs, though they don't rule out a panic:
@@ -88,7 +97,7 @@ It's also proved that no bytes can make reading a beacon panic.
 ## What's only tested
 - Payloads arrive intact, once and in order, or are reported as dropped. This is simulated with up to 60% loss.
 - Which packet is displaced, and whose turn is next. These are compared with a plain version.
-- A call rings within the limit on a channel that loses nothing, even through a flood for four other tablets.
+- A call rings within the limit on the terms above. That's tried at the least margin, with up to five tablets, and on both sides of the edge for a lone tablet's airtime and for a slow clock.
 - A tablet learns the cheapest wait and saves power, and the simulation itself is right.
 
 Indexes and sums that aren't proved safe are checked at run time.

@@ -17,6 +17,7 @@ pub data TabletSettings {
   // How long it's worth staying awake to save a doze, and the delay and wake-up that come with it.
   wake_cost: Span = 200ms,
   // The time that's allowed before a beacon for clock drift, and after it for fetching a call.
+  // A lone tablet needs three transmissions' worth to ring within its limit. See README.md.
   margin: Span = 2ms,
   // How many times a notice is sent without an answer.
   max_tries: Tries = 7,
