@@ -149,6 +149,9 @@ pub fn AccessPoint.hold(
     succeeds or @store.is_full_of_calls()
   }
 
+  // No new packet, even a call, takes away a tablet's only call.
+  claim every id in 0..max_tablets { @store.holds(id, :call) or not (old @store).holds(id, :call) }
+
   edit member = @members[tablet] else fail NotJoined { tablet }
   header = Header { tablet, kind, serial: @next_serial, gap: now - member.last_arrival }
   displaced = @store.add(Packet { header, payload }, now)
@@ -239,6 +242,11 @@ pub fn AccessPoint.frame_sent(edit self, header: Header, was_acknowledged: Bool)
   claim never allocates
   claim keeps_all_but(old @store, @store, if was_acknowledged { header.serial } else { none })
   claim if header.kind is :background or not was_acknowledged { keeps_calls(old @store, @store) }
+
+  // An acknowledged packet is gone, so it's never sent again.
+  claim if was_acknowledged and (old self).next_frame()?.header == header {
+    every slot in 0..@store.slot_count() { @store.header_in(slot)?.serial != header.serial }
+  }
 
   Header { tablet, kind, serial, .. } = header
   edit member = @members[tablet] else return

@@ -103,6 +103,10 @@ pub fn Store.add(edit self, packet: Packet, now: Uptime) -> Header? fails Refusa
 
   claim if packet.header.kind is :background { keeps_calls(old self, self) }
   claim keeps_calls(old self, self) or (old self).is_full_of_calls()
+  claim every tablet in 0..max_tablets {
+    @holds(tablet, :call) or not (old self).holds(tablet, :call)
+  }
+
   claim if packet.payload.size <= @max_packet_size and not (old self).is_full_of_calls() {
     succeeds
   }
@@ -146,6 +150,10 @@ fn Store.slot_to_displace(self, tablet: TabletId, kind: Kind) -> Size? {
 // Removes the packet that `first` returns.
 pub fn Store.remove_first(edit self, tablet: TabletId, kind: Kind) -> Header? {
   claim keeps_all_but(old self, self, (old self).first(tablet, kind)?.header.serial)
+  claim if (old self).first(tablet, kind) is some(found) {
+    frees(old self, self, found.header.serial)
+  }
+
   claim adds_nothing(old self, self)
   claim differs_only_for(old self, self, tablet, none)
   claim if kind is :background { keeps_calls(old self, self) }
@@ -249,6 +257,12 @@ pub spec fn keeps_other_tablets(before: Store, after: Store, tablet: TabletId) -
     if before.header_in(slot) is some(header) and header.tablet != tablet {
       keeps_slot(before, after, slot)
     }
+  }
+}
+
+pub spec fn frees(before: Store, after: Store, serial: u64) -> Bool {
+  any slot in 0..before.slot_count() {
+    before.header_in(slot)?.serial == serial and after.header_in(slot) is none
   }
 }
 
