@@ -42,6 +42,12 @@ test "a flagged tablet fetches all that's waiting, and gives notice before it do
   expect not tablet.is_radio_on()
 }
 
+test "a tablet stops waiting for a packet that's no longer flagged" {
+  var tablet = fetching()
+  tablet.hear(is_flagged: false, now: 100ms)
+  expect tablet.next_notice() == :asleep
+}
+
 test "a tablet stays awake for a stream, even through a beacon that doesn't flag it" {
   var tablet = fetching()
   for serial in 0..3 { _ = tablet.get(u64(serial)) }

@@ -1,4 +1,4 @@
-import dozemail { Kind, Network, NotJoined, RingLimitTooShort, TabletSettings }
+import dozemail { Kind, Network, NetworkSettings, NotJoined, RingLimitTooShort, TabletSettings }
 
 test "a call rings within the limit, whenever it comes" {
   ring_limit = each(104ms, 250ms, 1s, 1002ms)
@@ -69,4 +69,28 @@ test "only packets of the given kind, from before the cutoff, are dropped as sta
 
   network.run_until(1s, (frame, _) => heard.push(frame.payload.utf8_lossy()))
   expect heard.sorted() == ["fresh", "other"]
+}
+
+test "a tablet that's added later listens for the next beacon" {
+  var network = Network.new(), rings = List<Duration>()
+  network.run_until(60.03s, (_, _) => {})
+  tablet = network.add_tablet()
+  _ = network.hold(tablet, :call, "ring")
+  network.run_until(61s, (_, now) => rings.push(now))
+  expect rings == [60.1005s]
+
+  // It waited for that beacon, fetched the call, and has woken for another.
+  expect network.radio_time(tablet) == 70ms + 750us + 2ms
+}
+
+fn radio_time_under_loss(seed: Int) -> Duration {
+  var network = Network.new(NetworkSettings { seed })
+  network.set_loss(network.add_tablet(), 0.5)
+  network.run_until(100s, (_, _) => {})
+  network.radio_time(0)
+}
+
+test "the seed decides what's lost" {
+  first = radio_time_under_loss(1)
+  expect radio_time_under_loss(1) == first and radio_time_under_loss(2) != first
 }
