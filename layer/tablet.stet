@@ -69,7 +69,7 @@ pub type Tablet {
   }
   // A tablet that may have said that it's awake never dozes without sending another notice.
   claim every pub method except [notice_sent] {
-    @is_radio_on() or old @phase is :dozing | :listening
+    @phase is not :dozing | :listening or old @phase is :dozing | :listening
   }
 
 // The tablet starts by listening for a beacon.
