@@ -85,20 +85,32 @@ Less than that is accepted, but a call can then be late. With one tablet, a `mar
 On your own channel, `margin` also has to cover what the tablet's clock drifts between two beacons that it hears. With the defaults, that allows 0.2%. A slower clock can miss a beacon, and ring one interval later.
 
 ## What's proved
-These hold for all inputs, though they don't rule out a panic:
+These hold for all inputs, though they don't rule out a panic. Only reading a beacon is proved never to panic, whatever its bytes.
+
+Of the access point:
 - A beacon, as a tablet reads it, flags that tablet exactly when the store holds a packet for it. Its slice never begins or ends with an empty byte.
-- The access point offers a frame only for a tablet that it believes is awake. It believes that only after the tablet's own notice, and stops at its doze notice. If such a tablet has a packet waiting, a frame is offered, and calls go first.
-- A doze's deadline is at most `ring_limit` after its start, and is never put off. A `tick` at that deadline turns the radio on. Calling it on time is up to you.
-- Holding, sending or dropping background traffic never removes a waiting call. A packet that fits a slot, for a tablet that has joined, is refused only if every slot holds a call.
+- It offers a frame only for a tablet that it believes is awake. It believes that only after the tablet's own notice, and stops at its doze notice. If such a tablet has a packet waiting, a frame is offered, and calls go first.
+- Holding, sending or dropping background traffic never removes a waiting call, or changes its bytes. A call displaces another only if every slot holds a call, and never takes a tablet's only one. A packet that fits a slot, for a tablet that has joined, is refused only if every slot holds a call.
+- An accepted packet is kept, byte for byte, until it's acknowledged, `hold` or `drop_stale` reports it as dropped, or its tablet leaves. A frame carries those same bytes, and acknowledging the frame that's on offer removes its packet. A tablet that joins inherits no packets.
 - Joining, leaving, holding, dropping, sending and writing beacons allocate no memory.
 
-It's also proved that no bytes can make reading a beacon panic.
+Of a tablet:
+- A doze's deadline is at most `ring_limit` after its start, and is never put off. A `tick` at that deadline turns the radio on. Calling it on time is up to you.
+- When it wakes, its radio stays on for a beacon interval and two margins, unless it hears a beacon or a frame of its own first.
+- Each doze is timed to end one `margin` before a beacon, by the schedule in the last one that it heard. This leaves out clock readings and limits of more than 4,000 years.
+- Once a beacon has flagged it, it dozes only after a doze notice is acknowledged, or it has given up on a notice.
+
+Of a `Network`:
+- `hold` and `drop_stale` remove no packet but the one that they report, and no call when they're asked for background traffic. `add_tablet` and `set_loss` remove none.
+- `run_until` hands no frame to a radio that's off, and removes a packet only after handing its frame to a tablet. That the right tablet gets it, and that it reaches your `deliver`, is only tested.
 
 ## What's only tested
-- Payloads arrive intact, once and in order, or are reported as dropped. This is simulated with up to 60% loss.
-- Which packet is displaced, and whose turn is next. These are compared with a plain version.
+- From end to end, payloads arrive intact, once and in order, or are reported as dropped. This is simulated with up to 60% loss, and while stale packets are dropped.
+- Which packet of a kind is displaced or stale, and whose turn is next. These are compared with a plain version.
+- A frame finds a radio off only on a channel that loses things. `frames_to_dozing` is compared with the time that each radio was on.
 - A call rings within the limit on the terms above. That's tried at the least margin, with up to five tablets, and on both sides of the edge for a lone tablet's airtime and for a slow clock.
-- A tablet learns the cheapest wait and saves power, and the simulation itself is right.
+- A tablet whose clock drifts keeps hearing its beacons. A `Network` has one clock, so that's tried on a simpler link.
+- Each side gives up after `max_tries`, a tablet learns the cheapest wait and saves power, and the rest of the simulation is right.
 
 Indexes and sums that aren't proved safe are checked at run time.
 
