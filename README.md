@@ -102,7 +102,7 @@ Of a tablet:
 
 Of a `Network`:
 - `hold` and `drop_stale` remove no packet but the one that they report, and no call when they're asked for background traffic. `add_tablet` and `set_loss` remove none.
-- `run_until` hands no frame to a radio that's off, and removes a packet only after handing its frame to a tablet. That the right tablet gets it, and that it reaches your `deliver`, is only tested.
+- `run_until` hands no frame to a radio that's off, and acknowledges a frame only after handing it to a tablet. It never calls `hold`, `drop_stale` or `leave`. That the right tablet gets the frame, and that it reaches your `deliver`, is only tested.
 
 ## What's only tested
 - From end to end, payloads arrive intact, once and in order, or are reported as dropped. This is simulated with up to 60% loss, and while stale packets are dropped.
