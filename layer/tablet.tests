@@ -97,6 +97,18 @@ test "a flagged tablet that isn't heard dozes only until the next beacon" {
   expect tablet.phase == :dozing and tablet.deadline == 98ms
 }
 
+test "a tablet that isn't heard gives up, even if beacons come between its tries" {
+  var tablet = Tablet.new(membership, 0s)
+  for attempt in 0..7 {
+    now = attempt * 20ms
+    if now % 100ms == 0s { tablet.hear(is_flagged: true, now: now) }
+    expect tablet.next_notice() == :awake
+    tablet.notice_sent(:awake, false, now)
+  }
+
+  expect tablet.phase == :dozing and tablet.deadline == 198ms
+}
+
 test "a ring limit that the beacons can't meet is refused" {
   expect Tablet.new(membership, 0s, TabletSettings { ring_limit: 103ms }) fails RingLimitTooShort {
     ..,
