@@ -71,6 +71,11 @@ pub type Tablet {
   claim every pub method except [notice_sent] {
     @phase is not :dozing | :listening or old @phase is :dozing | :listening
   }
+  // A tablet that goes unanswered runs out of tries, whatever happens between them.
+  claim 1 <= @tries_left() <= @settings.max_tries
+  claim every pub method except [notice_sent] {
+    @next_notice() is none or @tries_left() == (old self).tries_left()
+  }
 
 // The tablet starts by listening for a beacon.
 pub fn Tablet.new(
@@ -118,6 +123,11 @@ pub spec fn aims_at_a_beacon(before: Tablet, after: Tablet, now: Uptime) -> Bool
   end = after.deadline else return false
   since_beacon = end.micros() + after.settings.margin.micros() - after.beacon_time.micros()
   end > now and since_beacon.floor_mod(after.membership.beacon_interval.micros()) == 0
+}
+
+// The tablet dozes once this many more notices in a row have gone unanswered.
+pub spec fn Tablet.tries_left(self) -> Int {
+  @settings.max_tries - if @phase is :waking | :leaving { @failed_notices } else { 0 }
 }
 
 // This is over 4,000 years. Sums of such times may be clamped.
@@ -209,9 +219,9 @@ pub fn Tablet.notice_sent(edit self, notice: Power, was_acknowledged: Bool, now:
   claim aims_at_a_beacon(old self, self, now)
   claim if (old self).next_notice() != notice {
     identical(self, old self)
-  } else if not was_acknowledged {
-    @next_notice() == notice or old @failed_notices + 1 >= @settings.max_tries
-  } else if notice is :awake {
+  } else if not was_acknowledged and (old self).tries_left() > 1 {
+    @next_notice() == notice and @tries_left() == (old self).tries_left() - 1
+  } else if was_acknowledged and notice is :awake {
     @phase is :fetching and @waits_for_a_beacon(now)
   } else {
     @phase is :dozing
