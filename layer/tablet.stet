@@ -19,7 +19,7 @@ pub data TabletSettings {
   // The time that's allowed before a beacon for clock drift, and after it for fetching a call.
   // A lone tablet needs three transmissions' worth to ring within its limit. See README.md.
   margin: Span = 2ms,
-  // How many times a notice is sent without an answer.
+  // How many notices in a row, of either kind, are sent without an answer.
   max_tries: Tries = 7,
 }
 
@@ -250,9 +250,10 @@ fn Tablet.wait(edit self, phase: Phase, until: Uptime) {
 }
 
 fn Tablet.announce(edit self, power: Power) {
+  // A beacon that repeats or changes the notice isn't an answer, so the count carries on.
+  if @next_notice() is none { @failed_notices = 0 }
   @phase = if power is :awake { :waking } else { :leaving }
   @deadline = none
-  @failed_notices = 0
 }
 
 // This leaves room within the ring limit for the margins on both sides of a beacon.
