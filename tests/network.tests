@@ -51,6 +51,18 @@ test "a tablet that's refused takes no id" {
   expect network.add_tablet() == 0
 }
 
+test "a margin that's too long for any ring limit is refused" {
+  longest = Duration.from_ms(Int.max_value())
+  fits = (longest - 100ms) / 2
+  var network = Network.new()
+  settings = TabletSettings { ring_limit: longest, margin: each(longest, longest / 2, fits + 1us) }
+  expect network.add_tablet(settings) fails RingLimitTooShort { .. }
+
+  tablet = network.add_tablet(TabletSettings { ..settings, margin: fits })
+  network.run_until(10s, (_, _) => {})
+  expect network.radio_time(tablet) <= 10s
+}
+
 test "only packets of the given kind, from before the cutoff, are dropped as stale" {
   (kind, other) = each((Kind.background, Kind.call), (Kind.call, Kind.background))
   var network = Network.new(), heard = List<Text>()
