@@ -17,6 +17,8 @@ pub fn RecentGaps.record(edit self, gap: Duration) {
 // Returns the time to stay awake after a packet that would have cost the least over the recent
 // gaps. The candidates are no time at all and twice each gap, which leaves room for jitter.
 pub fn RecentGaps.best_linger(self, wake_cost: Duration) -> Duration {
+  claim result >= 0s
+
   var best = 0s, lowest_cost = @cost(0s, wake_cost)
   for gap in @gaps {
     // Waiting out a gap costs at least the gap, so most long ones needn't be priced.

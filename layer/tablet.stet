@@ -56,7 +56,7 @@ pub type Tablet {
   last_serials: [u64?; 2] = [none; 2],
   gaps: RecentGaps = RecentGaps.new(),
 }
-  claim @membership.beacon_interval + @settings.margin * 2 <= @settings.ring_limit
+  claim has_room_to_doze(@membership, @settings)
   claim (@deadline is none) == (@phase is :waking | :leaving)
   claim @beacon_window == @membership.beacon_interval + @settings.margin * 2
   claim every pub method {
@@ -83,7 +83,7 @@ pub fn Tablet.new(
   now: Uptime,
   settings: TabletSettings = TabletSettings {},
 ) -> Tablet fails RingLimitTooShort {
-  claim fails == (settings.ring_limit < membership.beacon_interval + settings.margin * 2)
+  claim succeeds == has_room_to_doze(membership, settings)
   claim if succeeds { result.is_radio_on() and result.settings == settings }
   claim if succeeds {
     result.phase is :listening and result.waits_for_a_beacon(now)
@@ -99,6 +99,16 @@ pub fn Tablet.is_radio_on(self) -> Bool { @phase is not :dozing }
 
 // How long the tablet has learned to stay awake after its last packet.
 pub fn Tablet.linger(self) -> Duration { @gaps.best_linger(@settings.wake_cost) }
+
+// This counts in microseconds, which are exact in a claim, while a sum of times is clamped.
+pub spec fn has_room_to_doze(membership: Membership, settings: TabletSettings) -> Bool {
+  membership.beacon_interval.micros() + settings.margin.micros() * 2 <= settings.ring_limit.micros()
+}
+
+pub spec fn sets_no_past_deadline(before: Tablet, after: Tablet, now: Uptime) -> Bool {
+  end = after.deadline else return true
+  end >= now or before.deadline == end
+}
 
 // A step may start a doze that ends within the ring limit. It never lengthens one that has begun.
 pub spec fn keeps_ring_limit(before: Tablet, after: Tablet, now: Uptime) -> Bool {
@@ -136,6 +146,7 @@ spec fn is_huge(time: Duration) -> Bool { time.micros().abs() > 1 << 57 }
 // Ends the current wait, if its deadline has come.
 pub fn Tablet.tick(edit self, now: Uptime) {
   claim keeps_ring_limit(old self, self, now)
+  claim sets_no_past_deadline(old self, self, now)
   claim aims_at_a_beacon(old self, self, now)
   claim if old @phase is :dozing and old @deadline is some(end) and now >= end { @is_radio_on() }
 
@@ -158,6 +169,7 @@ pub fn Tablet.tick(edit self, now: Uptime) {
 
 pub fn Tablet.hear_beacon(edit self, heard: Beacon, now: Uptime) {
   claim keeps_ring_limit(old self, self, now)
+  claim sets_no_past_deadline(old self, self, now)
   claim aims_at_a_beacon(old self, self, now)
   claim if heard.flags(@membership.tablet) { @is_radio_on() and @next_notice() == :awake }
 
@@ -179,6 +191,7 @@ pub fn Tablet.hear_beacon(edit self, heard: Beacon, now: Uptime) {
 
 pub fn Tablet.hear_frame(edit self, frame: Frame, now: Uptime) -> Reception {
   claim keeps_ring_limit(old self, self, now)
+  claim sets_no_past_deadline(old self, self, now)
   claim if frame.header.tablet == @membership.tablet {
     @is_radio_on() and (not frame.has_more or @waits_for_a_beacon(now))
   } else {
@@ -216,6 +229,7 @@ pub fn Tablet.next_notice(self) -> Power? {
 // Records how the sending of a notice ended. It's ignored if the tablet has since changed its mind.
 pub fn Tablet.notice_sent(edit self, notice: Power, was_acknowledged: Bool, now: Uptime) {
   claim keeps_ring_limit(old self, self, now)
+  claim sets_no_past_deadline(old self, self, now)
   claim aims_at_a_beacon(old self, self, now)
   claim if (old self).next_notice() != notice {
     identical(self, old self)
