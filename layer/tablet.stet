@@ -90,7 +90,12 @@ pub fn Tablet.new(
   }
 
   beacon_window = membership.beacon_interval + settings.margin * 2
-  if settings.ring_limit < beacon_window { fail RingLimitTooShort { shortest: beacon_window } }
+
+  // The margins are subtracted one at a time, as their sum may be clamped.
+  if settings.ring_limit - settings.margin - settings.margin < membership.beacon_interval {
+    fail RingLimitTooShort { shortest: beacon_window }
+  }
+
   deadline = now + beacon_window
   Tablet { membership, settings, phase: :listening, deadline, beacon_window, beacon_time: now }
 }
