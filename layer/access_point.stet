@@ -151,6 +151,7 @@ pub fn AccessPoint.hold(
 
   // No new packet, even a call, takes away a tablet's only call.
   claim every id in 0..max_tablets { @store.holds(id, :call) or not (old @store).holds(id, :call) }
+  claim if (old @store).holds(tablet, :call) { keeps_calls(old @store, @store) }
 
   edit member = @members[tablet] else fail NotJoined { tablet }
   header = Header { tablet, kind, serial: @next_serial, gap: now - member.last_arrival }

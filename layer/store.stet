@@ -103,6 +103,7 @@ pub fn Store.add(edit self, packet: Packet, now: Uptime) -> Header? fails Refusa
 
   claim if packet.header.kind is :background { keeps_calls(old self, self) }
   claim keeps_calls(old self, self) or (old self).is_full_of_calls()
+  claim if (old self).holds(packet.header.tablet, :call) { keeps_calls(old self, self) }
   claim every tablet in 0..max_tablets {
     @holds(tablet, :call) or not (old self).holds(tablet, :call)
   }
@@ -136,7 +137,10 @@ fn Store.slot_to_displace(self, tablet: TabletId, kind: Kind) -> Size? {
     @header_in(slot) is some(header) and (kind is :call or header.kind is :background)
   }
 
-  claim if result is some(slot) { @header_in(slot)?.kind == :background or @is_full_of_calls() }
+  claim if result is some(slot) {
+    @header_in(slot)?.kind == :background or (@is_full_of_calls() and not @holds(tablet, :call))
+  }
+
   claim every slot in 0..@slots.size { @header_in(slot)?.kind != :background or result is not none }
 
   if @by_kind.first(kind_queue(:background)) is some(oldest) { return oldest }
