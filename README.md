@@ -91,7 +91,7 @@ Of the access point:
 - A beacon, as a tablet reads it, flags that tablet exactly when the store holds a packet for it. Its slice never begins or ends with an empty byte.
 - It offers a frame only for a tablet that it believes is awake. It believes that only after the tablet's own notice, and stops at its doze notice. If such a tablet has a packet waiting, a frame is offered, and calls go first.
 - Holding, sending or dropping background traffic never removes a waiting call, or changes its bytes. A call displaces another only if every slot holds a call, and never takes a tablet's only one. A packet that fits a slot, for a tablet that has joined, is refused only if every slot holds a call.
-- An accepted packet is kept, byte for byte, until it's acknowledged, `hold` or `drop_stale` reports it as dropped, or its tablet leaves. A frame carries those same bytes, and acknowledging the frame that's on offer removes its packet. A tablet that joins inherits no packets.
+- An accepted packet is kept, byte for byte, until it's acknowledged, `hold` or `drop_stale` reports it as dropped, or its tablet leaves. A frame carries those same bytes, and acknowledging the frame that's on offer removes its packet. A tablet that joins inherits no packets, and its id isn't given out again until `leave` is called for it.
 - Joining, leaving, holding, dropping, sending and writing beacons allocate no memory.
 
 Of a tablet:

@@ -69,6 +69,12 @@ pub type AccessPoint {
       @power(tablet) != :awake or (old self).power(tablet) == :awake
     }
   }
+  // An id stays in use until its tablet leaves.
+  claim every pub method except [leave] {
+    every tablet in 0..max_tablets {
+      @power(tablet) is not none or (old self).power(tablet) is none
+    }
+  }
 
 // Lets the claims of other modules speak of the store.
 internal spec fn AccessPoint.held(self) -> Store { @store }
@@ -102,6 +108,11 @@ pub fn AccessPoint.join(edit self, now: Uptime) -> Membership fails NoFreeId {
   claim never allocates
   claim if succeeds { not @has_packets_for(result.tablet) }
 
+  // No tablet is given an id that's in use.
+  claim if succeeds {
+    (old self).power(result.tablet) is none and @power(result.tablet) == :asleep
+  }
+
   tablet = @members.find_where(member => member is none) else fail NoFreeId {}
   @members[tablet] = Member { power: :asleep, last_arrival: now }
   Membership { tablet, beacon_interval: @settings.beacon_interval }
@@ -113,6 +124,9 @@ pub fn AccessPoint.leave(edit self, tablet: TabletId) -> Int fails NotJoined {
   claim never allocates
   claim if succeeds { not @has_packets_for(tablet) }
   claim keeps_other_tablets(old @store, @store, tablet)
+  claim every id in 0..max_tablets {
+    @power(id) == if id == tablet { none } else { (old self).power(id) }
+  }
 
   if @members[tablet] is none { fail NotJoined { tablet } }
   dropped = @store.remove_all(tablet)
