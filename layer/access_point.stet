@@ -88,6 +88,11 @@ pub spec fn AccessPoint.can_send(self, tablet: TabletId, kind: Kind) -> Bool {
   @members[tablet]?.power == :awake and @store.holds(tablet, kind)
 }
 
+// Whether this packet is at the front of its tablet's queue for its kind.
+pub spec fn AccessPoint.is_at_front(self, header: Header) -> Bool {
+  @store.first(header.tablet, header.kind)?.header == header
+}
+
 // Sets aside all the memory that the access point will use.
 pub fn AccessPoint.new(settings: AccessPointSettings = AccessPointSettings {}) -> AccessPoint {
   claim result.settings == settings
@@ -232,7 +237,7 @@ pub fn AccessPoint.next_frame(self) -> Frame? {
 
   // A frame carries a held packet, byte for byte.
   claim if result is some(Frame { header, payload, .. }) {
-    @store.holds_packet(header.tablet, header.kind, header.serial, payload)
+    @store.holds_packet(header.tablet, header.kind, header.serial, payload) and @is_at_front(header)
   }
 
   // Something is sent whenever it can be, and a call if there is one.
@@ -258,8 +263,8 @@ pub fn AccessPoint.frame_sent(edit self, header: Header, was_acknowledged: Bool)
   claim keeps_all_but(old @store, @store, if was_acknowledged { header.serial } else { none })
   claim if header.kind is :background or not was_acknowledged { keeps_calls(old @store, @store) }
 
-  // An acknowledged packet is gone, so it's never sent again.
-  claim if was_acknowledged and (old self).next_frame()?.header == header {
+  // An acknowledged packet is gone, even if another frame has gone on offer since it was sent.
+  claim if was_acknowledged and (old self).is_at_front(header) {
     every slot in 0..@store.slot_count() { @store.header_in(slot)?.serial != header.serial }
   }
 
