@@ -98,7 +98,8 @@ Of a tablet:
 - A doze's deadline is at most `ring_limit` after its start, and is never put off. A `tick` at that deadline turns the radio on. Calling it on time is up to you.
 - When it wakes, its radio stays on for a beacon interval and two margins, unless it hears a beacon or a frame of its own first.
 - Each doze is timed to end one `margin` before a beacon, by the schedule in the last one that it heard. This leaves out clock readings and limits of more than 4,000 years.
-- Once a beacon has flagged it, it dozes only after a doze notice is acknowledged, or it has given up on a notice.
+- Once a beacon has flagged it, it dozes only after a doze notice is acknowledged, or `max_tries` notices in a row have gone unanswered. It always dozes then, whatever beacons came between them.
+- When a wait runs out, it dozes or starts its doze notice. It does the same at a beacon that doesn't flag it, unless it's staying awake after a packet. It never sets a deadline in the past.
 
 Of a `Network`:
 - `hold` and `drop_stale` remove no packet but the one that they report, and no call when they're asked for background traffic. `add_tablet` and `set_loss` remove none.
@@ -110,7 +111,7 @@ Of a `Network`:
 - A frame finds a radio off only on a channel that loses things. `frames_to_dozing` is compared with the time that each radio was on.
 - A call rings within the limit on the terms above. That's tried at the least margin, with up to five tablets, and on both sides of the edge for a lone tablet's airtime and for a slow clock.
 - A tablet whose clock drifts keeps hearing its beacons. A `Network` has one clock, so that's tried on a simpler link.
-- Each side gives up after `max_tries`, a tablet learns the cheapest wait and saves power, and the rest of the simulation is right.
+- The access point gives up after `max_tries`, a tablet learns the cheapest wait and saves power, and the rest of the simulation is right.
 
 Indexes and sums that aren't proved safe are checked at run time.
 

@@ -162,6 +162,11 @@ pub fn Tablet.tick(edit self, now: Uptime) {
 
   claim (old @deadline is some(end) and now >= end) or identical(self, old self)
 
+  // A tablet that has waited in vain doesn't wait again.
+  claim if (old self).is_radio_on() and old @deadline is some(end) and now >= end {
+    @phase is :dozing | :leaving
+  }
+
   deadline = @deadline else return
   if now < deadline { return }
   match @phase {
@@ -177,6 +182,11 @@ pub fn Tablet.hear_beacon(edit self, heard: Beacon, now: Uptime) {
   claim sets_no_past_deadline(old self, self, now)
   claim aims_at_a_beacon(old self, self, now)
   claim if heard.flags(@membership.tablet) { @is_radio_on() and @next_notice() == :awake }
+
+  // With nothing waiting, a tablet stays awake only for the time that it has learned.
+  claim if not heard.flags(@membership.tablet) {
+    @phase is :dozing | :leaving or (old @phase is :lingering and @deadline == old @deadline)
+  }
 
   // Each beacon sets the schedule anew, so that drift doesn't add up.
   claim @beacon_time == now + heard.until_next
