@@ -19,6 +19,6 @@
 - Calls are sent before any background traffic, and tablets that are awake take turns.
 - A packet that's reported as dropped may have arrived all the same, if its acknowledgment was lost.
 - A tablet that misses `max_tries` frames in a row is taken to be asleep, and its packets are kept.
-- A tablet gives up once `max_tries` notices in a row, of either kind, have gone unanswered. If the last was a wake notice, it dozes until the next beacon. If it was a doze notice, it dozes as usual.
+- A tablet gives up once `max_tries` notices in a row, of either kind, have gone unanswered. If the last was a wake notice, it dozes until the next beacon that's more than a margin away. If it was a doze notice, it dozes as usual.
 - A ring limit is refused if it's shorter than one beacon interval and two margins.
 - A tablet that joins gets the lowest free id, and counts as asleep.

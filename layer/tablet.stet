@@ -256,6 +256,11 @@ pub fn Tablet.notice_sent(edit self, notice: Power, was_acknowledged: Bool, now:
     @phase is :dozing
   }
 
+  // A tablet that gives up on a waiting packet is soon back for it.
+  claim if (old self).next_notice() == :awake and not @is_radio_on() {
+    @deadline is some(end) and end - now <= @membership.beacon_interval
+  }
+
   if @next_notice() != notice { return }
   if not was_acknowledged and @failed_notices + 1 < @settings.max_tries {
     @failed_notices += 1

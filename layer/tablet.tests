@@ -97,6 +97,14 @@ test "a flagged tablet that isn't heard dozes only until the next beacon" {
   expect tablet.phase == :dozing and tablet.deadline == 98ms
 }
 
+test "a tablet that gives up within a margin of a beacon wakes for the one after" {
+  (now, wake) = each((98ms - 1us, 98ms), (98ms, 198ms))
+  var tablet = Tablet.new(membership, 0s, TabletSettings { max_tries: 1 })
+  tablet.hear(is_flagged: true, now: 0s)
+  tablet.notice_sent(:awake, false, now)
+  expect tablet.phase == :dozing and tablet.deadline == wake
+}
+
 test "a tablet that isn't heard gives up, even if beacons come between its tries" {
   var tablet = Tablet.new(membership, 0s)
   for attempt in 0..7 {
