@@ -72,7 +72,7 @@ Each tablet spent 30 of the day's 1440 minutes on calls.
 - **The store** has 1,024 slots of 1,500 bytes by default. When it's full, a new packet displaces the oldest background packet. If it holds only calls, a tablet with no call waiting can take a slot from the tablet that has the most, which always keeps its first. Anything else is refused.
 - **A packet is kept** until it's acknowledged or displaced, or you remove it with `drop_stale` or `leave`. Call `drop_stale` now and then, so that a tablet that has been away doesn't get old calls.
 - **A tablet dozes** until just before the last beacon that's within its `ring_limit`. The limit bounds the doze, and the next section says when it bounds the ring too.
-- **After a packet,** it stays awake for the time that would have cost the least over its last 16 gaps, counting each doze as `wake_cost`. So it stays up through a conversation, and dozes at once if traffic is sparse.
+- **After a packet,** it stays awake for no time, or for twice one of its last 16 gaps, whichever would have cost the least over those gaps. Each packet that it wouldn't have waited for counts as `wake_cost`. So it stays up through a conversation, and dozes at once if traffic is sparse. It also stays up for steady background traffic whose gaps are shorter than `wake_cost`, which is 200 ms by default.
 - **If it misses a beacon,** it listens for one more and then dozes again. Out of range, its radio is on about a tenth of the time by default, against 0.2% when it's idle and in range.
 
 ## When a call rings within the limit
@@ -111,7 +111,7 @@ Of a `Network`:
 - A frame finds a radio off only on a channel that loses things. `frames_to_dozing` is compared with the time that each radio was on.
 - A call rings within the limit on the terms above. That's tried at the least margin, with up to five tablets, and on both sides of the edge for a lone tablet's airtime and for a slow clock.
 - A tablet whose clock drifts keeps hearing its beacons. A `Network` has one clock, so that's tried on a simpler link.
-- The access point gives up after `max_tries`, a tablet learns the cheapest wait and saves power, and the rest of the simulation is right.
+- The access point gives up after `max_tries`, a tablet picks the cheapest of its candidate waits and saves power, and the rest of the simulation is right.
 
 Indexes and sums that aren't proved safe are checked at run time.
 

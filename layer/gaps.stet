@@ -14,8 +14,8 @@ pub fn RecentGaps.record(edit self, gap: Duration) {
   @oldest = (@oldest + 1) % remembered
 }
 
-// Returns the time to stay awake after a packet that would have cost the least over the recent
-// gaps. The candidates are no time at all and twice each gap, which leaves room for jitter.
+// Returns how long to stay awake after a packet. The candidates are no time at all and twice each
+// gap, which leaves room for jitter. The one that would have cost the least over the gaps wins.
 pub fn RecentGaps.best_linger(self, wake_cost: Duration) -> Duration {
   claim result >= 0s
 

@@ -14,7 +14,7 @@ pub type Span = Duration where it >= 0s
 pub data TabletSettings {
   // The longest that a call should wait for a dozing tablet.
   ring_limit: Span = 1s,
-  // How long it's worth staying awake to save a doze, and the delay and wake-up that come with it.
+  // How long it's worth staying awake to spare one packet, of either kind, from waiting out a doze.
   wake_cost: Span = 200ms,
   // The time that's allowed before a beacon for clock drift, and after it for fetching a call.
   // A lone tablet needs three transmissions' worth to ring within its limit. See README.md.

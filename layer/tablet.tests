@@ -55,6 +55,14 @@ test "a tablet stays awake for a stream, even through a beacon that doesn't flag
   expect tablet.phase == :lingering and tablet.deadline == 40ms
 }
 
+test "a tablet stays awake for a stream only if its own wake_cost is more than the gap" {
+  (wake_cost, linger) = each((0s, 0s), (20ms, 0s), (21ms, 40ms))
+  var tablet = Tablet.new(membership, 0s, TabletSettings { wake_cost })
+  kind = each(Kind.all)
+  for serial in 0..16 { _ = tablet.get(u64(serial), kind) }
+  expect tablet.deadline == linger
+}
+
 test "a repeat is recognized after a call has overtaken it, and teaches nothing" {
   var tablet = fetching()
   expect tablet.get(0, :background) == :fresh and tablet.get(1, :call) == :fresh
