@@ -147,7 +147,7 @@ fn Store.slot_to_displace(self, tablet: TabletId, kind: Kind) -> Size? {
   if kind is :background or @has(tablet, :call) { return none }
 
   // A call to a tablet that's out of range can fill the store, and the others still have to ring.
-  longest = try @call_counts.find_max_by(count => count)
+  longest = @call_counts.find_max_by(count => count) else panic("every tablet has a count")
   if @has_several(longest, :call) { @by_tablet.last(tablet_queue(longest, :call)) } else { none }
 }
 
