@@ -25,7 +25,7 @@ fn main() {
 the radio was on for 266.75ms
 ```
 
-For a channel of your own, drive an `AccessPoint` and a `Tablet` directly. Neither has a radio or a clock, so you pass in the time and carry the messages. Beacons are bytes, and frames and notices are values for your link to carry and acknowledge. layer/network.stet has a complete loop.
+For a channel of your own, drive an `AccessPoint` and a `Tablet` directly. Neither has a radio or a clock, so you pass in the time and carry the messages. Beacons are bytes, and frames and notices are values for your link to carry and acknowledge. It may lose them, but mustn't reorder them, or a packet can arrive twice. layer/network.stet has a complete loop.
 
 ```stet
 import home/dozemail { AccessPoint, Beacon, Tablet, max_beacon_size }
@@ -70,7 +70,8 @@ Each tablet spent 30 of the day's 1440 minutes on calls.
 ## How it behaves
 - **Beacons** go out every 100 ms by default. One takes 6 bytes, plus the slice of the bitmap from its first flagged tablet to its last (layer/beacon.stet).
 - **The store** has 1,024 slots of 1,500 bytes by default. When it's full, a new packet displaces the oldest background packet. If it holds only calls, a tablet with no call waiting can take a slot from the tablet that has the most, which always keeps its first. Anything else is refused.
-- **A packet is kept** until it's acknowledged or displaced, or you remove it with `drop_stale` or `leave`. Call `drop_stale` now and then, so that a tablet that has been away doesn't get old calls.
+- **A packet is kept** until it's acknowledged or displaced, or you remove it with `drop_stale` or `leave`. Call `drop_stale` now and then, so that a tablet that has been away doesn't get old calls, and its calls don't fill the store. By default, 21 seconds of voice at 50 packets a second would. The others could then ring, but would lose most of their packets.
+- **An id is given out again** after `leave`, and the tablet isn't told. Only call it once that tablet has stopped, or your link has shut it out. Otherwise it can come back and take the next tablet's packets.
 - **A tablet dozes** until just before the last beacon that's within its `ring_limit`. The limit bounds the doze, and the next section says when it bounds the ring too.
 - **After a packet,** it stays awake for no time, or for twice one of its last 16 gaps, whichever would have cost the least over those gaps. Each packet that it wouldn't have waited for counts as `wake_cost`. So it stays up through a conversation, and dozes at once if traffic is sparse. It also stays up for steady background traffic whose gaps are shorter than `wake_cost`, which is 200 ms by default.
 - **If it misses a beacon,** it listens for one more and then dozes again. Out of range, its radio is on about a tenth of the time by default, against 0.2% when it's idle and in range.
