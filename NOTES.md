@@ -1,14 +1,9 @@
 # Notes
 
 ## Open questions
-- SPEC.md gives no ringing delay limit. Each tablet is given its own, and the default is 1 second.
-- SPEC.md limits the doze, and not the time until the ring. Should a margin that's too short to fetch a call within the limit be refused? It's accepted, since a tablet knows neither the airtime nor how many share the channel. README.md says what's enough. With the defaults, and background traffic waiting for all the others, a call to one of 2,040 tablets took 1.92 s.
 - SPEC.md doesn't say what a store that's full of calls should do with another. So that one unreachable tablet can't stop the others from ringing, a tablet's first call packet then replaces the newest call packet of the tablet that has the most, if that has more than one. Any other call packet is refused. Should tablets get equal shares instead? As it is, a second tablet rings, but 98% of its voice packets are refused until `drop_stale` makes room. With equal shares none were, but the unreachable tablet gives up more of its packets.
 - Should background traffic keep a tablet awake? Both kinds count alike, so by default a background packet every 199 ms keeps the radio on 99% of the time, against 0.4% for one every 201 ms. A lower `wake_cost` for background packets would save the battery, and delay them by up to a doze.
-- Should a tablet that misses its beacons try again sooner? It takes another whole doze, which saves power out of range. But at 20% loss, 4% of calls rang later than the 1 s limit, and the slowest of 10,000 took 3.8 s.
-- Should a flagged tablet that isn't heard back off? It tries again at each beacon that it wakes for, so as to ring soon. With a try every 20 ms, that keeps its radio on 61% of the time until the packet is dropped.
 - Should the layer shut out a tablet that was removed without knowing it? That's left to the link. Doing it here would take a number for each membership, in every frame and notice.
-- SPEC.md names no radio standard. The layer follows the outline of Wi-Fi's power saving, but its beacons aren't Wi-Fi's. It only carries packets toward the tablets.
 
 ## Rules that must always hold
 These take a link that keeps messages in order, and tablets that stop using their ids when they leave.

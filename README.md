@@ -1,6 +1,8 @@
 # dozemail
 A power-saving wireless layer, as a Stet package, for tablets that should last for days and still ring promptly. An access point holds packets for sleeping tablets in a fixed store, and flags them in its beacons. Each tablet wakes for a beacon now and then, fetches what's waiting, and learns from the gaps in its traffic how long to stay awake afterward.
 
+It follows the outline of Wi-Fi's power saving, but its beacons aren't Wi-Fi's, and it only carries packets toward the tablets.
+
 ## Using it
 Add it to your project with `stet add PATH/TO/THIS/FOLDER home/dozemail`. A `Network` simulates an access point and up to 2,040 tablets:
 
@@ -72,16 +74,17 @@ Each tablet spent 30 of the day's 1440 minutes on calls.
 - **The store** has 1,024 slots of 1,500 bytes by default. When it's full, a new packet displaces the oldest background packet. If it holds only calls, a tablet with no call waiting can take a slot from the tablet that has the most, which always keeps its first. Anything else is refused.
 - **A packet is kept** until it's acknowledged or displaced, or you remove it with `drop_stale` or `leave`. Call `drop_stale` now and then, so that a tablet that has been away doesn't get old calls, and its calls don't fill the store. By default, 21 seconds of voice at 50 packets a second would. The others could then ring, but would lose most of their packets.
 - **An id is given out again** after `leave`, and the tablet isn't told. Only call it once that tablet has stopped, or your link has shut it out. Otherwise it can come back and take the next tablet's packets.
-- **A tablet dozes** until just before the last beacon that's within its `ring_limit`. The limit bounds the doze, and the next section says when it bounds the ring too.
+- **A tablet dozes** until just before the last beacon that's within its `ring_limit`. Each tablet has its own, which is 1 s by default. The limit bounds the doze, and the next section says when it bounds the ring too.
 - **After a packet,** it stays awake for no time, or for twice one of its last 16 gaps, whichever would have cost the least over those gaps. Each packet that it wouldn't have waited for counts as `wake_cost`. So it stays up through a conversation, and dozes at once if traffic is sparse. It also stays up for steady background traffic whose gaps are shorter than `wake_cost`, which is 200 ms by default.
 - **If it misses a beacon,** it listens for one more and then dozes again. Out of range, its radio is on about a tenth of the time by default, against 0.2% when it's idle and in range.
+- **If it's flagged but isn't heard,** it tries again at each beacon that it wakes for, and doesn't back off. With a try every 20 ms, that keeps its radio on 61% of the time until its bit is cleared.
 
 ## When a call rings within the limit
 `margin` has to cover the time that it takes to fetch a call. In a `Network` that loses nothing, a call rings within `ring_limit` if no other call packet is held meanwhile, and `margin` and the beacon interval are each at least:
 - 3 times `airtime`, with one tablet. The default margin of 2 ms covers an airtime of up to 666 µs.
 - 2n + 3 times `airtime`, with n tablets, whatever their background traffic. The defaults cover two tablets, and five call for 3.25 ms.
 
-Less than that is accepted, but a call can then be late. With one tablet, a `margin` of 0s and a limit of 1 s, it can take 1000.499 ms. A lost beacon or other calls can make it late too.
+Less than that is accepted, but a call can then be late. With one tablet, a `margin` of 0s and a limit of 1 s, it can take 1000.499 ms. With the defaults, and background traffic waiting for all the others, a call to one of 2,040 tablets took 1.92 s. A lost beacon or other calls can make it late too. At 20% loss, 4% of calls rang later than the 1 s limit, and the slowest of 10,000 took 3.8 s.
 
 On your own channel, `margin` also has to cover what the tablet's clock drifts between two beacons that it hears. With the defaults, that allows 0.2%. A slower clock can miss a beacon, and ring one interval later.
 
