@@ -40,6 +40,8 @@ pub type Frame = packet.Frame
 pub type Header = packet.Header
 pub type Kind = packet.Kind
 pub type Membership = packet.Membership
+pub type MembershipNumber = packet.MembershipNumber
+pub type Notice = packet.Notice
 pub type Power = packet.Power
 pub type TabletId = bitmap.TabletId
 pub type Tries = packet.Tries

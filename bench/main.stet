@@ -1,6 +1,8 @@
 // Times an access point that has as many tablets as it can take.
 
-import dozemail { AccessPoint, AccessPointSettings, Kind, Network, max_beacon_size, max_tablets }
+import dozemail {
+  AccessPoint, AccessPointSettings, Kind, Network, Notice, max_beacon_size, max_tablets,
+}
 import random
 
 const slot_count = 4096
@@ -10,6 +12,11 @@ fn full_house() -> AccessPoint {
   var access_point = AccessPoint.new(AccessPointSettings { slot_count })
   for _ in 0..max_tablets { _ = access_point.join(0s) }
   access_point
+}
+
+// Nobody has left a full house, so each tablet's membership has the same number as its id.
+fn wake(edit access_point: AccessPoint, tablet: Int) {
+  access_point.hear_notice(tablet, Notice { membership_number: u64(tablet), power: :awake })
 }
 
 // Each job returns a count, which is printed so that the compiler can't drop its work.
@@ -25,7 +32,7 @@ fn scattered(round: Int) -> Int { round * 811 % max_tablets }
 
 fn time_delivery() {
   var access_point = full_house()
-  for tablet in 0..max_tablets { access_point.hear_notice(tablet, :awake) }
+  for tablet in 0..max_tablets { wake(edit access_point, tablet) }
   time("hold, send and acknowledge a packet", 10_000_000, round => {
     _ = access_point.hold(scattered(round), Kind.all[round % 2], payload, round * 1us)
     if round < slot_count / 2 { return 0 }
@@ -52,7 +59,7 @@ fn time_full_store() {
 fn time_store_of_calls() {
   var access_point = full_house()
   for _ in 1..slot_count { _ = access_point.hold(0, :call, payload, 0s) }
-  access_point.hear_notice(1, :awake)
+  wake(edit access_point, 1)
   time("ring through a store that's full of calls", 500_000, _ => {
     _ = access_point.hold(0, :call, payload, 0s)
     displaced = access_point.hold(1, :call, payload, 0s)

@@ -3,7 +3,9 @@
 
 import ./beacon { Beacon, BeaconBuffer, BeaconInterval }
 import ./bitmap { Bitmap, TabletId, max_tablets }
-import ./packet { Frame, Header, Kind, Membership, Packet, Power, Tries, Uptime }
+import ./packet {
+  Frame, Header, Kind, Membership, MembershipNumber, Notice, Packet, Power, Tries, Uptime,
+}
 import ./store { Refusal, SlotCount, Store, keeps_all_but, keeps_calls, keeps_other_tablets }
 
 pub data AccessPointSettings {
@@ -27,12 +29,13 @@ NotJoined is Shown {
   fn text(self) -> Text { "tablet {@tablet} hasn't joined the access point" }
 }
 
-type Member { power: Power, last_arrival: Uptime, misses: Int = 0 }
+type Member { number: MembershipNumber, power: Power, last_arrival: Uptime, misses: Int = 0 }
 type Members = [Member?; max_tablets]
 
 pub type AccessPoint {
   pub readonly settings: AccessPointSettings,
   members: Members,
+  next_membership: MembershipNumber,
   store: Store,
   next_serial: u64,
   marks: Marks,
@@ -48,6 +51,12 @@ pub type AccessPoint {
   claim every slot in 0..@store.slot_count() {
     every other in 0..slot {
       if @store.header_in(slot) is some(header) { @store.header_in(other)?.serial != header.serial }
+    }
+  }
+  // A packet is only held for the membership that it was accepted for.
+  claim every slot in 0..@store.slot_count() {
+    if @store.header_in(slot) is some(header) {
+      @number_of(header.tablet) == header.membership_number
     }
   }
   claim every tablet in 0..max_tablets { @marks.waiting.has(tablet) == @has_packets_for(tablet) }
@@ -69,12 +78,23 @@ pub type AccessPoint {
       @power(tablet) != :awake or (old self).power(tablet) == :awake
     }
   }
-  // An id stays in use until its tablet leaves.
+  // An id stays in use, by the same membership, until its tablet leaves.
   claim every pub method except [leave] {
     every tablet in 0..max_tablets {
-      @power(tablet) is not none or (old self).power(tablet) is none
+      @number_of(tablet) == (old self).number_of(tablet) or (old self).power(tablet) is none
     }
   }
+  // Only `join` starts a membership, so one that has ended never comes back.
+  claim every pub method except [join] {
+    @next_membership == old @next_membership and every tablet in 0..max_tablets {
+      @number_of(tablet) == (old self).number_of(tablet) or @power(tablet) is none
+    }
+  }
+
+// The number of the membership that has this id, if one does.
+pub spec fn AccessPoint.number_of(self, tablet: TabletId) -> MembershipNumber? {
+  @members[tablet]?.number
+}
 
 // Lets the claims of other modules speak of the store.
 internal spec fn AccessPoint.held(self) -> Store { @store }
@@ -101,6 +121,7 @@ pub fn AccessPoint.new(settings: AccessPointSettings = AccessPointSettings {}) -
   AccessPoint {
     settings,
     members: [none; max_tablets],
+    next_membership: 0,
     store: Store.new(settings.slot_count, settings.max_packet_size),
     next_serial: 0,
     marks: Marks {},
@@ -118,13 +139,29 @@ pub fn AccessPoint.join(edit self, now: Uptime) -> Membership fails NoFreeId {
     (old self).power(result.tablet) is none and @power(result.tablet) == :asleep
   }
 
+  // No number is given out twice.
+  claim if succeeds {
+    old @next_membership <= result.number < @next_membership
+  } else {
+    identical(self, old self)
+  }
+
+  claim if succeeds {
+    every id in 0..max_tablets {
+      @number_of(id)
+        == if id == result.tablet { some(result.number) } else { (old self).number_of(id) }
+    }
+  }
+
   tablet = @members.find_where(member => member is none) else fail NoFreeId {}
-  @members[tablet] = Member { power: :asleep, last_arrival: now }
-  Membership { tablet, beacon_interval: @settings.beacon_interval }
+  number = @next_membership
+  @next_membership += 1
+  @members[tablet] = Member { number, power: :asleep, last_arrival: now }
+  Membership { tablet, number, beacon_interval: @settings.beacon_interval }
 }
 
 // Removes a tablet, and returns how many packets were dropped with it. Its id will be given out
-// again, so the tablet has to stop using it.
+// again. If it keeps running, its notices are refused, and it takes no later tablet's frames.
 pub fn AccessPoint.leave(edit self, tablet: TabletId) -> Int fails NotJoined {
   claim never allocates
   claim if succeeds { not @has_packets_for(tablet) }
@@ -173,7 +210,14 @@ pub fn AccessPoint.hold(
   claim if (old @store).holds(tablet, :call) { keeps_calls(old @store, @store) }
 
   edit member = @members[tablet] else fail NotJoined { tablet }
-  header = Header { tablet, kind, serial: @next_serial, gap: now - member.last_arrival }
+  header = Header {
+    tablet,
+    membership_number: member.number,
+    kind,
+    serial: @next_serial,
+    gap: now - member.last_arrival,
+  }
+
   displaced = @store.add(Packet { header, payload }, now)
   member.last_arrival = now
   @next_serial += 1
@@ -213,16 +257,19 @@ pub fn AccessPoint.write_beacon(self, now: Uptime, edit out: BeaconBuffer) -> Si
   beacon.write(@marks.waiting, @until_next_beacon(now), edit out)
 }
 
-// Takes a tablet's notice that it has woken, or is about to doze.
-pub fn AccessPoint.hear_notice(edit self, tablet: TabletId, power: Power) fails NotJoined {
+// Takes a tablet's notice that it has woken, or is about to doze. It fails if the notice's
+// membership has ended, and then the notice shouldn't be acknowledged.
+pub fn AccessPoint.hear_notice(edit self, tablet: TabletId, notice: Notice) fails NotJoined {
   claim never allocates
-  claim @power(tablet) == if succeeds { some(power) } else { none }
+  claim succeeds == ((old self).number_of(tablet) == notice.membership_number)
+  claim if succeeds { @power(tablet) == notice.power } else { identical(self, old self) }
   claim every other in 0..max_tablets {
     other == tablet or @power(other) == (old self).power(other)
   }
 
   edit member = @members[tablet] else fail NotJoined { tablet }
-  member.power = power
+  if member.number != notice.membership_number { fail NotJoined { tablet } }
+  member.power = notice.power
   member.misses = 0
   @marks.refresh(tablet, @store, @members)
 }
@@ -234,6 +281,9 @@ pub fn AccessPoint.next_frame(self) -> Frame? {
 
   // Nothing is sent to a tablet that's known to be asleep.
   claim if result is some(frame) { @power(frame.header.tablet) == :awake }
+
+  // Nor is anything sent for a membership that has ended.
+  claim if result?.header is some(header) { @number_of(header.tablet) == header.membership_number }
 
   // A frame carries a held packet, byte for byte.
   claim if result is some(Frame { header, payload, .. }) {
@@ -257,7 +307,8 @@ pub fn AccessPoint.next_frame(self) -> Frame? {
   Frame { header: held.header, payload: held.payload, has_more }
 }
 
-// Records how the sending of a frame ended. It's fine if its packet has been dropped meanwhile.
+// Records how the sending of a frame ended. It's fine if its packet has been dropped meanwhile, or
+// its tablet has left.
 pub fn AccessPoint.frame_sent(edit self, header: Header, was_acknowledged: Bool) {
   claim never allocates
   claim keeps_all_but(old @store, @store, if was_acknowledged { header.serial } else { none })
@@ -268,8 +319,13 @@ pub fn AccessPoint.frame_sent(edit self, header: Header, was_acknowledged: Bool)
     every slot in 0..@store.slot_count() { @store.header_in(slot)?.serial != header.serial }
   }
 
+  claim if (old self).number_of(header.tablet) != header.membership_number {
+    identical(self, old self)
+  }
+
   Header { tablet, kind, serial, .. } = header
   edit member = @members[tablet] else return
+  if member.number != header.membership_number { return }
   @last_served[Int(kind)] = tablet
   if was_acknowledged {
     member.misses = 0

@@ -6,6 +6,11 @@ fn with_tablets(count: Int, slot_count: SlotCount = 8) -> AccessPoint {
   access_point
 }
 
+// Hears a notice from the first tablet to have this id.
+fn AccessPoint.hear(edit self, tablet: TabletId, power: Power) {
+  @hear_notice(tablet, Notice { membership_number: u64(tablet), power })
+}
+
 fn AccessPoint.flagged(self) -> List<Int> {
   var out = [u8(0); max_beacon_size]
   size = @write_beacon(0s, edit out)
@@ -60,13 +65,13 @@ test "packets are sent only while their tablet is awake" {
   var access_point = with_tablets(1)
   _ = access_point.hold(0, :call, "ring", 0s)
   expect access_point.drain() == ""
-  access_point.hear_notice(0, :awake)
+  access_point.hear(0, :awake)
   expect access_point.flagged() == [0]
   expect access_point.drain() == "ring"
   expect access_point.flagged() == []
 
   _ = access_point.hold(0, :call, "hello", 0s)
-  access_point.hear_notice(0, :asleep)
+  access_point.hear(0, :asleep)
   expect access_point.drain() == ""
 }
 
@@ -75,26 +80,26 @@ test "calls go first, and tablets take turns" {
   for payload in ["a1", "a2", "a3"] { _ = access_point.hold(0, :background, payload, 0s) }
   for payload in ["b1", "b2"] { _ = access_point.hold(1, :background, payload, 0s) }
   _ = access_point.hold(1, :call, "ring", 0s)
-  for tablet in 0..2 { access_point.hear_notice(tablet, :awake) }
+  for tablet in 0..2 { access_point.hear(tablet, :awake) }
   expect access_point.drain() == "ring+ a1+ b1+ a2+ b2 a3"
 }
 
 test "a tablet that doesn't answer is taken to be asleep, and keeps its packet" {
   var access_point = with_tablets(1)
   _ = access_point.hold(0, :call, "ring", 0s)
-  access_point.hear_notice(0, :awake)
+  access_point.hear(0, :awake)
   for _ in 0..7 {
     access_point.frame_sent((try access_point.next_frame()).header, was_acknowledged: false)
   }
 
   expect access_point.next_frame() is none and access_point.flagged() == [0]
-  access_point.hear_notice(0, :awake)
+  access_point.hear(0, :awake)
   expect access_point.drain() == "ring"
 }
 
 test "acknowledging a packet that was displaced in flight doesn't remove another" {
   var access_point = with_tablets(1, slot_count: 1)
-  access_point.hear_notice(0, :awake)
+  access_point.hear(0, :awake)
   _ = access_point.hold(0, :background, "old", 0s)
   in_flight = (try access_point.next_frame()).header
   _ = access_point.hold(0, :background, "new", 0s)
@@ -107,10 +112,11 @@ test "a tablet that takes over an id gets none of the last one's packets" {
   for kind in Kind.all { _ = access_point.hold(1, kind, "private", 0s) }
   expect access_point.leave(1) == 2
   expect access_point.leave(1) fails NotJoined { tablet: 1 }
-  expect access_point.hear_notice(1, :awake) fails NotJoined { tablet: 1 }
+  expect access_point.hear(1, :awake) fails NotJoined { tablet: 1 }
 
-  expect access_point.join(0s).tablet == 1
-  access_point.hear_notice(1, :awake)
+  newcomer = access_point.join(0s)
+  expect newcomer.tablet == 1
+  access_point.hear_notice(1, Notice { membership_number: newcomer.number, power: :awake })
   expect access_point.flagged() == [] and access_point.next_frame() is none
 }
 

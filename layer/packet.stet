@@ -8,8 +8,12 @@ pub type Uptime = Duration
 
 pub type Kind = call | background
 
+// An id is given out again once its tablet has left, so the access point also numbers each join.
+pub type MembershipNumber = u64
+
 pub data Header {
   tablet: TabletId,
+  membership_number: MembershipNumber,
   kind: Kind,
   // The access point numbers the packets that it accepts, so that a repeat can be recognized.
   serial: u64,
@@ -24,11 +28,13 @@ pub data Packet { header: Header, payload: [u8] }
 // A packet on its way to a tablet. `has_more` says that others are waiting behind it.
 pub data Frame { header: Header, payload: [u8], has_more: Bool }
 
-// What a tablet tells the access point about its radio.
 pub type Power = awake | asleep
 
+// What a tablet tells the access point about its radio.
+pub data Notice { membership_number: MembershipNumber, power: Power }
+
 // What a tablet is given when it joins.
-pub data Membership { tablet: TabletId, beacon_interval: BeaconInterval }
+pub data Membership { tablet: TabletId, number: MembershipNumber, beacon_interval: BeaconInterval }
 
 // How many times in a row something is sent without an answer before the sender gives up.
 pub type Tries = Int where it >= 1

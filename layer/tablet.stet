@@ -7,7 +7,7 @@
 
 import ./beacon { Beacon }
 import ./gaps { RecentGaps }
-import ./packet { Frame, Membership, Power, Tries, Uptime }
+import ./packet { Frame, Membership, Notice, Power, Tries, Uptime }
 
 pub type Span = Duration where it >= 0s
 
@@ -39,7 +39,8 @@ pub type Phase =
   | lingering  // Waiting in case another packet comes.
   | leaving    // Telling the access point that it will doze.
 
-// Only a fresh frame's payload should be passed on. A repeat still has to be acknowledged.
+// Only a fresh frame's payload should be passed on. A repeat still has to be acknowledged, and a
+// frame for another mustn't be.
 pub type Reception = fresh | repeat | for_another
 
 pub type Tablet {
@@ -85,6 +86,7 @@ pub fn Tablet.new(
 ) -> Tablet fails RingLimitTooShort {
   claim succeeds == has_room_to_doze(membership, settings)
   claim if succeeds { result.is_radio_on() and result.settings == settings }
+  claim if succeeds { result.membership == membership }
   claim if succeeds {
     result.phase is :listening and result.waits_for_a_beacon(now)
   }
@@ -181,7 +183,7 @@ pub fn Tablet.hear_beacon(edit self, heard: Beacon, now: Uptime) {
   claim keeps_ring_limit(old self, self, now)
   claim sets_no_past_deadline(old self, self, now)
   claim aims_at_a_beacon(old self, self, now)
-  claim if heard.flags(@membership.tablet) { @is_radio_on() and @next_notice() == :awake }
+  claim if heard.flags(@membership.tablet) { @is_radio_on() and @next_notice()?.power == :awake }
 
   // With nothing waiting, a tablet stays awake only for the time that it has learned.
   claim if not heard.flags(@membership.tablet) {
@@ -207,14 +209,21 @@ pub fn Tablet.hear_beacon(edit self, heard: Beacon, now: Uptime) {
 pub fn Tablet.hear_frame(edit self, frame: Frame, now: Uptime) -> Reception {
   claim keeps_ring_limit(old self, self, now)
   claim sets_no_past_deadline(old self, self, now)
-  claim if frame.header.tablet == @membership.tablet {
+  claim if result is not :for_another {
     @is_radio_on() and (not frame.has_more or @waits_for_a_beacon(now))
   } else {
     identical(self, old self)
   }
 
+  // A tablet takes just the frames of its own membership.
+  claim (result is not :for_another)
+    == (frame.header.tablet == @membership.tablet
+      and frame.header.membership_number == @membership.number)
+
   header = frame.header
-  if header.tablet != @membership.tablet { return :for_another }
+  if header.tablet != @membership.tablet or header.membership_number != @membership.number {
+    return :for_another
+  }
 
   // A packet is only sent again while it's the oldest of its kind, so one serial each is enough.
   is_fresh = @last_serials[Int(header.kind)] != header.serial
@@ -233,16 +242,20 @@ pub fn Tablet.hear_frame(edit self, frame: Frame, now: Uptime) -> Reception {
 }
 
 // Returns what the tablet has to tell the access point, if anything.
-pub fn Tablet.next_notice(self) -> Power? {
-  match @phase {
+pub fn Tablet.next_notice(self) -> Notice? {
+  claim if result is some(notice) { notice.membership_number == @membership.number }
+
+  power: Power = match @phase {
     :waking => :awake
     :leaving => :asleep
-    :dozing | :listening | :fetching | :lingering => none
+    :dozing | :listening | :fetching | :lingering => return none
   }
+
+  Notice { membership_number: @membership.number, power }
 }
 
 // Records how the sending of a notice ended. It's ignored if the tablet has since changed its mind.
-pub fn Tablet.notice_sent(edit self, notice: Power, was_acknowledged: Bool, now: Uptime) {
+pub fn Tablet.notice_sent(edit self, notice: Notice, was_acknowledged: Bool, now: Uptime) {
   claim keeps_ring_limit(old self, self, now)
   claim sets_no_past_deadline(old self, self, now)
   claim aims_at_a_beacon(old self, self, now)
@@ -250,14 +263,14 @@ pub fn Tablet.notice_sent(edit self, notice: Power, was_acknowledged: Bool, now:
     identical(self, old self)
   } else if not was_acknowledged and (old self).tries_left() > 1 {
     @next_notice() == notice and @tries_left() == (old self).tries_left() - 1
-  } else if was_acknowledged and notice is :awake {
+  } else if was_acknowledged and notice.power is :awake {
     @phase is :fetching and @waits_for_a_beacon(now)
   } else {
     @phase is :dozing
   }
 
   // A tablet that gives up on a waiting packet is soon back for it.
-  claim if (old self).next_notice() == :awake and not @is_radio_on() {
+  claim if (old self).next_notice()?.power == :awake and not @is_radio_on() {
     @deadline is some(end) and end - now <= @membership.beacon_interval
   }
 
@@ -267,7 +280,7 @@ pub fn Tablet.notice_sent(edit self, notice: Power, was_acknowledged: Bool, now:
     return
   }
 
-  match notice {
+  match notice.power {
     :awake if was_acknowledged => @wait(:fetching, until: now + @beacon_window)
     // A tablet that can hear but isn't heard would go flat if it stayed awake to try again.
     :awake => @doze(now, longest: @membership.beacon_interval)

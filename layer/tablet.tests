@@ -1,6 +1,8 @@
 import ./packet { Header, Kind }
 
-const membership = Membership { tablet: 3, beacon_interval: 100ms }
+const membership = Membership { tablet: 3, number: 5, beacon_interval: 100ms }
+const wake_notice = Notice { membership_number: 5, power: :awake }
+const doze_notice = Notice { membership_number: 5, power: :asleep }
 
 fn Tablet.hear(edit self, is_flagged: Bool, now: Uptime, until_next: Duration = 100ms) {
   slice = [if is_flagged { u8(0b1000) } else { 0b0100 }]
@@ -8,14 +10,14 @@ fn Tablet.hear(edit self, is_flagged: Bool, now: Uptime, until_next: Duration = 
 }
 
 fn Tablet.get(edit self, serial: u64, kind: Kind = :call, has_more: Bool = false) -> Reception {
-  header = Header { tablet: 3, kind, serial, gap: 20ms }
+  header = Header { tablet: 3, membership_number: 5, kind, serial, gap: 20ms }
   @hear_frame(Frame { header, payload: [], has_more }, 0s)
 }
 
 fn fetching() -> Tablet {
   var tablet = Tablet.new(membership, 0s)
   tablet.hear(is_flagged: true, now: 0s)
-  tablet.notice_sent(:awake, true, 0s)
+  tablet.notice_sent(wake_notice, true, 0s)
   tablet
 }
 
@@ -37,15 +39,15 @@ test "a flagged tablet fetches all that's waiting, and gives notice before it do
   expect tablet.get(1, has_more: true) == :fresh and tablet.phase == :fetching
   expect tablet.get(2) == :fresh
   tablet.tick(0s)
-  expect tablet.next_notice() == :asleep and tablet.is_radio_on()
-  tablet.notice_sent(:asleep, true, 0s)
+  expect tablet.next_notice() == doze_notice and tablet.is_radio_on()
+  tablet.notice_sent(doze_notice, true, 0s)
   expect not tablet.is_radio_on()
 }
 
 test "a tablet stops waiting for a packet that's no longer flagged" {
   var tablet = fetching()
   tablet.hear(is_flagged: false, now: 100ms)
-  expect tablet.next_notice() == :asleep
+  expect tablet.next_notice() == doze_notice
 }
 
 test "a tablet stays awake for a stream, even through a beacon that doesn't flag it" {
@@ -79,7 +81,7 @@ test "a frame that crosses a doze notice keeps the tablet awake" {
   var tablet = fetching()
   tablet.tick(1s)
   _ = tablet.get(1, has_more: true)
-  tablet.notice_sent(:asleep, true, 1s)
+  tablet.notice_sent(doze_notice, true, 1s)
   expect tablet.phase == :fetching
 }
 
@@ -87,8 +89,8 @@ test "a tablet that loses its access point still dozes" {
   var tablet = fetching()
   tablet.tick(104ms)
   for _ in 0..7 {
-    expect tablet.next_notice() == :asleep
-    tablet.notice_sent(:asleep, false, 104ms)
+    expect tablet.next_notice() == doze_notice
+    tablet.notice_sent(doze_notice, false, 104ms)
   }
 
   expect tablet.phase == :dozing and tablet.deadline == 1098ms
@@ -101,7 +103,7 @@ test "a tablet that loses its access point still dozes" {
 test "a flagged tablet that isn't heard dozes only until the next beacon" {
   var tablet = Tablet.new(membership, 0s)
   tablet.hear(is_flagged: true, now: 0s)
-  for _ in 0..7 { tablet.notice_sent(:awake, false, 2ms) }
+  for _ in 0..7 { tablet.notice_sent(wake_notice, false, 2ms) }
   expect tablet.phase == :dozing and tablet.deadline == 98ms
 }
 
@@ -109,7 +111,7 @@ test "a tablet that gives up within a margin of a beacon wakes for the one after
   (now, wake) = each((98ms - 1us, 98ms), (98ms, 198ms))
   var tablet = Tablet.new(membership, 0s, TabletSettings { max_tries: 1 })
   tablet.hear(is_flagged: true, now: 0s)
-  tablet.notice_sent(:awake, false, now)
+  tablet.notice_sent(wake_notice, false, now)
   expect tablet.phase == :dozing and tablet.deadline == wake
 }
 
@@ -118,8 +120,8 @@ test "a tablet that isn't heard gives up, even if beacons come between its tries
   for attempt in 0..7 {
     now = attempt * 20ms
     if now % 100ms == 0s { tablet.hear(is_flagged: true, now: now) }
-    expect tablet.next_notice() == :awake
-    tablet.notice_sent(:awake, false, now)
+    expect tablet.next_notice() == wake_notice
+    tablet.notice_sent(wake_notice, false, now)
   }
 
   expect tablet.phase == :dozing and tablet.deadline == 198ms

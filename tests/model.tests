@@ -1,6 +1,6 @@
 // Compares the access point with a plain version, which keeps its packets in one list.
 
-import dozemail { AccessPoint, AccessPointSettings, Beacon, Header, Kind, NotJoined, Power }
+import dozemail { AccessPoint, AccessPointSettings, Beacon, Header, Kind, NotJoined, Notice, Power }
 import random { Rng }
 
 // The tablets that get traffic. They're at the edges of the bitmap's bytes and words.
@@ -9,7 +9,7 @@ const max_packet_size = 3
 const max_tries = 2
 
 data Held { header: Header, payload: List<u8>, arrived: Duration }
-data Member { power: Power = :asleep, misses: Int = 0, last_arrival: Duration }
+data Member { number: u64, power: Power = :asleep, misses: Int = 0, last_arrival: Duration }
 
 data Plain {
   slot_count: Int,
@@ -57,8 +57,9 @@ data Pair { real: AccessPoint, plain: Plain, in_flight: Header? = none }
 
 fn Pair.new(slot_count: Int) -> Pair {
   var real = AccessPoint.new(AccessPointSettings { slot_count, max_packet_size, max_tries })
-  for _ in 0..dozemail.max_tablets { _ = real.join(0s) }
-  members = Map.of(busy_tablets, tablet => (tablet, Member { last_arrival: 0s }))
+  numbers = List.filled_by(dozemail.max_tablets, _ => real.join(0s).number)
+  members =
+    Map.of(busy_tablets, tablet => (tablet, Member { number: numbers[tablet], last_arrival: 0s }))
   Pair { real, plain: Plain { slot_count, members } }
 }
 
@@ -76,7 +77,14 @@ fn Pair.hold(edit self, tablet: Int, kind: Kind, payload: [u8], now: Duration) {
     expect @real.hold(tablet, kind, payload, now) fails :store_full
   } else {
     expect @real.hold(tablet, kind, payload, now) == displaced
-    header = Header { tablet, kind, serial: @plain.accepted, gap: now - member.last_arrival }
+    header = Header {
+      tablet,
+      membership_number: member.number,
+      kind,
+      serial: @plain.accepted,
+      gap: now - member.last_arrival,
+    }
+
     member.last_arrival = now
     @plain.remove(displaced)
     @plain.held.push(Held { header, payload, arrived: now })
@@ -87,7 +95,7 @@ fn Pair.hold(edit self, tablet: Int, kind: Kind, payload: [u8], now: Duration) {
 fn Pair.hear_notice(edit self, tablet: Int, power: Power) {
   edit member = @plain.members.get(tablet) else return
   member = Member { ..member, power, misses: 0 }
-  @real.hear_notice(tablet, power)
+  @real.hear_notice(tablet, Notice { membership_number: member.number, power })
 }
 
 // Ends the sending of one frame and starts the next, so other steps happen while it's in flight.
@@ -95,7 +103,8 @@ fn Pair.send(edit self, was_acknowledged: Bool) {
   if @in_flight is some(header) {
     @real.frame_sent(header, was_acknowledged)
     if was_acknowledged { @plain.remove(header) }
-    if edit @plain.members.get(header.tablet) is some(member) {
+    if edit @plain.members.get(header.tablet) is some(member)
+        and member.number == header.membership_number {
       member.misses = if was_acknowledged { 0 } else { member.misses + 1 }
       if member.misses >= max_tries { member.power = :asleep }
       @plain.last_served[header.kind] = header.tablet
@@ -114,8 +123,9 @@ fn Pair.drop_stale(edit self, kind: Kind, cutoff: Duration) {
 
 fn Pair.leave_or_rejoin(edit self, tablet: Int, now: Duration) {
   if busy_tablets.first_where(id => not @plain.members.has(id)) is some(absent) {
-    expect @real.join(now).tablet == absent
-    @plain.members[absent] = Member { last_arrival: now }
+    membership = @real.join(now)
+    expect membership.tablet == absent
+    @plain.members[absent] = Member { number: membership.number, last_arrival: now }
   } else {
     expect @real.leave(tablet) == @plain.held.count(held => held.header.tablet == tablet)
     @plain.held.retain(held => held.header.tablet != tablet)
