@@ -164,6 +164,25 @@ test "a tablet that's out of range saves power, blocks nobody, and rings when it
   expect heard.join(" ") == "b a0 a1 a2 a3 a4 a5 a6"
 }
 
+test "voice for a tablet that's out of range costs another tablet none of its call" {
+  var network = with_tablets(2, slot_count: 1024), heard = List<Text>()
+  network.set_loss(0, 1.0)
+  for _ in 0..1500 {
+    _ = network.hold(0, :call, "unheard") catch :store_full { none }
+    network.run_until(network.now + 20ms, (_, _) => {})
+  }
+
+  network.run_until(60s, (_, _) => {})
+  spoken = List.filled_by(3000, number => "voice {number}")
+  for payload in spoken {
+    _ = network.hold(1, :call, payload) catch :store_full { none }
+    network.run_until(network.now + 20ms, (frame, _) => heard.push(frame.payload.utf8_lossy()))
+  }
+
+  network.run_until(125s, (frame, _) => heard.push(frame.payload.utf8_lossy()))
+  expect heard.size == 3000 and heard == spoken
+}
+
 test "every tablet of a full access point can be called at once" {
   var network = with_tablets(2040, slot_count: 2040), rang = Set<Int>()
   for tablet in 0..2040 { _ = network.hold(tablet, :call, "ring") }
