@@ -205,6 +205,13 @@ pub fn AccessPoint.hold(
     succeeds or @store.is_full_of_calls()
   }
 
+  // Other tablets' calls never keep a tablet from its share of the store.
+  claim if @power(tablet) is not none
+      and payload.size <= @settings.max_packet_size
+      and kind is :call {
+    succeeds or @store.has_its_share(tablet)
+  }
+
   // No new packet, even a call, takes away a tablet's only call.
   claim every id in 0..max_tablets { @store.holds(id, :call) or not (old @store).holds(id, :call) }
   claim if (old @store).holds(tablet, :call) { keeps_calls(old @store, @store) }

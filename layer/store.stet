@@ -112,6 +112,10 @@ pub fn Store.add(edit self, packet: Packet, now: Uptime) -> Header? fails Refusa
     succeeds
   }
 
+  claim if packet.payload.size <= @max_packet_size and packet.header.kind is :call {
+    succeeds or @has_its_share(packet.header.tablet)
+  }
+
   Packet { header, payload } = packet
   if payload.size > @max_packet_size { fail :too_large }
 
@@ -233,6 +237,19 @@ pub spec fn Store.holds_packet(self, tablet: Int, kind: Kind, serial: u64, paylo
 
 pub spec fn Store.is_full_of_calls(self) -> Bool {
   every slot in 0..@slot_count() { @header_in(slot)?.kind == :call }
+}
+
+pub spec fn Store.is_call_for(self, slot: Int, tablet: Int) -> Bool {
+  @header_in(slot) is some(header) and header.tablet == tablet and header.kind is :call
+}
+
+pub spec fn Store.calls_for(self, tablet: Int) -> Int {
+  range_list(0, @slot_count()).count(slot => @is_call_for(slot, tablet))
+}
+
+// No tablet holds two more call packets than this one.
+pub spec fn Store.has_its_share(self, tablet: Int) -> Bool {
+  every other in 0..max_tablets { @calls_for(other) <= @calls_for(tablet) + 1 }
 }
 
 pub spec fn keeps_slot(before: Store, after: Store, slot: Int) -> Bool {
