@@ -1,7 +1,6 @@
 # Notes
 
 ## Open questions
-- SPEC.md doesn't say what a store that's full of calls should do with another. So that one unreachable tablet can't stop the others from ringing, a tablet's first call packet then replaces the newest call packet of the tablet that has the most, if that has more than one. Any other call packet is refused. Should tablets get equal shares instead? As it is, a second tablet rings, but 98% of its voice packets are refused until `drop_stale` makes room. With equal shares none were, but the unreachable tablet gives up more of its packets.
 - Should background traffic keep a tablet awake? Both kinds count alike, so by default a background packet every 199 ms keeps the radio on 99% of the time, against 0.4% for one every 201 ms. A lower `wake_cost` for background packets would save the battery, and delay them by up to a doze.
 
 ## Rules that must always hold
@@ -14,6 +13,7 @@ These take a link that keeps messages in order.
 5. Every packet that was accepted for me arrives once and intact, unless the access point's owner is told that it was dropped.
 6. Held packets never take more memory than the store that was set aside at the start.
 7. A packet that was accepted for me is never passed on by another tablet, even one that had my id before me or gets it after me.
+8. A call displaces another only from a tablet that holds at least two more, and never takes that tablet's oldest.
 
 ## Other rules
 - The packets of one kind reach a tablet in the order in which they were accepted.

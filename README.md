@@ -71,8 +71,8 @@ Each tablet spent 30 of the day's 1440 minutes on calls.
 
 ## How it behaves
 - **Beacons** go out every 100 ms by default. One takes 6 bytes, plus the slice of the bitmap from its first flagged tablet to its last (layer/beacon.stet).
-- **The store** has 1,024 slots of 1,500 bytes by default. When it's full, a new packet displaces the oldest background packet. If it holds only calls, a tablet with no call waiting can take a slot from the tablet that has the most, which always keeps its first. Anything else is refused.
-- **A packet is kept** until it's acknowledged or displaced, or you remove it with `drop_stale` or `leave`. Call `drop_stale` now and then, so that a tablet that has been away doesn't get old calls, and its calls don't fill the store. By default, 21 seconds of voice at 50 packets a second would. The others could then ring, but would lose most of their packets.
+- **The store** has 1,024 slots of 1,500 bytes by default. When it's full, a new packet displaces the oldest background packet. If it holds only calls, a new call packet displaces the newest one of the tablet that holds the most (the lowest id on a tie), if that tablet holds at least two more than the new packet's does. Anything else is refused.
+- **A packet is kept** until it's acknowledged or displaced, or you remove it with `drop_stale` or `leave`. Call `drop_stale` now and then, so that a tablet that has been away doesn't get old calls, and its calls don't fill the store. By default, 21 seconds of voice at 50 packets a second would. The others' calls would still get their share, but background packets would be refused while it's full.
 - **An id is given out again** after `leave`, but each join is a membership of its own, whose number is in its frames and notices. A notice from one that has ended fails with `NotJoined`, reporting its frame as sent changes nothing, and to a tablet any other membership's frame is `for_another`. A removed tablet isn't told, so it may wake for its old bit, and go unanswered. Each `AccessPoint` has its own numbers, so they don't tell its tablets from those of another, or of one that it replaces.
 - **A tablet dozes** until just before the last beacon that's within its `ring_limit`. Each tablet has its own, which is 1 s by default. The limit bounds the doze, and the next section says when it bounds the ring too.
 - **After a packet,** it stays awake for no time, or for twice one of its last 16 gaps, whichever would have cost the least over those gaps. Each packet that it wouldn't have waited for counts as `wake_cost`. So it stays up through a conversation, and dozes at once if traffic is sparse. It also stays up for steady background traffic whose gaps are shorter than `wake_cost`, which is 200 ms by default.
@@ -94,7 +94,8 @@ These hold for all inputs, though they don't rule out a panic. Only reading a be
 Of the access point:
 - A beacon, as a tablet reads it, flags that tablet exactly when the store holds a packet for it. Its slice never begins or ends with an empty byte.
 - It offers a frame only for a tablet that it believes is awake. It believes that only after the tablet's own notice, and stops at its doze notice. If such a tablet has a packet waiting, a frame is offered, and calls go first.
-- Holding, sending or dropping background traffic never removes a waiting call, or changes its bytes. A call displaces another only if every slot holds a call, and never takes a tablet's only one. A packet that fits a slot, for a tablet that has joined, is refused only if every slot holds a call.
+- Holding, sending or dropping background traffic never removes a waiting call, or changes its bytes. A call displaces another only if every slot holds a call, and only from the tablet that holds the most (the lowest id on a tie), which has to hold at least two more. It never takes a tablet's only one.
+- A packet that fits a slot, for a tablet that has joined, is refused only if every slot holds a call. A call packet is refused only if, besides, no tablet holds two more than its own does.
 - An accepted packet is kept, byte for byte, until it's acknowledged, `hold` or `drop_stale` reports it as dropped, or its tablet leaves. A frame carries those same bytes, and acknowledging the frame that's on offer removes its packet. A tablet that joins inherits no packets, and its id isn't given out again until `leave` is called for it.
 - No two joins get the same membership number, and a frame has the number of the membership that its packet was accepted for. A notice is taken exactly when its membership has the id that it's given with. Any other notice changes nothing, and nor does reporting a frame of a membership that has ended.
 - Joining, leaving, holding, dropping, sending and writing beacons allocate no memory.

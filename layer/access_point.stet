@@ -214,7 +214,13 @@ pub fn AccessPoint.hold(
 
   // No new packet, even a call, takes away a tablet's only call.
   claim every id in 0..max_tablets { @store.holds(id, :call) or not (old @store).holds(id, :call) }
-  claim if (old @store).holds(tablet, :call) { keeps_calls(old @store, @store) }
+
+  // A call displaces another only from a tablet that holds at least two more.
+  claim if succeeds and result is some(dropped) and dropped.kind is :call {
+    (old @store).gives_way(dropped.tablet, tablet)
+  } else {
+    keeps_calls(old @store, @store)
+  }
 
   edit member = @members[tablet] else fail NotJoined { tablet }
   header = Header {

@@ -26,6 +26,12 @@ pub type Queues { links: List<Link>, pub readonly item_count: Size, places: Proo
 
 pub spec fn Queues.queue_of(self, item: Int) -> Int { @places.get(item)?.queue else -1 }
 
+pub spec fn Queues.length(self, queue: Int) -> Int {
+  claim result >= 0 and (result > 0) == any item in 0..@item_count { @queue_of(item) == queue }
+
+  @places[..@item_count].count(place => place.queue == queue)
+}
+
 // All the items start in queue 0, in order.
 pub fn Queues.new(item_count: Size, queue_count: Size) -> Queues {
   require queue_count > 0, item_count + queue_count <= 1 << 32
@@ -94,6 +100,11 @@ pub fn Queues.move_to_back(edit self, item: Size, queue: Size) {
   claim @queue_of(item) == queue
   claim every other in 0..@item_count {
     other == item or @queue_of(other) == (old self).queue_of(other)
+  }
+
+  claim every other in 0..@queue_count() {
+    @length(other)
+      == (old self).length(other) + Int(other == queue) - Int(other == (old self).queue_of(item))
   }
 
   Link { previous, next } = @links[item]

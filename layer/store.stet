@@ -30,6 +30,7 @@ pub type Store {
   call_counts: [u32; max_tablets],
 }
   claim @by_tablet.item_count == @slots.size and @by_kind.item_count == @slots.size
+  claim @by_tablet.queue_count() == 1 + 2 * max_tablets
   claim @payloads.size == @slots.size * @max_packet_size
   claim every slot in @slots { slot.size <= @max_packet_size }
   // A slot is either free in both orders, or in the two queues that its header names.
@@ -41,6 +42,7 @@ pub type Store {
         and @by_tablet.queue_of(at) == tablet_queue(slot.header.tablet, slot.header.kind)
     }
   }
+  claim every tablet in 0..max_tablets { @call_counts[tablet] == @calls_for(tablet) }
 
 const free_queue = 0
 
@@ -103,7 +105,12 @@ pub fn Store.add(edit self, packet: Packet, now: Uptime) -> Header? fails Refusa
 
   claim if packet.header.kind is :background { keeps_calls(old self, self) }
   claim keeps_calls(old self, self) or (old self).is_full_of_calls()
-  claim if (old self).holds(packet.header.tablet, :call) { keeps_calls(old self, self) }
+  claim if succeeds and result is some(dropped) and dropped.kind is :call {
+    (old self).gives_way(dropped.tablet, packet.header.tablet)
+  } else {
+    keeps_calls(old self, self)
+  }
+
   claim every tablet in 0..max_tablets {
     @holds(tablet, :call) or not (old self).holds(tablet, :call)
   }
@@ -141,18 +148,20 @@ fn Store.slot_to_displace(self, tablet: TabletId, kind: Kind) -> Size? {
     @header_in(slot) is some(header) and (kind is :call or header.kind is :background)
   }
 
-  claim if result is some(slot) {
-    @header_in(slot)?.kind == :background or (@is_full_of_calls() and not @holds(tablet, :call))
+  claim if result is some(slot) and @header_in(slot) is some(header) and header.kind is :call {
+    @is_full_of_calls() and @gives_way(header.tablet, tablet)
   }
 
+  claim if result is none and kind is :call { @has_its_share(tablet) }
   claim every slot in 0..@slots.size { @header_in(slot)?.kind != :background or result is not none }
 
   if @by_kind.first(kind_queue(:background)) is some(oldest) { return oldest }
-  if kind is :background or @has(tablet, :call) { return none }
+  if kind is :background { return none }
 
-  // A call to a tablet that's out of range can fill the store, and the others still have to ring.
+  // A call to a tablet that's out of range can fill the store, and the others still need room.
   longest = @call_counts.find_max_by(count => count) else panic("every tablet has a count")
-  if @has_several(longest, :call) { @by_tablet.last(tablet_queue(longest, :call)) } else { none }
+  if @call_counts[longest] < Int(@call_counts[tablet]) + 2 { return none }
+  @by_tablet.last(tablet_queue(longest, :call))
 }
 
 // Removes the packet that `first` returns.
@@ -200,7 +209,10 @@ pub fn Store.remove_stale(edit self, kind: Kind, cutoff: Uptime) -> Header? {
 }
 
 fn Store.release(edit self, slot: Size) -> Header {
+  proved require @header_in(slot) is not none
+
   header = @slots[slot].header
+  prove @by_tablet.queue_of(slot) == tablet_queue(header.tablet, header.kind)
   @by_tablet.move_to_back(slot, free_queue)
   @by_kind.move_to_back(slot, free_queue)
   if header.kind is :call { @call_counts[header.tablet] -= 1 }
@@ -239,17 +251,24 @@ pub spec fn Store.is_full_of_calls(self) -> Bool {
   every slot in 0..@slot_count() { @header_in(slot)?.kind == :call }
 }
 
-pub spec fn Store.is_call_for(self, slot: Int, tablet: Int) -> Bool {
-  @header_in(slot) is some(header) and header.tablet == tablet and header.kind is :call
-}
+// How many slots hold a call packet for the tablet.
+pub spec fn Store.calls_for(self, tablet: TabletId) -> Int {
+  claim result >= 0 and (result > 0) == @holds(tablet, :call)
 
-pub spec fn Store.calls_for(self, tablet: Int) -> Int {
-  range_list(0, @slot_count()).count(slot => @is_call_for(slot, tablet))
+  @by_tablet.length(tablet_queue(tablet, :call))
 }
 
 // No tablet holds two more call packets than this one.
 pub spec fn Store.has_its_share(self, tablet: Int) -> Bool {
   every other in 0..max_tablets { @calls_for(other) <= @calls_for(tablet) + 1 }
+}
+
+// The giver holds the most call packets, with the lowest id on a tie, and two more than the taker.
+pub spec fn Store.gives_way(self, giver: Int, taker: Int) -> Bool {
+  most = @calls_for(giver)
+  most >= @calls_for(taker) + 2 and every other in 0..max_tablets {
+    if other < giver { @calls_for(other) < most } else { @calls_for(other) <= most }
+  }
 }
 
 pub spec fn keeps_slot(before: Store, after: Store, slot: Int) -> Bool {

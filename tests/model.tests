@@ -30,13 +30,13 @@ fn Plain.to_displace(self, tablet: Int, kind: Kind) -> Header? {
     return oldest.header
   }
 
-  if kind is :background or not @queue(tablet, :call).is_empty() { return none }
+  if kind is :background { return none }
   var longest = List<Held>()
   for other in busy_tablets {
-    if @queue(other, :call).size > max(longest.size, 1) { longest = @queue(other, :call) }
+    if @queue(other, :call).size > longest.size { longest = @queue(other, :call) }
   }
 
-  longest.last()?.header
+  if longest.size - @queue(tablet, :call).size >= 2 { longest.last()?.header } else { none }
 }
 
 fn Plain.to_send(self) -> Held? {
