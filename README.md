@@ -94,7 +94,7 @@ These hold for all inputs, though they don't rule out a panic. Only reading a be
 Of the access point:
 - A beacon, as a tablet reads it, flags that tablet exactly when the store holds a packet for it. Its slice never begins or ends with an empty byte.
 - It offers a frame only for a tablet that it believes is awake. It believes that only after the tablet's own notice, and stops at its doze notice. If such a tablet has a packet waiting, a frame is offered, and calls go first.
-- Holding, sending or dropping background traffic never removes a waiting call, or changes its bytes. A call displaces another only if every slot holds a call, and only from the tablet that holds the most (the lowest id on a tie), which has to hold at least two more. It never takes a tablet's only one.
+- Holding, sending or dropping background traffic never removes a waiting call, or changes its bytes. A call displaces another only if every slot holds a call, and only from the tablet that holds the most (the lowest id on a tie), which has to hold at least two more. It takes that tablet's newest, and never its oldest.
 - A packet that fits a slot, for a tablet that has joined, is refused only if every slot holds a call. A call packet is refused only if, besides, no tablet holds two more than its own does.
 - An accepted packet is kept, byte for byte, until it's acknowledged, `hold` or `drop_stale` reports it as dropped, or its tablet leaves. A frame carries those same bytes, and acknowledging the frame that's on offer removes its packet. A tablet that joins inherits no packets, and its id isn't given out again until `leave` is called for it.
 - No two joins get the same membership number, and a frame has the number of the membership that its packet was accepted for. A notice is taken exactly when its membership has the id that it's given with. Any other notice changes nothing, and nor does reporting a frame of a membership that has ended.
@@ -114,7 +114,7 @@ Of a `Network`:
 
 ## What's only tested
 - From end to end, payloads arrive intact, once and in order, or are reported as dropped. This is simulated with up to 60% loss, and while stale packets are dropped.
-- Which packet of a kind is displaced or stale, and whose turn is next. These are compared with a plain version.
+- Which background packet is displaced, which packet of a kind is stale, and whose turn is next. These are compared with a plain version.
 - A frame finds a radio off only on a channel that loses things. `frames_to_dozing` is compared with the time that each radio was on.
 - A call rings within the limit on the terms above. That's tried at the least margin, with up to five tablets, and on both sides of the edge for a lone tablet's airtime and for a slow clock.
 - A tablet whose clock drifts keeps hearing its beacons. A `Network` has one clock, so that's tried on a simpler link.

@@ -215,9 +215,12 @@ pub fn AccessPoint.hold(
   // No new packet, even a call, takes away a tablet's only call.
   claim every id in 0..max_tablets { @store.holds(id, :call) or not (old @store).holds(id, :call) }
 
-  // A call displaces another only from a tablet that holds at least two more.
+  // A call displaces another only from a tablet that holds at least two more. It takes that
+  // tablet's newest, and so never its oldest.
   claim if succeeds and result is some(dropped) and dropped.kind is :call {
     (old @store).gives_way(dropped.tablet, tablet)
+      and (old @store).is_newest(dropped)
+      and @store.holds_older_than(dropped)
   } else {
     keeps_calls(old @store, @store)
   }

@@ -8,7 +8,12 @@ spec data Place { queue: Int, rank: Int }
 
 // Each queue is a doubly linked ring through a head of its own, so a move has no special cases.
 // `links` has the items, and then the heads.
-pub type Queues { links: List<Link>, pub readonly item_count: Size, places: ProofOnly<List<Place>> }
+pub type Queues {
+  links: List<Link>,
+  pub readonly item_count: Size,
+  places: ProofOnly<List<Place>>,
+  latest_place: ProofOnly<Place>,
+}
   claim @item_count < @links.size <= 1 << 32 and @places.size == @links.size
   claim every node, link in @links {
     link.next < @links.size
@@ -23,8 +28,12 @@ pub type Queues { links: List<Link>, pub readonly item_count: Size, places: Proo
   claim every node, place in @places {
     place.rank >= 0 and (node < @item_count or place.queue == node - @item_count)
   }
+  claim every place in @places { place.rank <= @latest_place.rank }
 
 pub spec fn Queues.queue_of(self, item: Int) -> Int { @places.get(item)?.queue else -1 }
+
+// An item that was moved later has a higher rank.
+pub spec fn Queues.rank_of(self, item: Int) -> Int { @places.get(item)?.rank else -1 }
 
 pub spec fn Queues.length(self, queue: Int) -> Int {
   claim result >= 0 and (result > 0) == any item in 0..@item_count { @queue_of(item) == queue }
@@ -44,6 +53,7 @@ pub fn Queues.new(item_count: Size, queue_count: Size) -> Queues {
     links,
     item_count,
     places: proof_only(range_list(0, links.size).map(node => starting_place(node, item_count))),
+    latest_place: proof_only(Place { queue: 0, rank: item_count }),
   }
 }
 
@@ -81,10 +91,11 @@ pub fn Queues.last(self, queue: Size) -> Size? {
   require queue < @queue_count()
 
   claim @is_sample(result, queue)
-
-  prove every item in 0..@item_count { @head_has_items(@queue_of(item)) } by {
-    reaches_head(self, item)
+  claim every item in 0..@item_count {
+    if @queue_of(item) == queue { result is some(last) and @rank_of(item) <= @rank_of(last) }
   }
+
+  prove every item in 0..@item_count { @is_within_back(item) } by { reaches_back(self, item) }
 
   @item_at(@links[@item_count + queue].previous)
 }
@@ -102,6 +113,11 @@ pub fn Queues.move_to_back(edit self, item: Size, queue: Size) {
     other == item or @queue_of(other) == (old self).queue_of(other)
   }
 
+  claim every other in 0..@item_count {
+    other == item
+      or (@rank_of(other) == (old self).rank_of(other) and @rank_of(other) < @rank_of(item))
+  }
+
   claim every other in 0..@queue_count() {
     @length(other)
       == (old self).length(other) + Int(other == queue) - Int(other == (old self).queue_of(item))
@@ -116,9 +132,8 @@ pub fn Queues.move_to_back(edit self, item: Size, queue: Size) {
   @links[item] = Link { previous: back, next: u32(head) }
   @links[back].next = u32(item)
   @links[head].previous = u32(item)
-  @places = proof_only(
-    @places[..item] + [Place { queue, rank: @places[back].rank + 1 }] + @places[item + 1..]
-  )
+  @latest_place = proof_only(Place { queue, rank: @latest_place.rank + 1 })
+  @places = proof_only(@places[..item] + [@latest_place] + @places[item + 1..])
 }
 
 // Whether `found` is one of the queue's items, or else is none because the queue has no items.
@@ -139,4 +154,21 @@ proof fn reaches_head(queues: Queues, item: Int) {
 
   previous = queues.links[item].previous
   if previous < queues.item_count { reaches_head(queues, previous) }
+}
+
+// The back of the item's queue is an item too, and its rank is no lower.
+spec fn Queues.is_within_back(self, item: Int) -> Bool {
+  @links.get(@item_count + @queue_of(item)) is some(head)
+    and head.previous < @item_count
+    and @rank_of(item) <= @rank_of(head.previous)
+}
+
+proof fn reaches_back(queues: Queues, item: Int) {
+  require 0 <= item < queues.item_count
+  decreases queues.latest_place.rank - queues.places[item].rank
+
+  claim queues.is_within_back(item)
+
+  next = queues.links[item].next
+  if next < queues.item_count { reaches_back(queues, next) }
 }

@@ -43,6 +43,16 @@ pub type Store {
     }
   }
   claim every tablet in 0..max_tablets { @call_counts[tablet] == @calls_for(tablet) }
+  // Packets are queued for sending in the order of their serials.
+  claim every slot in 0..@slots.size {
+    every other in 0..@slots.size {
+      if @header_in(slot) is some(older)
+          and @header_in(other) is some(newer)
+          and older.serial < newer.serial {
+        @by_tablet.rank_of(slot) < @by_tablet.rank_of(other)
+      }
+    }
+  }
 
 const free_queue = 0
 
@@ -91,6 +101,10 @@ pub fn Store.first(self, tablet: TabletId, kind: Kind) -> Packet? {
 
 // Copies a packet into the store, and returns the header of any packet that it displaced.
 pub fn Store.add(edit self, packet: Packet, now: Uptime) -> Header? fails Refusal {
+  proved require every slot in 0..@slot_count() {
+    if @header_in(slot) is some(held) { held.serial < packet.header.serial }
+  }
+
   claim if fails { identical(self, old self) }
   claim if succeeds { @holds(packet.header.tablet, packet.header.kind) }
   claim if succeeds {
@@ -106,7 +120,7 @@ pub fn Store.add(edit self, packet: Packet, now: Uptime) -> Header? fails Refusa
   claim if packet.header.kind is :background { keeps_calls(old self, self) }
   claim keeps_calls(old self, self) or (old self).is_full_of_calls()
   claim if succeeds and result is some(dropped) and dropped.kind is :call {
-    (old self).gives_way(dropped.tablet, packet.header.tablet)
+    (old self).gives_way(dropped.tablet, packet.header.tablet) and (old self).is_newest(dropped)
   } else {
     keeps_calls(old self, self)
   }
@@ -149,7 +163,7 @@ fn Store.slot_to_displace(self, tablet: TabletId, kind: Kind) -> Size? {
   }
 
   claim if result is some(slot) and @header_in(slot) is some(header) and header.kind is :call {
-    @is_full_of_calls() and @gives_way(header.tablet, tablet)
+    @is_full_of_calls() and @gives_way(header.tablet, tablet) and @is_newest(header)
   }
 
   claim if result is none and kind is :call { @has_its_share(tablet) }
@@ -268,6 +282,27 @@ pub spec fn Store.gives_way(self, giver: Int, taker: Int) -> Bool {
   most = @calls_for(giver)
   most >= @calls_for(taker) + 2 and every other in 0..max_tablets {
     if other < giver { @calls_for(other) < most } else { @calls_for(other) <= most }
+  }
+}
+
+// None of the packets that are held for its tablet, of its kind, was accepted after it.
+pub spec fn Store.is_newest(self, header: Header) -> Bool {
+  every slot in 0..@slot_count() {
+    if @header_in(slot) is some(held)
+        and held.tablet == header.tablet
+        and held.kind == header.kind {
+      held.serial <= header.serial
+    }
+  }
+}
+
+// One of the packets that are held for its tablet, of its kind, was accepted before it.
+pub spec fn Store.holds_older_than(self, header: Header) -> Bool {
+  any slot in 0..@slot_count() {
+    @header_in(slot) is some(held)
+      and held.tablet == header.tablet
+      and held.kind == header.kind
+      and held.serial < header.serial
   }
 }
 
