@@ -143,3 +143,18 @@ test "a store that's full of calls is shared out evenly" {
   expect access_point.hold(0, :call, "voice", 0s) fails :store_full
   expect access_point.hold(each(0..4), :background, "news", 0s) fails :store_full
 }
+
+test "a gap counts from the tablet's last packet of the same kind, or from when it joined" {
+  var access_point = with_tablets(1), gaps = [0s; 4]
+  _ = access_point.hold(0, :call, "voice", 100ms)
+  _ = access_point.hold(0, :background, "news", 130ms)
+  _ = access_point.hold(0, :call, "voice", 160ms)
+  _ = access_point.hold(0, :background, "news", 170ms)
+  for kind in Kind.all {
+    while access_point.drop_stale(kind, 1s) is some(header) {
+      gaps[Int(header.serial)] = header.gap
+    }
+  }
+
+  expect gaps == [100ms, 130ms, 60ms, 40ms]
+}
