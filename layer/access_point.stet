@@ -96,6 +96,11 @@ pub spec fn AccessPoint.number_of(self, tablet: TabletId) -> MembershipNumber? {
   @members[tablet]?.number
 }
 
+// The time from which the gap of the tablet's next packet of this kind will count.
+pub spec fn AccessPoint.gap_start(self, tablet: TabletId, _kind: Kind) -> Uptime? {
+  @members[tablet]?.last_arrival
+}
+
 // Lets the claims of other modules speak of the store.
 internal spec fn AccessPoint.held(self) -> Store { @store }
 
@@ -223,6 +228,24 @@ pub fn AccessPoint.hold(
       and @store.holds_older_than(dropped)
   } else {
     keeps_calls(old @store, @store)
+  }
+
+  // A packet's gap owes nothing to other tablets' packets, or to those of the other kind.
+  claim if succeeds and (old self).gap_start(tablet, kind) is some(start) {
+    every slot in 0..@store.slot_count() {
+      if @store.header_in(slot) is some(held) and held.serial == old @next_serial {
+        held.gap == now - start
+      }
+    }
+  }
+
+  claim if succeeds {
+    every id in 0..max_tablets {
+      every which: Kind {
+        @gap_start(id, which)
+          == if (id, which) == (tablet, kind) { some(now) } else { (old self).gap_start(id, which) }
+      }
+    }
   }
 
   edit member = @members[tablet] else fail NotJoined { tablet }

@@ -220,6 +220,9 @@ pub fn Tablet.hear_frame(edit self, frame: Frame, now: Uptime) -> Reception {
     == (frame.header.tablet == @membership.tablet
       and frame.header.membership_number == @membership.number)
 
+  // Background packets never change the wait that the tablet has learned for calls.
+  claim if frame.header.kind is :background { @linger() == (old self).linger() }
+
   header = frame.header
   if header.tablet != @membership.tablet or header.membership_number != @membership.number {
     return :for_another
