@@ -1,7 +1,7 @@
 # Notes
 
 ## Open questions
-- Should background traffic keep a tablet awake? Both kinds count alike, so by default a background packet every 199 ms keeps the radio on 99% of the time, against 0.4% for one every 201 ms. A lower `wake_cost` for background packets would save the battery, and delay them by up to a doze.
+None.
 
 ## Rules that must always hold
 These take a link that keeps messages in order.
@@ -14,6 +14,7 @@ These take a link that keeps messages in order.
 6. Held packets never take more memory than the store that was set aside at the start.
 7. A packet that was accepted for me is never passed on by another tablet, even one that had my id before me or gets it after me.
 8. A call displaces another only from a tablet that holds at least two more, and never takes that tablet's oldest.
+9. Background packets never change the wait that my tablet has learned for calls.
 
 ## Other rules
 - The packets of one kind reach a tablet in the order in which they were accepted.

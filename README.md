@@ -75,7 +75,8 @@ Each tablet spent 30 of the day's 1440 minutes on calls.
 - **A packet is kept** until it's acknowledged or displaced, or you remove it with `drop_stale` or `leave`. Call `drop_stale` now and then, so that a tablet that has been away doesn't get old calls, and its calls don't fill the store. By default, 21 seconds of voice at 50 packets a second would. The others' calls would still get their share, but background packets would be refused while it's full.
 - **An id is given out again** after `leave`, but each join is a membership of its own, whose number is in its frames and notices. A notice from one that has ended fails with `NotJoined`, reporting its frame as sent changes nothing, and to a tablet any other membership's frame is `for_another`. A removed tablet isn't told, so it may wake for its old bit, and go unanswered. Each `AccessPoint` has its own numbers, so they don't tell its tablets from those of another, or of one that it replaces.
 - **A tablet dozes** until just before the last beacon that's within its `ring_limit`. Each tablet has its own, which is 1 s by default. The limit bounds the doze, and the next section says when it bounds the ring too.
-- **After a packet,** it stays awake for no time, or for twice one of its last 16 gaps, whichever would have cost the least over those gaps. Each packet that it wouldn't have waited for counts as `wake_cost`. So it stays up through a conversation, and dozes at once if traffic is sparse. It also stays up for steady background traffic whose gaps are shorter than `wake_cost`, which is 200 ms by default.
+- **It learns a wait for each kind** of packet, which `linger(kind)` returns. A packet's gap is the time since that tablet's previous accepted packet of the same kind, or since it joined. The wait is no time, or twice one of the kind's last 16 gaps, whichever would have cost the least over those gaps. Each call packet that it wouldn't have waited for counts as `wake_cost`, 200 ms by default, and each background packet as `background_wake_cost`, 20 ms by default.
+- **After a frame with nothing behind it,** it stays awake until both waits have run out. Each counts from the last frame of its kind that it heard, fresh or repeated. So by default it stays up through a conversation or a quick burst, and dozes through a background packet every 150 ms.
 - **If it misses a beacon,** it listens for one more and then dozes again. Out of range, its radio is on about a tenth of the time by default, against 0.2% when it's idle and in range.
 - **If it's flagged but isn't heard,** it tries again at each beacon that it wakes for, and doesn't back off. With a try every 20 ms, that keeps its radio on 61% of the time until its bit is cleared.
 
@@ -98,6 +99,7 @@ Of the access point:
 - A packet that fits a slot, for a tablet that has joined, is refused only if every slot holds a call. A call packet is refused only if, besides, no tablet holds two more than its own does.
 - An accepted packet is kept, byte for byte, until it's acknowledged, `hold` or `drop_stale` reports it as dropped, or its tablet leaves. A frame carries those same bytes, and acknowledging the frame that's on offer removes its packet. A tablet that joins inherits no packets, and its id isn't given out again until `leave` is called for it.
 - No two joins get the same membership number, and a frame has the number of the membership that its packet was accepted for. A notice is taken exactly when its membership has the id that it's given with. Any other notice changes nothing, and nor does reporting a frame of a membership that has ended.
+- A packet's gap counts from its tablet's previous accepted packet of the same kind, or from when it joined.
 - Joining, leaving, holding, dropping, sending and writing beacons allocate no memory.
 
 Of a tablet:
@@ -107,6 +109,7 @@ Of a tablet:
 - Each doze is timed to end one `margin` before a beacon, by the schedule in the last one that it heard. This leaves out clock readings and limits of more than 4,000 years.
 - Once a beacon has flagged it, it dozes only after a doze notice is acknowledged, or `max_tries` notices in a row have gone unanswered. It always dozes then, whatever beacons came between them, and for no more than a beacon interval if the last was a wake notice.
 - If its radio is on, a `tick` at its deadline makes it doze or start its doze notice. It does the same at a beacon that doesn't flag it, unless it's staying awake after a packet. It never sets a deadline in the past.
+- Only its own frames of a kind change the wait that it has learned for that kind. A frame with nothing behind it sets its deadline to the end of whichever wait runs out last.
 
 Of a `Network`:
 - `hold` and `drop_stale` remove no packet but the one that they report, and no call when they're asked for background traffic. `add_tablet` and `set_loss` remove none.

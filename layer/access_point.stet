@@ -29,7 +29,14 @@ NotJoined is Shown {
   fn text(self) -> Text { "tablet {@tablet} hasn't joined the access point" }
 }
 
-type Member { number: MembershipNumber, power: Power, last_arrival: Uptime, misses: Int = 0 }
+type Member {
+  number: MembershipNumber,
+  power: Power,
+  // For each kind, when its last packet was accepted, or else when the tablet joined.
+  last_arrivals: [Uptime; 2],
+  misses: Int = 0,
+}
+
 type Members = [Member?; max_tablets]
 
 pub type AccessPoint {
@@ -90,6 +97,14 @@ pub type AccessPoint {
       @number_of(tablet) == (old self).number_of(tablet) or @power(tablet) is none
     }
   }
+  // Once a tablet has joined, only a new packet starts another gap.
+  claim every pub method except [hold] {
+    every tablet in 0..max_tablets {
+      if @members[tablet] is some(after) and (old self).members[tablet] is some(before) {
+        after.last_arrivals == before.last_arrivals
+      }
+    }
+  }
 
 // The number of the membership that has this id, if one does.
 pub spec fn AccessPoint.number_of(self, tablet: TabletId) -> MembershipNumber? {
@@ -97,8 +112,8 @@ pub spec fn AccessPoint.number_of(self, tablet: TabletId) -> MembershipNumber? {
 }
 
 // The time from which the gap of the tablet's next packet of this kind will count.
-pub spec fn AccessPoint.gap_start(self, tablet: TabletId, _kind: Kind) -> Uptime? {
-  @members[tablet]?.last_arrival
+pub spec fn AccessPoint.gap_start(self, tablet: TabletId, kind: Kind) -> Uptime? {
+  (try @members[tablet]).last_arrivals[Int(kind)]
 }
 
 // Lets the claims of other modules speak of the store.
@@ -138,6 +153,9 @@ pub fn AccessPoint.new(settings: AccessPointSettings = AccessPointSettings {}) -
 pub fn AccessPoint.join(edit self, now: Uptime) -> Membership fails NoFreeId {
   claim never allocates
   claim if succeeds { not @has_packets_for(result.tablet) }
+  claim if succeeds {
+    every kind: Kind { @gap_start(result.tablet, kind) == now }
+  }
 
   // No tablet is given an id that's in use.
   claim if succeeds {
@@ -161,7 +179,7 @@ pub fn AccessPoint.join(edit self, now: Uptime) -> Membership fails NoFreeId {
   tablet = @members.find_where(member => member is none) else fail NoFreeId {}
   number = @next_membership
   @next_membership += 1
-  @members[tablet] = Member { number, power: :asleep, last_arrival: now }
+  @members[tablet] = Member { number, power: :asleep, last_arrivals: [now; 2] }
   Membership { tablet, number, beacon_interval: @settings.beacon_interval }
 }
 
@@ -254,11 +272,11 @@ pub fn AccessPoint.hold(
     membership_number: member.number,
     kind,
     serial: @next_serial,
-    gap: now - member.last_arrival,
+    gap: now - member.last_arrivals[Int(kind)],
   }
 
   displaced = @store.add(Packet { header, payload }, now)
-  member.last_arrival = now
+  member.last_arrivals[Int(kind)] = now
   @next_serial += 1
 
   @marks.refresh(tablet, @store, @members)

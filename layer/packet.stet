@@ -17,8 +17,8 @@ pub data Header {
   kind: Kind,
   // The access point numbers the packets that it accepts, so that a repeat can be recognized.
   serial: u64,
-  // The time since the access point accepted the tablet's previous packet, or since it joined.
-  // The tablet can't measure this itself, as packets that were held reach it all at once.
+  // The time since the access point accepted the tablet's previous packet of this kind, or since
+  // it joined. The tablet can't measure this itself, as held packets reach it all at once.
   gap: Duration,
 }
 

@@ -7,15 +7,17 @@
 
 import ./beacon { Beacon }
 import ./gaps { RecentGaps }
-import ./packet { Frame, Membership, Notice, Power, Tries, Uptime }
+import ./packet { Frame, Kind, Membership, Notice, Power, Tries, Uptime }
 
 pub type Span = Duration where it >= 0s
 
 pub data TabletSettings {
   // The longest that a call should wait for a dozing tablet.
   ring_limit: Span = 1s,
-  // How long it's worth staying awake to spare one packet, of either kind, from waiting out a doze.
+  // How long it's worth staying awake to spare one call packet from waiting out a doze.
   wake_cost: Span = 200ms,
+  // The same, for one background packet.
+  background_wake_cost: Span = 20ms,
   // The time that's allowed before a beacon for clock drift, and after it for fetching a call.
   // A lone tablet needs three transmissions' worth to ring within its limit. See README.md.
   margin: Span = 2ms,
@@ -54,8 +56,10 @@ pub type Tablet {
   // A time at which a beacon is due, by this tablet's clock.
   beacon_time: Uptime,
   failed_notices: Int = 0,
+  // These three are kept for each kind.
   last_serials: [u64?; 2] = [none; 2],
-  gaps: RecentGaps = RecentGaps.new(),
+  last_heard: [Uptime?; 2] = [none; 2],
+  gaps: [RecentGaps; 2] = [RecentGaps.new(); 2],
 }
   claim has_room_to_doze(@membership, @settings)
   claim (@deadline is none) == (@phase is :waking | :leaving)
@@ -76,6 +80,9 @@ pub type Tablet {
   claim 1 <= @tries_left() <= @settings.max_tries
   claim every pub method except [notice_sent] {
     @next_notice() is none or @tries_left() == (old self).tries_left()
+  }
+  claim every pub method except [hear_frame] {
+    @gaps == old @gaps and @last_heard == old @last_heard
   }
 
 // The tablet starts by listening for a beacon.
@@ -104,8 +111,18 @@ pub fn Tablet.new(
 
 pub fn Tablet.is_radio_on(self) -> Bool { @phase is not :dozing }
 
-// How long the tablet has learned to stay awake after its last packet.
-pub fn Tablet.linger(self) -> Duration { @gaps.best_linger(@settings.wake_cost) }
+// How long the tablet has learned to stay awake after its last packet of this kind.
+pub fn Tablet.linger(self, kind: Kind) -> Duration {
+  wake_cost = match kind {
+    :call => @settings.wake_cost
+    :background => @settings.background_wake_cost
+  }
+
+  @gaps[Int(kind)].best_linger(wake_cost)
+}
+
+// When that wait runs out, or none if the tablet has heard no frame of this kind.
+fn Tablet.linger_end(self, kind: Kind) -> Uptime? { (try @last_heard[Int(kind)]) + @linger(kind) }
 
 // This counts in microseconds, which are exact in a claim, while a sum of times is clamped.
 pub spec fn has_room_to_doze(membership: Membership, settings: TabletSettings) -> Bool {
@@ -220,8 +237,27 @@ pub fn Tablet.hear_frame(edit self, frame: Frame, now: Uptime) -> Reception {
     == (frame.header.tablet == @membership.tablet
       and frame.header.membership_number == @membership.number)
 
-  // Background packets never change the wait that the tablet has learned for calls.
-  claim if frame.header.kind is :background { @linger() == (old self).linger() }
+  // Background packets never change the wait that's learned for calls, or the other way around.
+  claim every kind: Kind {
+    if kind == frame.header.kind and result is not :for_another {
+      @last_heard[Int(kind)] == now
+    } else {
+      @linger(kind) == (old self).linger(kind)
+        and @last_heard[Int(kind)] == (old self).last_heard[Int(kind)]
+    }
+  }
+
+  // With nothing behind the frame, the tablet stays awake until both waits have run out.
+  claim if result is not :for_another and not frame.has_more {
+    @phase is :lingering
+      and (@deadline == @linger_end(:call) or @deadline == @linger_end(:background))
+  }
+
+  claim if result is not :for_another and not frame.has_more and @deadline is some(end) {
+    every kind: Kind {
+      if @last_heard[Int(kind)] is some(heard) { heard + @linger(kind) <= end }
+    }
+  }
 
   header = frame.header
   if header.tablet != @membership.tablet or header.membership_number != @membership.number {
@@ -232,13 +268,14 @@ pub fn Tablet.hear_frame(edit self, frame: Frame, now: Uptime) -> Reception {
   is_fresh = @last_serials[Int(header.kind)] != header.serial
   if is_fresh {
     @last_serials[Int(header.kind)] = header.serial
-    @gaps.record(header.gap)
+    @gaps[Int(header.kind)].record(header.gap)
   }
 
+  @last_heard[Int(header.kind)] = now
   if frame.has_more {
     @wait(:fetching, until: now + @beacon_window)
   } else {
-    @wait(:lingering, until: now + @linger())
+    @wait(:lingering, until: max(@linger_end(:call) else now, @linger_end(:background) else now))
   }
 
   if is_fresh { :fresh } else { :repeat }

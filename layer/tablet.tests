@@ -1,4 +1,4 @@
-import ./packet { Header, Kind }
+import ./packet { Header }
 
 const membership = Membership { tablet: 3, number: 5, beacon_interval: 100ms }
 const wake_notice = Notice { membership_number: 5, power: :awake }
@@ -9,9 +9,16 @@ fn Tablet.hear(edit self, is_flagged: Bool, now: Uptime, until_next: Duration = 
   @hear_beacon(Beacon { until_next, offset: 0, slice }, now)
 }
 
-fn Tablet.get(edit self, serial: u64, kind: Kind = :call, has_more: Bool = false) -> Reception {
-  header = Header { tablet: 3, membership_number: 5, kind, serial, gap: 20ms }
-  @hear_frame(Frame { header, payload: [], has_more }, 0s)
+fn Tablet.get(
+  edit self,
+  serial: u64,
+  kind: Kind = :call,
+  has_more: Bool = false,
+  gap: Duration = 20ms,
+  now: Uptime = 0s,
+) -> Reception {
+  header = Header { tablet: 3, membership_number: 5, kind, serial, gap }
+  @hear_frame(Frame { header, payload: [], has_more }, now)
 }
 
 fn fetching() -> Tablet {
@@ -57,10 +64,13 @@ test "a tablet stays awake for a stream, even through a beacon that doesn't flag
   expect tablet.phase == :lingering and tablet.deadline == 40ms
 }
 
-test "a tablet stays awake for a stream only if its own wake_cost is more than the gap" {
-  (wake_cost, linger) = each((0s, 0s), (20ms, 0s), (21ms, 40ms))
-  var tablet = Tablet.new(membership, 0s, TabletSettings { wake_cost })
-  kind = each(Kind.all)
+test "a tablet stays awake for a stream only if the cost for its kind is more than the gap" {
+  (cost, linger) = each((0s, 0s), (20ms, 0s), (21ms, 40ms))
+  (kind, settings) = each(
+    (Kind.call, TabletSettings { wake_cost: cost }),
+    (Kind.background, TabletSettings { background_wake_cost: cost }),
+  )
+  var tablet = Tablet.new(membership, 0s, settings)
   for serial in 0..16 { _ = tablet.get(u64(serial), kind) }
   expect tablet.deadline == linger
 }
@@ -68,8 +78,38 @@ test "a tablet stays awake for a stream only if its own wake_cost is more than t
 test "a repeat is recognized after a call has overtaken it, and teaches nothing" {
   var tablet = fetching()
   expect tablet.get(0, :background) == :fresh and tablet.get(1, :call) == :fresh
-  expect tablet.get(1, :call) == :repeat and tablet.get(0, :background) == :repeat
-  expect tablet.linger() == 0s
+  for _ in 0..16 {
+    expect tablet.get(1, :call) == :repeat and tablet.get(0, :background, gap: 5ms) == :repeat
+  }
+
+  expect tablet.linger(:call) == 0s and tablet.linger(:background) == 0s
+}
+
+test "a tablet stays awake until the waits for both kinds have run out" {
+  var tablet = fetching()
+  for serial in 0..16 { _ = tablet.get(u64(serial), now: 700ms + serial * 20ms) }
+  for serial in 16..32 {
+    _ = tablet.get(u64(serial), :background, has_more: serial < 31, gap: 5ms, now: 1010ms)
+  }
+
+  expect tablet.linger(:call) == 40ms and tablet.linger(:background) == 10ms
+  expect tablet.deadline == 1040ms
+  expect tablet.get(32, :background, gap: 5ms, now: 1035ms) == :fresh
+  expect tablet.deadline == 1045ms
+}
+
+test "a wait counts from the last frame of its kind, even a repeat with more behind it" {
+  var tablet = fetching()
+  for serial in 0..16 { _ = tablet.get(u64(serial)) }
+  expect tablet.get(15, has_more: true, now: 30ms) == :repeat
+  _ = tablet.get(16, :background, now: 31ms)
+  expect tablet.deadline == 70ms
+}
+
+test "a kind that was never heard isn't waited for, even on a clock that's below zero" {
+  var tablet = Tablet.new(membership, -5h)
+  _ = tablet.get(0, each(Kind.all), now: -5h)
+  expect tablet.deadline == -5h
 }
 
 test "another tablet's frame is ignored" {

@@ -17,8 +17,9 @@ fn radio_share_under_a_trickle(settings: TabletSettings) -> F64 {
   network.radio_time(tablet).float_seconds() / 602.0
 }
 
-test "a trickle of background traffic lets a tablet doze" {
+test "a trickle of background traffic lets a tablet doze, unless it's priced like a call" {
   expect radio_share_under_a_trickle(TabletSettings {}) < 0.01
+  expect radio_share_under_a_trickle(TabletSettings { background_wake_cost: 200ms }) > 0.99
 }
 
 test "bursts of background traffic don't make a tablet doze in mid-conversation" {

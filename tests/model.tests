@@ -9,7 +9,14 @@ const max_packet_size = 3
 const max_tries = 2
 
 data Held { header: Header, payload: List<u8>, arrived: Duration }
-data Member { number: u64, power: Power = :asleep, misses: Int = 0, last_arrival: Duration }
+
+data Member {
+  number: u64,
+  power: Power = :asleep,
+  misses: Int = 0,
+  joined: Duration,
+  last_arrivals: Map<Kind, Duration> = Map(),
+}
 
 data Plain {
   slot_count: Int,
@@ -58,8 +65,7 @@ data Pair { real: AccessPoint, plain: Plain, in_flight: Header? = none }
 fn Pair.new(slot_count: Int) -> Pair {
   var real = AccessPoint.new(AccessPointSettings { slot_count, max_packet_size, max_tries })
   numbers = List.filled_by(dozemail.max_tablets, _ => real.join(0s).number)
-  members =
-    Map.of(busy_tablets, tablet => (tablet, Member { number: numbers[tablet], last_arrival: 0s }))
+  members = Map.of(busy_tablets, tablet => (tablet, Member { number: numbers[tablet], joined: 0s }))
   Pair { real, plain: Plain { slot_count, members } }
 }
 
@@ -82,10 +88,10 @@ fn Pair.hold(edit self, tablet: Int, kind: Kind, payload: [u8], now: Duration) {
       membership_number: member.number,
       kind,
       serial: @plain.accepted,
-      gap: now - member.last_arrival,
+      gap: now - (member.last_arrivals.get(kind) else member.joined),
     }
 
-    member.last_arrival = now
+    member.last_arrivals[kind] = now
     @plain.remove(displaced)
     @plain.held.push(Held { header, payload, arrived: now })
     @plain.accepted += 1
@@ -125,7 +131,7 @@ fn Pair.leave_or_rejoin(edit self, tablet: Int, now: Duration) {
   if busy_tablets.first_where(id => not @plain.members.has(id)) is some(absent) {
     membership = @real.join(now)
     expect membership.tablet == absent
-    @plain.members[absent] = Member { number: membership.number, last_arrival: now }
+    @plain.members[absent] = Member { number: membership.number, joined: now }
   } else {
     expect @real.leave(tablet) == @plain.held.count(held => held.header.tablet == tablet)
     @plain.held.retain(held => held.header.tablet != tablet)

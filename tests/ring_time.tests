@@ -91,7 +91,8 @@ test "a call rings within the limit with the least margin that's promised to do"
     ring_limit = interval + margin * 2 + rng.below(60) * 1us
     var network = empty_network(airtime, interval)
     for _ in 0..tablet_count {
-      _ = network.add_tablet(TabletSettings { ring_limit, margin, wake_cost: rng.below(40) * 1us })
+      (wake_cost, background_wake_cost) = (rng.below(40) * 1us, rng.below(40) * 1us)
+      _ = network.add_tablet(TabletSettings { ring_limit, margin, wake_cost, background_wake_cost })
     }
 
     traffic = Traffic { tablet_count, longest_pause: airtime * (2 << rng.below(6)) }
