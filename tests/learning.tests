@@ -42,3 +42,20 @@ test "bursts of background traffic don't make a tablet doze in mid-conversation"
 
   expect prompt == 57s / 20ms
 }
+
+test "a background packet that's promised and then dropped doesn't end a conversation" {
+  var network = Network.new(), heard = 0
+  tablet = network.add_tablet()
+  network.run_until(5ms, (_, _) => {})
+  for _ in 0..160 {
+    _ = network.hold(tablet, :call, "voice")
+    if network.now == 3085ms { _ = network.hold(tablet, :background, "news") }
+
+    // This is time for just one frame.
+    network.run_until(network.now + 250us, (_, _) => { heard += 1 })
+    _ = network.drop_stale(:background, network.now)
+    network.run_until(network.now + 19.75ms, (_, _) => { heard += 1 })
+  }
+
+  expect heard == 160
+}
