@@ -159,6 +159,11 @@ pub spec fn aims_at_a_beacon(before: Tablet, after: Tablet, now: Uptime) -> Bool
   end > now and since_beacon.floor_mod(after.membership.beacon_interval.micros()) == 0
 }
 
+// The wait for at least one kind of packet hasn't run out.
+pub spec fn Tablet.expects_traffic(self, now: Uptime) -> Bool {
+  any kind: Kind { @linger_end(kind) is some(end) and now < end }
+}
+
 // The tablet dozes once this many more notices in a row have gone unanswered.
 pub spec fn Tablet.tries_left(self) -> Int {
   @settings.max_tries - if @phase is :waking | :leaving { @failed_notices } else { 0 }
@@ -205,6 +210,11 @@ pub fn Tablet.hear_beacon(edit self, heard: Beacon, now: Uptime) {
   // With nothing waiting, a tablet stays awake only for the time that it has learned.
   claim if not heard.flags(@membership.tablet) {
     @phase is :dozing | :leaving or (old @phase is :lingering and @deadline == old @deadline)
+  }
+
+  // No beacon cuts that time short, even if a packet that was promised has been dropped.
+  claim if old @phase is :fetching | :lingering and (old self).expects_traffic(now) {
+    @phase is not :dozing | :leaving
   }
 
   // Each beacon sets the schedule anew, so that drift doesn't add up.
