@@ -109,7 +109,7 @@ Of a tablet:
 - Each doze is timed to end one `margin` before a beacon, by the schedule in the last one that it heard. This leaves out clock readings and limits of more than 4,000 years.
 - Once a beacon has flagged it, it dozes only after a doze notice is acknowledged, or `max_tries` notices in a row have gone unanswered. It always dozes then, whatever beacons came between them, and for no more than a beacon interval if the last was a wake notice.
 - If its radio is on, a `tick` at its deadline makes it doze or start its doze notice. It does the same at a beacon that doesn't flag it, unless it's staying awake after a packet. It never sets a deadline in the past.
-- Only its own frames of a kind change the wait that it has learned for that kind. A frame with nothing behind it sets its deadline to the end of whichever wait runs out last.
+- Only its own frames of a kind change the wait that it has learned for that kind. A frame with nothing behind it sets its deadline to the end of whichever wait runs out last. While it's fetching or staying awake after a packet, no beacon makes it doze or start its doze notice before both waits have run out.
 
 Of a `Network`:
 - `hold` and `drop_stale` remove no packet but the one that they report, and no call when they're asked for background traffic. `add_tablet` and `set_loss` remove none.

@@ -124,6 +124,11 @@ pub fn Tablet.linger(self, kind: Kind) -> Duration {
 // When that wait runs out, or none if the tablet has heard no frame of this kind.
 fn Tablet.linger_end(self, kind: Kind) -> Uptime? { (try @last_heard[Int(kind)]) + @linger(kind) }
 
+// When both waits have run out.
+fn Tablet.awake_until(self, now: Uptime) -> Uptime {
+  max(@linger_end(:call) else now, @linger_end(:background) else now)
+}
+
 // This counts in microseconds, which are exact in a claim, while a sum of times is clamped.
 pub spec fn has_room_to_doze(membership: Membership, settings: TabletSettings) -> Bool {
   membership.beacon_interval.micros() + settings.margin.micros() * 2 <= settings.ring_limit.micros()
@@ -209,7 +214,11 @@ pub fn Tablet.hear_beacon(edit self, heard: Beacon, now: Uptime) {
 
   // With nothing waiting, a tablet stays awake only for the time that it has learned.
   claim if not heard.flags(@membership.tablet) {
-    @phase is :dozing | :leaving or (old @phase is :lingering and @deadline == old @deadline)
+    if old @phase is :fetching and (old self).expects_traffic(now) {
+      @phase is :lingering and @deadline == @awake_until(now)
+    } else {
+      @phase is :dozing | :leaving or (old @phase is :lingering and @deadline == old @deadline)
+    }
   }
 
   // No beacon cuts that time short, even if a packet that was promised has been dropped.
@@ -227,6 +236,8 @@ pub fn Tablet.hear_beacon(edit self, heard: Beacon, now: Uptime) {
   } else {
     match @phase {
       :listening => @doze(now, @longest_doze())
+      // The packet that was promised is gone, but a conversation may still be under way.
+      :fetching if now < @awake_until(now) => @wait(:lingering, until: @awake_until(now))
       :waking | :fetching => @announce(:asleep)
       :dozing | :lingering | :leaving => {}
     }
@@ -285,7 +296,7 @@ pub fn Tablet.hear_frame(edit self, frame: Frame, now: Uptime) -> Reception {
   if frame.has_more {
     @wait(:fetching, until: now + @beacon_window)
   } else {
-    @wait(:lingering, until: max(@linger_end(:call) else now, @linger_end(:background) else now))
+    @wait(:lingering, until: @awake_until(now))
   }
 
   if is_fresh { :fresh } else { :repeat }

@@ -106,6 +106,14 @@ test "a wait counts from the last frame of its kind, even a repeat with more beh
   expect tablet.deadline == 70ms
 }
 
+test "a tablet whose promised packet is gone stays awake for just the rest of its waits" {
+  (now, deadline) = each<(Uptime, Uptime?)>((39ms, 40ms), (40ms, none))
+  var tablet = fetching()
+  for serial in 0..16 { _ = tablet.get(u64(serial), has_more: true) }
+  tablet.hear(is_flagged: false, now: now)
+  expect tablet.deadline == deadline and tablet.is_radio_on()
+}
+
 test "a kind that was never heard isn't waited for, even on a clock that's below zero" {
   var tablet = Tablet.new(membership, -5h)
   _ = tablet.get(0, each(Kind.all), now: -5h)
