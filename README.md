@@ -118,6 +118,7 @@ Of a `Network`:
 ## What's only tested
 - From end to end, payloads arrive intact, once and in order, or are reported as dropped. This is simulated with up to 60% loss, and while stale packets are dropped.
 - Which background packet is displaced, which packet of a kind is stale, and whose turn is next. These are compared with a plain version.
+- Voice stays prompt through bursts of background traffic, and a trickle of that traffic lets a tablet doze.
 - A frame finds a radio off only on a channel that loses things. `frames_to_dozing` is compared with the time that each radio was on.
 - A call rings within the limit on the terms above. That's tried at the least margin, with up to five tablets, and on both sides of the edge for a lone tablet's airtime and for a slow clock.
 - A tablet whose clock drifts keeps hearing its beacons. A `Network` has one clock, so that's tried on a simpler link.
