@@ -6,7 +6,9 @@ import ./bitmap { Bitmap, TabletId, max_tablets }
 import ./packet {
   Frame, Header, Kind, Membership, MembershipNumber, Notice, Packet, Power, Tries, Uptime,
 }
-import ./store { Refusal, SlotCount, Store, keeps_all_but, keeps_calls, keeps_other_tablets }
+import ./store {
+  Refusal, SlotCount, Store, keeps_all_but, keeps_calls, keeps_other_queues, keeps_other_tablets,
+}
 
 pub data AccessPointSettings {
   // The store holds this many packets, and sets aside max_packet_size bytes for each.
@@ -75,8 +77,8 @@ pub type AccessPoint {
       @marks.ready[Int(kind)].has(tablet) == @can_send(tablet, kind)
     }
   }
-  // Each of these four says which packets it may remove.
-  claim every pub method except [hold, drop_stale, frame_sent, leave] {
+  // Each of these says which packets it may remove.
+  claim every pub method except [hold, drop_stale, withdraw, frame_sent, leave] {
     identical(@store, old @store)
   }
   // Only a tablet's own notice makes the access point believe that it's awake.
@@ -194,7 +196,7 @@ pub fn AccessPoint.leave(edit self, tablet: TabletId) -> Int fails NotJoined {
   }
 
   if @members[tablet] is none { fail NotJoined { tablet } }
-  dropped = @store.remove_all(tablet)
+  dropped = @store.remove_all(tablet, :call) + @store.remove_all(tablet, :background)
   @members[tablet] = none
   @marks.refresh(tablet, @store, @members)
   dropped
@@ -295,6 +297,21 @@ pub fn AccessPoint.drop_stale(edit self, kind: Kind, cutoff: Uptime) -> Header? 
   dropped = try @store.remove_stale(kind, cutoff)
   @marks.refresh(dropped.tablet, @store, @members)
   dropped
+}
+
+// Removes all of a tablet's packets of one kind, as when a caller hangs up, and returns how many
+// there were.
+pub fn AccessPoint.withdraw(edit self, tablet: TabletId, kind: Kind) -> Int fails NotJoined {
+  claim never allocates
+  claim succeeds == ((old self).power(tablet) is not none)
+  claim if fails { identical(self, old self) } else { not @is_holding(tablet, kind) }
+  claim keeps_other_queues(old @store, @store, tablet, kind)
+  claim every id in 0..max_tablets { @power(id) == (old self).power(id) }
+
+  if @members[tablet] is none { fail NotJoined { tablet } }
+  count = @store.remove_all(tablet, kind)
+  @marks.refresh(tablet, @store, @members)
+  count
 }
 
 // Beacons are due at each multiple of the beacon interval.

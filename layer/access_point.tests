@@ -158,3 +158,16 @@ test "a gap counts from the tablet's last packet of the same kind, or from when 
 
   expect gaps == [100ms, 130ms, 60ms, 40ms]
 }
+
+test "hanging up in mid-frame leaves the tablet awake, and its next call alone" {
+  var access_point = with_tablets(1)
+  access_point.hear(0, :awake)
+  for payload in ["ring", "voice"] { _ = access_point.hold(0, :call, payload, 0s) }
+  _ = access_point.hold(0, :background, "news", 0s)
+  in_flight = (try access_point.next_frame()).header
+  expect access_point.withdraw(0, :call) == 2
+
+  _ = access_point.hold(0, :call, "again", 0s)
+  access_point.frame_sent(in_flight, was_acknowledged: each(true, false))
+  expect access_point.drain() == "again+ news"
+}

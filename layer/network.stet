@@ -6,7 +6,7 @@ import ./access_point { AccessPoint, AccessPointSettings, NoFreeId, NotJoined }
 import ./beacon { Beacon, max_beacon_size }
 import ./bitmap { Bitmap, TabletId }
 import ./packet { Frame, Header, Kind, Uptime }
-import ./store { Refusal, Store, keeps_all_but, keeps_calls }
+import ./store { Refusal, Store, keeps_all_but, keeps_calls, keeps_other_queues }
 import ./tablet { RingLimitTooShort, Tablet, TabletSettings }
 
 pub type Probability = F64 where 0.0 <= it <= 1.0
@@ -58,7 +58,7 @@ pub type Network {
   next_beacon: Uptime = 0s,
   busy_until: Uptime = 0s,
 }
-  claim every pub method except [hold, drop_stale, run_until] {
+  claim every pub method except [hold, drop_stale, withdraw, run_until] {
     keeps_all_but((old self).held(), @held(), none)
   }
 
@@ -121,6 +121,14 @@ pub fn Network.drop_stale(edit self, kind: Kind, cutoff: Uptime) -> Header? {
   @access_point.drop_stale(kind, cutoff)
 }
 
+// See `AccessPoint.withdraw`.
+pub fn Network.withdraw(edit self, id: TabletId, kind: Kind) -> Int fails NotJoined {
+  claim if fails { identical(self, old self) } else { not @access_point.is_holding(id, kind) }
+  claim keeps_other_queues((old self).held(), @held(), id, kind)
+
+  @access_point.withdraw(id, kind)
+}
+
 // Runs everything that happens before `end`, and calls `deliver` when a tablet gets a new packet.
 pub fn Network.run_until(edit self, end: Uptime, deliver: fn(Frame, Uptime)) {
   require end >= @now
@@ -135,6 +143,7 @@ pub fn Network.run_until(edit self, end: Uptime, deliver: fn(Frame, Uptime)) {
 
   claim AccessPoint.hold never called except [deliver]
   claim AccessPoint.drop_stale never called except [deliver]
+  claim AccessPoint.withdraw never called except [deliver]
   claim AccessPoint.leave never called except [deliver]
 
   loop {

@@ -192,18 +192,17 @@ pub fn Store.remove_first(edit self, tablet: TabletId, kind: Kind) -> Header? {
   @release(try @by_tablet.first(tablet_queue(tablet, kind)))
 }
 
-// Removes all of a tablet's packets, and returns how many there were.
-pub fn Store.remove_all(edit self, tablet: TabletId) -> Int {
-  claim keeps_other_tablets(old self, self, tablet)
+// Removes all of a tablet's packets of this kind, and returns how many there were.
+pub fn Store.remove_all(edit self, tablet: TabletId, kind: Kind) -> Int {
+  claim keeps_other_queues(old self, self, tablet, kind)
   claim adds_nothing(old self, self)
   claim differs_only_for(old self, self, tablet, none)
-  claim not @holds(tablet, :call) and not @holds(tablet, :background)
+  claim not @holds(tablet, kind)
 
   var count = 0
-  while @has(tablet, :call) or @has(tablet, :background) {
-    invariant keeps_other_tablets(old self, self, tablet)
+  while @remove_first(tablet, kind) is not none {
+    invariant keeps_other_queues(old self, self, tablet, kind)
 
-    _ = @remove_first(tablet, if @has(tablet, :call) { :call } else { :background })
     count += 1
   }
 
@@ -330,6 +329,14 @@ pub spec fn keeps_all_but(before: Store, after: Store, serial: u64?) -> Bool {
 pub spec fn keeps_other_tablets(before: Store, after: Store, tablet: TabletId) -> Bool {
   every slot in 0..before.slot_count() {
     if before.header_in(slot) is some(header) and header.tablet != tablet {
+      keeps_slot(before, after, slot)
+    }
+  }
+}
+
+pub spec fn keeps_other_queues(before: Store, after: Store, tablet: TabletId, kind: Kind) -> Bool {
+  every slot in 0..before.slot_count() {
+    if before.header_in(slot) is some(header) and (header.tablet != tablet or header.kind != kind) {
       keeps_slot(before, after, slot)
     }
   }

@@ -127,6 +127,17 @@ fn Pair.drop_stale(edit self, kind: Kind, cutoff: Duration) {
   @plain.remove(stale)
 }
 
+fn Pair.withdraw(edit self, tablet: Int, kind: Kind) {
+  if not @plain.members.has(tablet) {
+    expect @real.withdraw(tablet, kind) fails NotJoined { .. }
+    return
+  }
+
+  withdrawn = @plain.queue(tablet, kind)
+  expect @real.withdraw(tablet, kind) == withdrawn.size
+  for held in withdrawn { @plain.remove(held.header) }
+}
+
 fn Pair.leave_or_rejoin(edit self, tablet: Int, now: Duration) {
   if busy_tablets.first_where(id => not @plain.members.has(id)) is some(absent) {
     membership = @real.join(now)
@@ -142,11 +153,12 @@ fn Pair.leave_or_rejoin(edit self, tablet: Int, now: Duration) {
 fn Pair.take_random_step(edit self, edit rng: Rng, now: Duration) {
   tablet = busy_tablets[rng.below(busy_tablets.size)]
   kind = Kind.all[rng.below(2)]
-  match rng.below(20) {
+  match rng.below(21) {
     0..=8 => @hold(tablet, kind, rng.bytes(rng.below(max_packet_size + 2)), now)
     9..=12 => @hear_notice(tablet, Power.all[rng.below(2)])
     13..=17 => @send(rng.chance(0.6))
     18 => @drop_stale(kind, now - rng.below(20) * 1s)
+    19 => @withdraw(tablet, kind)
     else => @leave_or_rejoin(tablet, now)
   }
 }

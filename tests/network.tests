@@ -106,3 +106,14 @@ test "the seed decides what's lost" {
   first = radio_time_under_loss(1)
   expect radio_time_under_loss(1) == first and radio_time_under_loss(2) != first
 }
+
+test "a call that's withdrawn doesn't ring, however far the tablet has got with fetching it" {
+  var network = Network.new(), rings = 0
+  tablet = network.add_tablet()
+  _ = network.hold(tablet, :call, "ring")
+  network.run_until(each(0us, 1us, 251us, 500us), (_, _) => { rings += 1 })
+  expect network.withdraw(tablet, :call) == 1
+  network.run_until(10s, (_, _) => { rings += 1 })
+  expect rings == 0 and network.counts.frames == 0 and network.radio_time(tablet) < 130ms
+  expect network.withdraw(1, :call) fails NotJoined { tablet: 1 }
+}
