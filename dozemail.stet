@@ -17,6 +17,9 @@ pub const max_beacon_size = beacon.max_beacon_size
 // The access point.
 pub type AccessPoint = access_point.AccessPoint
 pub type AccessPointSettings = access_point.AccessPointSettings
+pub type Dropped = store.Dropped
+pub type DropReason = store.DropReason
+pub type Lifetime = packet.Lifetime
 pub type SlotCount = store.SlotCount
 
 // A tablet.

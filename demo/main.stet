@@ -44,7 +44,7 @@ fn play(edit network: Network, arrivals: [Arrival]) -> List<Duration> {
   for at, arrival in arrivals {
     if arrival.payload == "ring" { called[arrival.tablet] = arrival.time }
     if network.hold(arrival.tablet, arrival.kind, arrival.payload) is some(dropped) {
-      Console.print("A packet for {residents[dropped.tablet].name} was dropped.")
+      Console.print("A packet for {residents[dropped.header.tablet].name} was dropped.")
     }
 
     network.run_until(arrivals.get(at + 1)?.time else day, (frame, now) => {

@@ -4,10 +4,11 @@
 import ./beacon { Beacon, BeaconBuffer, BeaconInterval }
 import ./bitmap { Bitmap, TabletId, max_tablets }
 import ./packet {
-  Frame, Header, Kind, Membership, MembershipNumber, Notice, Packet, Power, Tries, Uptime,
+  Frame, Header, Kind, Lifetime, Membership, MembershipNumber, Notice, Packet, Power, Tries, Uptime,
 }
 import ./store {
-  Refusal, SlotCount, Store, keeps_all_but, keeps_calls, keeps_other_queues, keeps_other_tablets,
+  Dropped, Refusal, SlotCount, Store, keeps_all_but, keeps_calls, keeps_other_queues,
+  keeps_other_tablets, keeps_waiting_calls, removes,
 }
 
 pub data AccessPointSettings {
@@ -17,6 +18,16 @@ pub data AccessPointSettings {
   beacon_interval: BeaconInterval = 100ms,
   // A tablet that misses this many frames in a row is taken to be asleep.
   max_tries: Tries = 7,
+  // These are for packets that are given no lifetime of their own. With none, they never expire.
+  call_lifetime: Lifetime? = none,
+  background_lifetime: Lifetime? = none,
+}
+
+fn AccessPointSettings.lifetime(self, kind: Kind) -> Lifetime? {
+  match kind {
+    :call => @call_lifetime
+    :background => @background_lifetime
+  }
 }
 
 pub data NoFreeId {}
@@ -78,7 +89,7 @@ pub type AccessPoint {
     }
   }
   // Each of these says which packets it may remove.
-  claim every pub method except [hold, drop_stale, withdraw, frame_sent, leave] {
+  claim every pub method except [hold, collect_expired, drop_stale, withdraw, frame_sent, leave] {
     identical(@store, old @store)
   }
   // Only a tablet's own notice makes the access point believe that it's awake.
@@ -205,29 +216,46 @@ pub fn AccessPoint.leave(edit self, tablet: TabletId) -> Int fails NotJoined {
 // Returns what the access point believes of a tablet's radio, or none if it hasn't joined.
 pub fn AccessPoint.power(self, tablet: TabletId) -> Power? { @members[tablet]?.power }
 
+// This includes packets that have expired, until they're reported.
 pub fn AccessPoint.is_holding(self, tablet: TabletId, kind: Kind) -> Bool {
   @store.has(tablet, kind)
 }
 
-// Accepts a packet for a tablet, and returns the header of any packet that was dropped to make
-// room. A failure changes nothing.
+// Accepts a packet for a tablet, and returns any packet that was dropped to make room. Without a
+// lifetime, it gets the one that's set for its kind. A failure changes nothing.
 pub fn AccessPoint.hold(
   edit self,
   tablet: TabletId,
   kind: Kind,
   payload: [u8],
   now: Uptime,
-) -> Header? fails NotJoined | Refusal {
+  lifetime: Lifetime? = none,
+) -> Dropped? fails NotJoined | Refusal {
   claim never allocates
   claim if fails { identical(self, old self) } else { @is_holding(tablet, kind) }
   claim if succeeds { @store.holds_packet(tablet, kind, old @next_serial, payload) }
-  claim if succeeds { keeps_all_but(old @store, @store, result?.serial) }
+  claim if succeeds { keeps_all_but(old @store, @store, result?.header.serial) }
+
+  spec usual = if kind is :call {
+    old @settings.call_lifetime
+  } else {
+    old @settings.background_lifetime
+  }
+
+  claim if succeeds {
+    @store.gives_lifetime(old @next_serial, now, lifetime else usual)
+  }
+
+  // The packet that expired first gives up its slot before any is displaced.
+  claim if succeeds and result is some(dropped) {
+    (old @store).may_drop(dropped, now) and removes(old @store, @store, dropped.header)
+  }
 
   // Background traffic never displaces a call, and never keeps one out.
-  claim if kind is :background { keeps_calls(old @store, @store) }
-  claim keeps_calls(old @store, @store) or (old @store).is_full_of_calls()
+  claim if kind is :background { keeps_waiting_calls(old @store, @store, now) }
+  claim keeps_waiting_calls(old @store, @store, now) or (old @store).is_full_of_calls(now)
   claim if @power(tablet) is not none and payload.size <= @settings.max_packet_size {
-    succeeds or @store.is_full_of_calls()
+    succeeds or @store.is_full_of_calls(now)
   }
 
   // Other tablets' calls never keep a tablet from its share of the store.
@@ -237,17 +265,21 @@ pub fn AccessPoint.hold(
     succeeds or @store.has_its_share(tablet)
   }
 
-  // No new packet, even a call, takes away a tablet's only call.
-  claim every id in 0..max_tablets { @store.holds(id, :call) or not (old @store).holds(id, :call) }
+  // No new packet, even a call, takes away a tablet's only waiting call.
+  claim every id in 0..max_tablets {
+    @store.has_waiting(id, :call, now) or not (old @store).has_waiting(id, :call, now)
+  }
 
   // A call displaces another only from a tablet that holds at least two more. It takes that
   // tablet's newest, and so never its oldest.
-  claim if succeeds and result is some(dropped) and dropped.kind is :call {
+  claim if succeeds
+      and result is some(Dropped { header: dropped, reason: :displaced })
+      and dropped.kind is :call {
     (old @store).gives_way(dropped.tablet, tablet)
       and (old @store).is_newest(dropped)
       and @store.holds_older_than(dropped)
   } else {
-    keeps_calls(old @store, @store)
+    keeps_waiting_calls(old @store, @store, now)
   }
 
   // A packet's gap owes nothing to other tablets' packets, or to those of the other kind.
@@ -277,21 +309,40 @@ pub fn AccessPoint.hold(
     gap: now - member.last_arrivals[Int(kind)],
   }
 
-  displaced = @store.add(Packet { header, payload }, now)
+  gone = @store.add(Packet { header, payload }, now, lifetime else @settings.lifetime(kind))
   member.last_arrivals[Int(kind)] = now
   @next_serial += 1
 
   @marks.refresh(tablet, @store, @members)
-  if displaced is some(dropped) { @marks.refresh(dropped.tablet, @store, @members) }
-  displaced
+  if gone is some(dropped) { @marks.refresh(dropped.header.tablet, @store, @members) }
+  gone
+}
+
+// Removes the packet that expired first, or on a tie the one with the lowest serial, and returns
+// its header. To hear of them all, call this until it returns none.
+pub fn AccessPoint.collect_expired(edit self, now: Uptime) -> Header? {
+  claim never allocates
+  claim keeps_all_but(old @store, @store, result?.serial)
+  claim if result is some(header) {
+    (old @store).is_next_to_report(header, now) and removes(old @store, @store, header)
+  } else {
+    not (old @store).has_any_expired(now)
+  }
+
+  expired = try @store.remove_expired(now)
+  @marks.refresh(expired.tablet, @store, @members)
+  expired
 }
 
 // Drops the oldest packet of a kind if it was accepted before the cutoff, and returns its header.
-// Packets never expire by themselves, so to clear out stale ones, call this until it returns none.
+// It may have expired or not. To clear out all the stale ones, call this until it returns none.
 pub fn AccessPoint.drop_stale(edit self, kind: Kind, cutoff: Uptime) -> Header? {
   claim never allocates
   claim keeps_all_but(old @store, @store, result?.serial)
-  claim if result is some(dropped) { dropped.kind == kind }
+  claim if result is some(dropped) {
+    dropped.kind == kind and removes(old @store, @store, dropped)
+  }
+
   claim if kind is :background { keeps_calls(old @store, @store) }
 
   dropped = try @store.remove_stale(kind, cutoff)

@@ -24,7 +24,7 @@ test "a tablet's bit is cleared when its last packet is displaced" {
   _ = access_point.hold(0, :call, "ring", 0s)
   _ = access_point.hold(1, :background, "news", 0s)
   expect access_point.flagged() == [0, 1]
-  expect access_point.hold(2, :call, "ring", 0s)?.tablet == 1
+  expect access_point.hold(2, :call, "ring", 0s)?.header.tablet == 1
   expect access_point.flagged() == [0, 2]
 }
 
@@ -132,14 +132,14 @@ test "dropping a stale packet clears its tablet's bit" {
 test "a store that's full of calls is shared out evenly" {
   var access_point = with_tablets(4, slot_count: 5)
   for _ in 0..5 { _ = access_point.hold(0, :call, "voice", 0s) }
-  expect access_point.hold(1, :call, "voice", 0s)?.serial == 4
-  expect access_point.hold(1, :call, "voice", 0s)?.serial == 3
+  expect access_point.hold(1, :call, "voice", 0s)?.header.serial == 4
+  expect access_point.hold(1, :call, "voice", 0s)?.header.serial == 3
   expect access_point.hold(1, :call, "voice", 0s) fails :store_full
-  expect access_point.hold(2, :call, "voice", 0s)?.serial == 2
+  expect access_point.hold(2, :call, "voice", 0s)?.header.serial == 2
   expect access_point.hold(2, :call, "voice", 0s) fails :store_full
 
   // Tablets 0 and 1 tie, with two each.
-  expect access_point.hold(3, :call, "voice", 0s)?.serial == 1
+  expect access_point.hold(3, :call, "voice", 0s)?.header.serial == 1
   expect access_point.hold(0, :call, "voice", 0s) fails :store_full
   expect access_point.hold(each(0..4), :background, "news", 0s) fails :store_full
 }

@@ -5,8 +5,10 @@ import random { Rng }
 import ./access_point { AccessPoint, AccessPointSettings, NoFreeId, NotJoined }
 import ./beacon { Beacon, max_beacon_size }
 import ./bitmap { Bitmap, TabletId }
-import ./packet { Frame, Header, Kind, Uptime }
-import ./store { Refusal, Store, keeps_all_but, keeps_calls, keeps_other_queues }
+import ./packet { Frame, Header, Kind, Lifetime, Uptime }
+import ./store {
+  Dropped, Refusal, Store, keeps_all_but, keeps_calls, keeps_other_queues, keeps_waiting_calls,
+}
 import ./tablet { RingLimitTooShort, Tablet, TabletSettings }
 
 pub type Probability = F64 where 0.0 <= it <= 1.0
@@ -58,7 +60,7 @@ pub type Network {
   next_beacon: Uptime = 0s,
   busy_until: Uptime = 0s,
 }
-  claim every pub method except [hold, drop_stale, withdraw, run_until] {
+  claim every pub method except [hold, collect_expired, drop_stale, withdraw, run_until] {
     keeps_all_but((old self).held(), @held(), none)
   }
 
@@ -98,18 +100,39 @@ pub fn Network.radio_time(self, id: TabletId) -> Duration fails NotJoined {
 }
 
 // See `AccessPoint.hold`.
-pub fn Network.hold(edit self, id: TabletId, kind: Kind, payload: [u8]) -> Header?
-    fails NotJoined | Refusal {
+pub fn Network.hold(
+  edit self,
+  id: TabletId,
+  kind: Kind,
+  payload: [u8],
+  lifetime: Lifetime? = none,
+) -> Dropped? fails NotJoined | Refusal {
   claim if fails { identical(self, old self) } else { @access_point.is_holding(id, kind) }
-  claim if succeeds { keeps_all_but((old self).held(), @held(), result?.serial) }
-  claim if kind is :background { keeps_calls((old self).held(), @held()) }
-  claim keeps_calls((old self).held(), @held()) or (old self).held().is_full_of_calls()
-  claim if @access_point.power(id) is not none
-      and payload.size <= @access_point.settings.max_packet_size {
-    succeeds or @held().is_full_of_calls()
+  claim if succeeds {
+    keeps_all_but((old self).held(), @held(), result?.header.serial)
   }
 
-  @access_point.hold(id, kind, payload, @now)
+  claim if kind is :background { keeps_waiting_calls((old self).held(), @held(), @now) }
+  claim keeps_waiting_calls((old self).held(), @held(), @now)
+    or (old self).held().is_full_of_calls(@now)
+  claim if @access_point.power(id) is not none
+      and payload.size <= @access_point.settings.max_packet_size {
+    succeeds or @held().is_full_of_calls(@now)
+  }
+
+  @access_point.hold(id, kind, payload, @now, lifetime)
+}
+
+// See `AccessPoint.collect_expired`.
+pub fn Network.collect_expired(edit self) -> Header? {
+  claim keeps_all_but((old self).held(), @held(), result?.serial)
+  claim if result is some(header) {
+    (old self).held().is_next_to_report(header, @now)
+  } else {
+    not (old self).held().has_any_expired(@now)
+  }
+
+  @access_point.collect_expired(@now)
 }
 
 // See `AccessPoint.drop_stale`.

@@ -8,6 +8,10 @@ pub type Uptime = Duration
 
 pub type Kind = call | background
 
+// How long a packet is good for, from when it's accepted. If that's shorter than its tablet's ring
+// limit, it can expire during a doze.
+pub type Lifetime = Duration where it > 0s
+
 // An id is given out again once its tablet has left, so the access point also numbers each join.
 pub type MembershipNumber = u64
 

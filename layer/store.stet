@@ -1,7 +1,8 @@
 // The fixed store that all held packets share. Each packet takes one slot.
 
 import ./bitmap { TabletId, max_tablets }
-import ./packet { Header, Kind, Packet, Uptime }
+import ./expiries { Expiries, Expiry }
+import ./packet { Header, Kind, Lifetime, Packet, Uptime }
 import ./queues { Queues }
 
 // Slots share 32-bit links with the heads of the queues.
@@ -18,7 +19,12 @@ Refusal is Shown {
   }
 }
 
-type Slot { header: Header, arrived: Uptime, size: Size }
+// A packet that gave up its slot to a new one.
+pub data Dropped { header: Header, reason: DropReason }
+
+pub type DropReason = expired | displaced
+
+type Slot { header: Header, arrived: Uptime, size: u32, has_lifetime: Bool }
 
 // Every slot is in two queues, which both have their oldest packet first.
 pub type Store {
@@ -28,6 +34,7 @@ pub type Store {
   by_tablet: Queues,  // The order for sending.
   by_kind: Queues,    // The order for dropping.
   call_counts: [u32; max_tablets],
+  expiries: Expiries,
 }
   claim @by_tablet.item_count == @slots.size and @by_kind.item_count == @slots.size
   claim @by_tablet.queue_count() == 1 + 2 * max_tablets
@@ -40,6 +47,12 @@ pub type Store {
     } else {
       @by_kind.queue_of(at) == kind_queue(slot.header.kind)
         and @by_tablet.queue_of(at) == tablet_queue(slot.header.tablet, slot.header.kind)
+    }
+  }
+  claim @expiries.slot_count == @slots.size
+  claim every at, slot in @slots {
+    if @expiry_in(at) is some(expiry) {
+      slot.has_lifetime and @header_in(at)?.serial == expiry.serial
     }
   }
   claim every tablet in 0..max_tablets { @call_counts[tablet] == @calls_for(tablet) }
@@ -66,12 +79,13 @@ pub fn Store.new(slot_count: SlotCount, max_packet_size: u32) -> Store {
 
   header = Header { tablet: 0, membership_number: 0, kind: :background, serial: 0, gap: 0s }
   Store {
-    slots: List.filled(slot_count, Slot { header, arrived: 0s, size: 0 }),
+    slots: List.filled(slot_count, Slot { header, arrived: 0s, size: 0, has_lifetime: false }),
     payloads: List.filled(slot_count * max_packet_size, u8(0)),
     max_packet_size,
     by_tablet: Queues.new(slot_count, 1 + 2 * max_tablets),
     by_kind: Queues.new(slot_count, 1 + 2),
     call_counts: [0; max_tablets],
+    expiries: Expiries.new(slot_count),
   }
 }
 
@@ -99,8 +113,9 @@ pub fn Store.first(self, tablet: TabletId, kind: Kind) -> Packet? {
   Packet { header: @slots[slot].header, payload: @payloads[start..start + @slots[slot].size] }
 }
 
-// Copies a packet into the store, and returns the header of any packet that it displaced.
-pub fn Store.add(edit self, packet: Packet, now: Uptime) -> Header? fails Refusal {
+// Copies a packet into the store, and returns any packet whose slot it took.
+pub fn Store.add(edit self, packet: Packet, now: Uptime, lifetime: Lifetime?) -> Dropped?
+    fails Refusal {
   proved require every slot in 0..@slot_count() {
     if @header_in(slot) is some(held) { held.serial < packet.header.serial }
   }
@@ -111,25 +126,32 @@ pub fn Store.add(edit self, packet: Packet, now: Uptime) -> Header? fails Refusa
     @holds_packet(packet.header.tablet, packet.header.kind, packet.header.serial, packet.payload)
   }
 
-  claim if succeeds { keeps_all_but(old self, self, result?.serial) }
+  claim if succeeds { keeps_all_but(old self, self, result?.header.serial) }
+  claim if succeeds { @gives_lifetime(packet.header.serial, now, lifetime) }
   claim if succeeds { adds_only(old self, self, packet.header) }
   claim if succeeds {
-    differs_only_for(old self, self, packet.header.tablet, result?.tablet)
+    differs_only_for(old self, self, packet.header.tablet, result?.header.tablet)
   }
 
-  claim if packet.header.kind is :background { keeps_calls(old self, self) }
-  claim keeps_calls(old self, self) or (old self).is_full_of_calls()
-  claim if succeeds and result is some(dropped) and dropped.kind is :call {
+  claim if succeeds and result is some(dropped) {
+    (old self).may_drop(dropped, now) and removes(old self, self, dropped.header)
+  }
+
+  claim if packet.header.kind is :background { keeps_waiting_calls(old self, self, now) }
+  claim keeps_waiting_calls(old self, self, now) or (old self).is_full_of_calls(now)
+  claim if succeeds
+      and result is some(Dropped { header: dropped, reason: :displaced })
+      and dropped.kind is :call {
     (old self).gives_way(dropped.tablet, packet.header.tablet) and (old self).is_newest(dropped)
   } else {
-    keeps_calls(old self, self)
+    keeps_waiting_calls(old self, self, now)
   }
 
   claim every tablet in 0..max_tablets {
-    @holds(tablet, :call) or not (old self).holds(tablet, :call)
+    @has_waiting(tablet, :call, now) or not (old self).has_waiting(tablet, :call, now)
   }
 
-  claim if packet.payload.size <= @max_packet_size and not (old self).is_full_of_calls() {
+  claim if packet.payload.size <= @max_packet_size and not (old self).is_full_of_calls(now) {
     succeeds
   }
 
@@ -142,19 +164,43 @@ pub fn Store.add(edit self, packet: Packet, now: Uptime) -> Header? fails Refusa
 
   // The slot that was freed last is the likeliest to be in the cache.
   free = @by_kind.last(free_queue)
-  slot = free else @slot_to_displace(header.tablet, header.kind) else fail :store_full
-  displaced = if free is none { some(@release(slot)) } else { none }
+  expired = if free is none { @first_expired(now) } else { none }
+  slot = free else expired else @slot_to_displace(header.tablet, header.kind) else fail :store_full
+  reason: DropReason = if expired is none { :displaced } else { :expired }
+  dropped = if free is none { some(Dropped { header: @release(slot), reason }) } else { none }
 
   start = slot * @max_packet_size
   @payloads[start..start + payload.size].copy_from(payload)
-  @slots[slot] = Slot { header, arrived: now, size: payload.size }
+  @slots[slot] = Slot {
+    header,
+    arrived: now,
+    size: u32(payload.size),
+    has_lifetime: lifetime is not none,
+  }
+
   @by_tablet.move_to_back(slot, tablet_queue(header.tablet, header.kind))
   @by_kind.move_to_back(slot, kind_queue(header.kind))
   if header.kind is :call { @call_counts[header.tablet] += 1 }
-  displaced
+  if lifetime is some(span) {
+    @expiries.set(slot, Expiry {
+      micros: now.micros() + span.micros(),
+      serial: header.serial,
+      slot,
+    })
+  }
+
+  dropped
 }
 
-// Chooses what a full store gives up for a new packet.
+// Finds the packet that expired first, if any has.
+fn Store.first_expired(self, now: Uptime) -> Size? {
+  claim if result is some(slot) { @expired_first(slot, now) } else { not @has_any_expired(now) }
+
+  first = try @expiries.first()
+  if first.has_come(now) { first.slot } else { none }
+}
+
+// Chooses what a full store gives up for a new packet, when nothing has expired.
 fn Store.slot_to_displace(self, tablet: TabletId, kind: Kind) -> Size? {
   proved require every slot in 0..@slots.size { @header_in(slot) is not none }
 
@@ -163,7 +209,9 @@ fn Store.slot_to_displace(self, tablet: TabletId, kind: Kind) -> Size? {
   }
 
   claim if result is some(slot) and @header_in(slot) is some(header) and header.kind is :call {
-    @is_full_of_calls() and @gives_way(header.tablet, tablet) and @is_newest(header)
+    (every other in 0..@slots.size { @header_in(other)?.kind == :call })
+      and @gives_way(header.tablet, tablet)
+      and @is_newest(header)
   }
 
   claim if result is none and kind is :call { @has_its_share(tablet) }
@@ -213,12 +261,26 @@ pub fn Store.remove_all(edit self, tablet: TabletId, kind: Kind) -> Int {
 pub fn Store.remove_stale(edit self, kind: Kind, cutoff: Uptime) -> Header? {
   claim keeps_all_but(old self, self, result?.serial)
   claim adds_nothing(old self, self)
-  claim if result is some(dropped) { dropped.kind == kind }
+  claim if result is some(dropped) { dropped.kind == kind and removes(old self, self, dropped) }
   claim differs_only_for(old self, self, result?.tablet, none)
   claim if kind is :background { keeps_calls(old self, self) }
 
   slot = try @by_kind.first(kind_queue(kind))
   if @slots[slot].arrived < cutoff { @release(slot) } else { none }
+}
+
+// Removes the packet that expired first, if any has.
+pub fn Store.remove_expired(edit self, now: Uptime) -> Header? {
+  claim keeps_all_but(old self, self, result?.serial)
+  claim adds_nothing(old self, self)
+  claim differs_only_for(old self, self, result?.tablet, none)
+  claim if result is some(header) {
+    (old self).is_next_to_report(header, now) and removes(old self, self, header)
+  } else {
+    not (old self).has_any_expired(now)
+  }
+
+  @release(try @first_expired(now))
 }
 
 fn Store.release(edit self, slot: Size) -> Header {
@@ -229,6 +291,7 @@ fn Store.release(edit self, slot: Size) -> Header {
   @by_tablet.move_to_back(slot, free_queue)
   @by_kind.move_to_back(slot, free_queue)
   if header.kind is :call { @call_counts[header.tablet] -= 1 }
+  if @slots[slot].has_lifetime { @expiries.set(slot, none) }
   header
 }
 
@@ -238,6 +301,51 @@ pub spec fn Store.slot_count(self) -> Int { @slots.size }
 
 pub spec fn Store.header_in(self, slot: Int) -> Header? {
   if @by_kind.queue_of(slot) == free_queue { none } else { @slots.get(slot)?.header }
+}
+
+pub spec fn Store.expiry_in(self, slot: Int) -> Expiry? { @expiries.of(slot) }
+
+pub spec fn Store.has_expired(self, slot: Int, now: Uptime) -> Bool {
+  @expiry_in(slot) is some(expiry) and expiry.micros <= now.micros()
+}
+
+pub spec fn Store.has_any_expired(self, now: Uptime) -> Bool {
+  any slot in 0..@slot_count() { @has_expired(slot, now) }
+}
+
+// The slot's packet has expired. None did so sooner, or at the same time with a lower serial.
+spec fn Store.expired_first(self, slot: Int, now: Uptime) -> Bool {
+  first = @expiry_in(slot) else return false
+  @has_expired(slot, now) and every other in 0..@slot_count() {
+    if @has_expired(other, now) and @expiry_in(other) is some(rival) {
+      first.micros < rival.micros or (first.micros == rival.micros and first.serial <= rival.serial)
+    }
+  }
+}
+
+pub spec fn Store.is_next_to_report(self, header: Header, now: Uptime) -> Bool {
+  any slot in 0..@slot_count() { @header_in(slot) == header and @expired_first(slot, now) }
+}
+
+// Only a full store gives up a packet, and it displaces one only if none has expired.
+pub spec fn Store.may_drop(self, dropped: Dropped, now: Uptime) -> Bool {
+  (every slot in 0..@slot_count() { @header_in(slot) is not none }) and match dropped.reason {
+    :expired => @is_next_to_report(dropped.header, now)
+    :displaced => not @has_any_expired(now)
+  }
+}
+
+// The packet with this serial expires just as the lifetime has passed, or never if there's none.
+pub spec fn Store.gives_lifetime(self, serial: u64, start: Uptime, lifetime: Lifetime?) -> Bool {
+  every slot in 0..@slot_count() {
+    if @header_in(slot)?.serial == serial {
+      if lifetime is some(span) {
+        @expiry_in(slot) is some(expiry) and expiry.micros - start.micros() == span.micros()
+      } else {
+        @expiry_in(slot) is none
+      }
+    }
+  }
 }
 
 // One byte of a slot's payload, or none past its end.
@@ -252,6 +360,15 @@ pub spec fn Store.holds(self, tablet: Int, kind: Kind) -> Bool {
   }
 }
 
+pub spec fn Store.has_waiting(self, tablet: Int, kind: Kind, now: Uptime) -> Bool {
+  any slot in 0..@slot_count() {
+    @header_in(slot) is some(header)
+      and header.tablet == tablet
+      and header.kind == kind
+      and not @has_expired(slot, now)
+  }
+}
+
 pub spec fn Store.holds_packet(self, tablet: Int, kind: Kind, serial: u64, payload: [u8]) -> Bool {
   any slot in 0..@slot_count() {
     @header_in(slot) is some(header)
@@ -260,8 +377,11 @@ pub spec fn Store.holds_packet(self, tablet: Int, kind: Kind, serial: u64, paylo
   }
 }
 
-pub spec fn Store.is_full_of_calls(self) -> Bool {
-  every slot in 0..@slot_count() { @header_in(slot)?.kind == :call }
+// Every slot holds a call that's waiting.
+pub spec fn Store.is_full_of_calls(self, now: Uptime) -> Bool {
+  every slot in 0..@slot_count() {
+    @header_in(slot)?.kind == :call and not @has_expired(slot, now)
+  }
 }
 
 // How many slots hold a call packet for the tablet.
@@ -307,10 +427,20 @@ pub spec fn Store.holds_older_than(self, header: Header) -> Bool {
 
 pub spec fn keeps_slot(before: Store, after: Store, slot: Int) -> Bool {
   after.header_in(slot) == before.header_in(slot)
+    and after.expiry_in(slot) == before.expiry_in(slot)
     and every at: Int { after.byte_in(slot, at) == before.byte_in(slot, at) }
 }
 
 // Every call that was waiting is still in its slot, byte for byte.
+pub spec fn keeps_waiting_calls(before: Store, after: Store, now: Uptime) -> Bool {
+  every slot in 0..before.slot_count() {
+    if before.header_in(slot)?.kind == :call and not before.has_expired(slot, now) {
+      keeps_slot(before, after, slot)
+    }
+  }
+}
+
+// So is every call that had expired.
 pub spec fn keeps_calls(before: Store, after: Store) -> Bool {
   every slot in 0..before.slot_count() {
     if before.header_in(slot)?.kind == :call { keeps_slot(before, after, slot) }
@@ -339,6 +469,13 @@ pub spec fn keeps_other_queues(before: Store, after: Store, tablet: TabletId, ki
     if before.header_in(slot) is some(header) and (header.tablet != tablet or header.kind != kind) {
       keeps_slot(before, after, slot)
     }
+  }
+}
+
+// The packet was held, and its slot no longer has it.
+pub spec fn removes(before: Store, after: Store, header: Header) -> Bool {
+  any slot in 0..before.slot_count() {
+    before.header_in(slot) == header and after.header_in(slot)?.serial != header.serial
   }
 }
 

@@ -1,7 +1,7 @@
 // Adds a packet that arrives `serial` seconds in, and returns the serial that it displaced.
 fn Store.put(edit self, tablet: TabletId, kind: Kind, serial: u8, payload: [u8] = []) -> u64? {
   header = Header { tablet, membership_number: 0, kind, serial, gap: 0s }
-  @add(Packet { header, payload }, Int(serial) * 1s)?.serial
+  @add(Packet { header, payload }, Int(serial) * 1s, lifetime: none)?.header.serial
 }
 
 test "a tablet's packets come out intact, oldest first" {

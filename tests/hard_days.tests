@@ -60,8 +60,8 @@ test "every packet arrives once, intact and in order, or is reported as dropped"
     payload = rng.bytes(rng.below(17))
     {
       if network.hold(tablet, kind, payload) is some(dropped) {
-        expect kind is :call or dropped.kind is :background
-        ledger.record_dropped(dropped)
+        expect kind is :call or dropped.header.kind is :background
+        ledger.record_dropped(dropped.header)
       }
 
       ledger.record_accepted(tablet, kind, payload)

@@ -1,6 +1,9 @@
 // Compares the access point with a plain version, which keeps its packets in one list.
 
-import dozemail { AccessPoint, AccessPointSettings, Beacon, Header, Kind, NotJoined, Notice, Power }
+import dozemail {
+  AccessPoint, AccessPointSettings, Beacon, Dropped, Header, Kind, Lifetime, NotJoined, Notice,
+  Power,
+}
 import random { Rng }
 
 // The tablets that get traffic. They're at the edges of the bitmap's bytes and words.
@@ -8,7 +11,11 @@ const busy_tablets = [0, 7, 63, 64, 2039]
 const max_packet_size = 3
 const max_tries = 2
 
-data Held { header: Header, payload: List<u8>, arrived: Duration }
+data Held { header: Header, payload: List<u8>, arrived: Duration, lifetime: Lifetime? }
+
+fn Held.has_expired(self, now: Duration) -> Bool {
+  @lifetime is some(span) and now - @arrived >= span
+}
 
 data Member {
   number: u64,
@@ -20,6 +27,7 @@ data Member {
 
 data Plain {
   slot_count: Int,
+  lifetimes: [Lifetime?; 2],
   members: Map<Int, Member>,
   held: List<Held> = [],
   accepted: u64 = 0,
@@ -46,6 +54,16 @@ fn Plain.to_displace(self, tablet: Int, kind: Kind) -> Header? {
   if longest.size - @queue(tablet, :call).size >= 2 { longest.last()?.header } else { none }
 }
 
+fn Plain.to_collect(self, now: Duration) -> Header? {
+  expired = @held.filter(held => held.has_expired(now))
+  expired.min_by(held => (held.arrived + (held.lifetime else 0s), held.header.serial))?.header
+}
+
+fn Plain.to_drop(self, tablet: Int, kind: Kind, now: Duration) -> Dropped? {
+  if @to_collect(now) is some(header) { return Dropped { header, reason: :expired } }
+  Dropped { header: try @to_displace(tablet, kind), reason: :displaced }
+}
+
 fn Plain.to_send(self) -> Held? {
   for kind in [Kind.call, Kind.background] {
     last_served = @last_served.get(kind) else -1
@@ -62,27 +80,37 @@ fn Plain.to_send(self) -> Held? {
 // Each method takes one step in both versions, and expects the same outcome.
 data Pair { real: AccessPoint, plain: Plain, in_flight: Header? = none }
 
-fn Pair.new(slot_count: Int) -> Pair {
-  var real = AccessPoint.new(AccessPointSettings { slot_count, max_packet_size, max_tries })
+fn Pair.new(slot_count: Int, call_lifetime: Lifetime?, background_lifetime: Lifetime?) -> Pair {
+  var real = AccessPoint.new(AccessPointSettings {
+    slot_count,
+    max_packet_size,
+    max_tries,
+    call_lifetime,
+    background_lifetime,
+  })
+
   numbers = List.filled_by(dozemail.max_tablets, _ => real.join(0s).number)
   members = Map.of(busy_tablets, tablet => (tablet, Member { number: numbers[tablet], joined: 0s }))
-  Pair { real, plain: Plain { slot_count, members } }
+  Pair {
+    real,
+    plain: Plain { slot_count, lifetimes: [call_lifetime, background_lifetime], members },
+  }
 }
 
-fn Pair.hold(edit self, tablet: Int, kind: Kind, payload: [u8], now: Duration) {
+fn Pair.hold(edit self, tablet: Int, kind: Kind, payload: [u8], now: Duration, own: Lifetime?) {
   is_full = @plain.held.size == @plain.slot_count
-  displaced = if is_full { @plain.to_displace(tablet, kind) } else { none }
+  dropped = if is_full { @plain.to_drop(tablet, kind, now) } else { none }
   edit member = @plain.members.get(tablet) else {
-    expect @real.hold(tablet, kind, payload, now) fails NotJoined { .. }
+    expect @real.hold(tablet, kind, payload, now, own) fails NotJoined { .. }
     return
   }
 
   if payload.size > max_packet_size {
-    expect @real.hold(tablet, kind, payload, now) fails :too_large
-  } else if is_full and displaced is none {
-    expect @real.hold(tablet, kind, payload, now) fails :store_full
+    expect @real.hold(tablet, kind, payload, now, own) fails :too_large
+  } else if is_full and dropped is none {
+    expect @real.hold(tablet, kind, payload, now, own) fails :store_full
   } else {
-    expect @real.hold(tablet, kind, payload, now) == displaced
+    expect @real.hold(tablet, kind, payload, now, own) == dropped
     header = Header {
       tablet,
       membership_number: member.number,
@@ -92,8 +120,9 @@ fn Pair.hold(edit self, tablet: Int, kind: Kind, payload: [u8], now: Duration) {
     }
 
     member.last_arrivals[kind] = now
-    @plain.remove(displaced)
-    @plain.held.push(Held { header, payload, arrived: now })
+    @plain.remove(dropped?.header)
+    lifetime = own else @plain.lifetimes[Int(kind)]
+    @plain.held.push(Held { header, payload, arrived: now, lifetime })
     @plain.accepted += 1
   }
 }
@@ -127,6 +156,12 @@ fn Pair.drop_stale(edit self, kind: Kind, cutoff: Duration) {
   @plain.remove(stale)
 }
 
+fn Pair.collect_expired(edit self, now: Duration) {
+  expired = @plain.to_collect(now)
+  expect @real.collect_expired(now) == expired
+  @plain.remove(expired)
+}
+
 fn Pair.withdraw(edit self, tablet: Int, kind: Kind) {
   if not @plain.members.has(tablet) {
     expect @real.withdraw(tablet, kind) fails NotJoined { .. }
@@ -150,15 +185,17 @@ fn Pair.leave_or_rejoin(edit self, tablet: Int, now: Duration) {
   }
 }
 
-fn Pair.take_random_step(edit self, edit rng: Rng, now: Duration) {
+fn Pair.take_random_step(edit self, edit rng: Rng, now: Duration, lifetime: Lifetime?) {
   tablet = busy_tablets[rng.below(busy_tablets.size)]
   kind = Kind.all[rng.below(2)]
-  match rng.below(21) {
-    0..=8 => @hold(tablet, kind, rng.bytes(rng.below(max_packet_size + 2)), now)
+  match rng.below(22) {
+    0..=8 => @hold(tablet, kind, rng.bytes(rng.below(max_packet_size + 2)), now, lifetime)
     9..=12 => @hear_notice(tablet, Power.all[rng.below(2)])
     13..=17 => @send(rng.chance(0.6))
     18 => @drop_stale(kind, now - rng.below(20) * 1s)
-    19 => @withdraw(tablet, kind)
+    // This is rare, so that the largest store still fills up.
+    19 => if rng.chance(0.1) { @withdraw(tablet, kind) }
+    20 => @collect_expired(now)
     else => @leave_or_rejoin(tablet, now)
   }
 }
@@ -185,9 +222,23 @@ fn Pair.expect_same_on_air(self) {
 
 test "the access point agrees with a plain list of packets" {
   slot_count = each(1, 2, 3, 5, 8, 40)
-  var pair = Pair.new(slot_count), rng = random.new(slot_count)
+  var pair = Pair.new(slot_count, none, none), rng = random.new(slot_count)
   for step in 0..20_000 {
-    pair.take_random_step(edit rng, step * 1s)
+    pair.take_random_step(edit rng, step * 1s, lifetime: none)
     pair.expect_same_on_air()
+  }
+}
+
+// The clock often stands still, so that expiries tie. Only some steps are followed by a look at
+// what's on the air, since the other answers mustn't depend on that.
+test "it agrees when packets have lifetimes" {
+  slot_count = each(1, 2, 3, 5, 8, 40)
+  settings: [Lifetime?; 2] = each([some(9us), none], [none, some(4us)])
+  var pair = Pair.new(slot_count, settings[0], settings[1]), rng = random.new(slot_count)
+  var now = -5ms
+  for _ in 0..20_000 {
+    now += rng.below(2) * 1us
+    pair.take_random_step(edit rng, now, Lifetime.of((rng.below(40) - 15) * 1us))
+    if rng.chance(0.3) { pair.expect_same_on_air() }
   }
 }
