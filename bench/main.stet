@@ -36,9 +36,9 @@ fn time_delivery() {
   time("hold, send and acknowledge a packet", 10_000_000, round => {
     _ = access_point.hold(scattered(round), Kind.all[round % 2], payload, round * 1us)
     if round < slot_count / 2 { return 0 }
-    frame = access_point.next_frame() else panic("packets are waiting")
+    frame = access_point.next_frame(round * 1us) else panic("packets are waiting")
     size = frame.payload.size
-    access_point.frame_sent(frame.header, was_acknowledged: true)
+    access_point.frame_sent(frame.header, was_acknowledged: true, now: round * 1us)
     size
   })
 }
@@ -63,8 +63,8 @@ fn time_store_of_calls() {
   time("ring through a store that's full of calls", 500_000, _ => {
     _ = access_point.hold(0, :call, payload, 0s)
     displaced = access_point.hold(1, :call, payload, 0s)
-    frame = access_point.next_frame() else panic("a call is waiting")
-    access_point.frame_sent(frame.header, was_acknowledged: true)
+    frame = access_point.next_frame(0s) else panic("a call is waiting")
+    access_point.frame_sent(frame.header, was_acknowledged: true, now: 0s)
     Int(displaced is not none)
   })
 }

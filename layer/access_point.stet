@@ -8,7 +8,7 @@ import ./packet {
 }
 import ./store {
   Dropped, Refusal, SlotCount, Store, keeps_all_but, keeps_calls, keeps_other_queues,
-  keeps_other_tablets, keeps_waiting_calls, removes,
+  keeps_other_tablets, keeps_waiting_calls, only_sets_aside, removes,
 }
 
 pub data AccessPointSettings {
@@ -79,19 +79,29 @@ pub type AccessPoint {
       @number_of(header.tablet) == header.membership_number
     }
   }
-  claim every tablet in 0..max_tablets { @marks.waiting.has(tablet) == @has_packets_for(tablet) }
+  claim every tablet in 0..max_tablets {
+    @marks.waiting.has(tablet)
+      == (@store.holds_queued(tablet, :call) or @store.holds_queued(tablet, :background))
+  }
   claim every tablet in 0..max_tablets {
     @members[tablet] is not none or not @has_packets_for(tablet)
   }
   claim every tablet in 0..max_tablets {
     every kind: Kind {
-      @marks.ready[Int(kind)].has(tablet) == @can_send(tablet, kind)
+      @marks.ready[Int(kind)].has(tablet)
+        == (@members[tablet]?.power == :awake and @store.holds_queued(tablet, kind))
     }
   }
-  // Each of these says which packets it may remove.
-  claim every pub method except [hold, collect_expired, drop_stale, withdraw, frame_sent, leave] {
-    identical(@store, old @store)
-  }
+  // Each of these says which packets it may remove or set aside.
+  claim every pub method except [
+    hold,
+    collect_expired,
+    drop_stale,
+    withdraw,
+    write_beacon,
+    frame_sent,
+    leave,
+  ] { identical(@store, old @store) }
   // Only a tablet's own notice makes the access point believe that it's awake.
   claim every pub method except [hear_notice] {
     every tablet in 0..max_tablets {
@@ -137,13 +147,13 @@ pub spec fn AccessPoint.has_packets_for(self, tablet: TabletId) -> Bool {
   @store.holds(tablet, :call) or @store.holds(tablet, :background)
 }
 
-pub spec fn AccessPoint.can_send(self, tablet: TabletId, kind: Kind) -> Bool {
-  @members[tablet]?.power == :awake and @store.holds(tablet, kind)
+// Whether any of those hasn't expired.
+pub spec fn AccessPoint.has_waiting_for(self, tablet: TabletId, now: Uptime) -> Bool {
+  @store.has_waiting(tablet, :call, now) or @store.has_waiting(tablet, :background, now)
 }
 
-// Whether this packet is at the front of its tablet's queue for its kind.
-pub spec fn AccessPoint.is_at_front(self, header: Header) -> Bool {
-  @store.first(header.tablet, header.kind)?.header == header
+pub spec fn AccessPoint.can_send(self, tablet: TabletId, kind: Kind, now: Uptime) -> Bool {
+  @members[tablet]?.power == :awake and @store.has_waiting(tablet, kind, now)
 }
 
 // Sets aside all the memory that the access point will use.
@@ -373,12 +383,14 @@ pub fn AccessPoint.until_next_beacon(self, now: Uptime) -> BeaconInterval {
 
 // Writes a beacon to be sent now at the start of `out`, and returns its size. One that's sent late
 // doesn't delay the next.
-pub fn AccessPoint.write_beacon(self, now: Uptime, edit out: BeaconBuffer) -> Size {
+pub fn AccessPoint.write_beacon(edit self, now: Uptime, edit out: BeaconBuffer) -> Size {
   claim never allocates
+  claim only_sets_aside(old @store, @store, now)
   claim every tablet in 0..max_tablets {
-    Beacon.read(out[..result]).flags(tablet) == @has_packets_for(tablet)
+    Beacon.read(out[..result]).flags(tablet) == @has_waiting_for(tablet, now)
   }
 
+  @set_aside_expired(now)
   beacon.write(@marks.waiting, @until_next_beacon(now), edit out)
 }
 
@@ -401,8 +413,14 @@ pub fn AccessPoint.hear_notice(edit self, tablet: TabletId, notice: Notice) fail
 
 // Returns what to send now. Its packet stays in the store until `frame_sent` is told that it was
 // acknowledged.
-pub fn AccessPoint.next_frame(self) -> Frame? {
+pub fn AccessPoint.next_frame(self, now: Uptime) -> Frame? {
   claim never allocates
+
+  // No packet is sent once it has expired, even as a retry, and those that are waiting keep their
+  // order.
+  claim if result?.header is some(header) {
+    @store.is_waiting(header, now) and @store.is_at_front(header, now)
+  }
 
   // Nothing is sent to a tablet that's known to be asleep.
   claim if result is some(frame) { @power(frame.header.tablet) == :awake }
@@ -412,35 +430,49 @@ pub fn AccessPoint.next_frame(self) -> Frame? {
 
   // A frame carries a held packet, byte for byte.
   claim if result is some(Frame { header, payload, .. }) {
-    @store.holds_packet(header.tablet, header.kind, header.serial, payload) and @is_at_front(header)
+    @store.holds_packet(header.tablet, header.kind, header.serial, payload)
   }
 
   // Something is sent whenever it can be, and a call if there is one.
   claim every id in 0..max_tablets {
-    if @can_send(id, :background) { result is not none }
+    if @can_send(id, :background, now) { result is not none }
   }
 
   claim every id in 0..max_tablets {
-    if @can_send(id, :call) { result?.header.kind == :call }
+    if @can_send(id, :call, now) { result?.header.kind == :call }
   }
 
-  kind: Kind = if @marks.ready[Int(Kind.call)].first() is none { :background } else { :call }
+  Packet { header, payload } = try (@next_packet(:call, now) else @next_packet(:background, now))
+  Frame { header, payload, has_more: @store.has_more(header, now) }
+}
+
+// Tablets take turns.
+fn AccessPoint.next_packet(self, kind: Kind, now: Uptime) -> Packet? {
   ready = @marks.ready[Int(kind)]
-  tablet = try (ready.first_after(@last_served[Int(kind)]) else ready.first())
-  held = @store.first(tablet, kind) else panic("a tablet that's ready has a packet")
-  has_more = @store.has_several(tablet, kind) or (kind is :call and @store.has(tablet, :background))
-  Frame { header: held.header, payload: held.payload, has_more }
+  @first_packet_from(ready.first_after(@last_served[Int(kind)]), kind, now)
+    else @first_packet_from(ready.first(), kind, now)
+}
+
+// A tablet that's marked as ready may have nothing left that hasn't expired.
+fn AccessPoint.first_packet_from(self, start: TabletId?, kind: Kind, now: Uptime) -> Packet? {
+  var next = start
+  while next is some(tablet) {
+    if @store.first(tablet, kind, now) is some(found) { return found }
+    next = @marks.ready[Int(kind)].first_after(tablet)
+  }
+
+  none
 }
 
 // Records how the sending of a frame ended. It's fine if its packet has been dropped meanwhile, or
-// its tablet has left.
-pub fn AccessPoint.frame_sent(edit self, header: Header, was_acknowledged: Bool) {
+// its tablet has left. One that has expired, but hasn't been reported, can still be acknowledged.
+pub fn AccessPoint.frame_sent(edit self, header: Header, was_acknowledged: Bool, now: Uptime) {
   claim never allocates
   claim keeps_all_but(old @store, @store, if was_acknowledged { header.serial } else { none })
   claim if header.kind is :background or not was_acknowledged { keeps_calls(old @store, @store) }
 
-  // An acknowledged packet is gone, even if another frame has gone on offer since it was sent.
-  claim if was_acknowledged and (old self).is_at_front(header) {
+  // An acknowledged packet is gone, even if it has expired or another frame has gone on offer.
+  claim if was_acknowledged and (old @store).is_at_front(header, now) {
     every slot in 0..@store.slot_count() { @store.header_in(slot)?.serial != header.serial }
   }
 
@@ -448,13 +480,15 @@ pub fn AccessPoint.frame_sent(edit self, header: Header, was_acknowledged: Bool)
     identical(self, old self)
   }
 
-  Header { tablet, kind, serial, .. } = header
-  edit member = @members[tablet] else return
-  if member.number != header.membership_number { return }
+  Header { tablet, kind, .. } = header
+  if @members[tablet]?.number != header.membership_number { return }
+  @set_aside_expired(now)
+
+  edit member = @members[tablet] else panic("its number has just been read")
   @last_served[Int(kind)] = tablet
   if was_acknowledged {
     member.misses = 0
-    if @store.first(tablet, kind)?.header.serial == serial { _ = @store.remove_first(tablet, kind) }
+    @store.remove_sent(header)
   } else if member.misses + 1 < @settings.max_tries {
     member.misses += 1
   } else {
@@ -462,6 +496,18 @@ pub fn AccessPoint.frame_sent(edit self, header: Header, was_acknowledged: Bool)
   }
 
   @marks.refresh(tablet, @store, @members)
+}
+
+// Catches up with the clock. `next_frame` can't, since it lends out the store, so it steps over
+// whatever has expired since the last beacon or frame.
+fn AccessPoint.set_aside_expired(edit self, now: Uptime) {
+  claim only_sets_aside(old @store, @store, now) and @store.queues_nothing_expired(now)
+
+  while @store.set_aside_expired(now) is some(tablet) {
+    invariant only_sets_aside(old @store, @store, now)
+
+    @marks.refresh(tablet, @store, @members)
+  }
 }
 
 // What the store and the members say about each tablet, as bitmaps that are quick to search.
@@ -473,8 +519,8 @@ type Marks {
 
 // Brings a tablet's bits up to date, after any change to its packets or its power.
 fn Marks.refresh(edit self, tablet: TabletId, held: Store, members: Members) {
-  has_call = held.has(tablet, :call)
-  has_background = held.has(tablet, :background)
+  has_call = held.has_queued(tablet, :call)
+  has_background = held.has_queued(tablet, :background)
   is_awake = members[tablet]?.power == :awake
   @waiting.set(tablet, has_call or has_background)
   @ready[Int(Kind.call)].set(tablet, has_call and is_awake)

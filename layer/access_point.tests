@@ -11,7 +11,7 @@ fn AccessPoint.hear(edit self, tablet: TabletId, power: Power) {
   @hear_notice(tablet, Notice { membership_number: u64(tablet), power })
 }
 
-fn AccessPoint.flagged(self) -> List<Int> {
+fn AccessPoint.flagged(edit self) -> List<Int> {
   var out = [u8(0); max_beacon_size]
   size = @write_beacon(0s, edit out)
   heard = Beacon.read(out[..size])
@@ -53,9 +53,9 @@ test "a late beacon doesn't delay the next" {
 // Sends all that can be sent, and returns the payloads, with a + where more was promised.
 fn AccessPoint.drain(edit self) -> Text {
   var sent = List<Text>()
-  while @next_frame() is some(frame) {
+  while @next_frame(0s) is some(frame) {
     sent.push(frame.payload.utf8_lossy() + if frame.has_more { "+" } else { "" })
-    @frame_sent(frame.header, was_acknowledged: true)
+    @frame_sent(frame.header, was_acknowledged: true, now: 0s)
   }
 
   sent.join(" ")
@@ -89,10 +89,14 @@ test "a tablet that doesn't answer is taken to be asleep, and keeps its packet" 
   _ = access_point.hold(0, :call, "ring", 0s)
   access_point.hear(0, :awake)
   for _ in 0..7 {
-    access_point.frame_sent((try access_point.next_frame()).header, was_acknowledged: false)
+    access_point.frame_sent(
+      (try access_point.next_frame(0s)).header,
+      was_acknowledged: false,
+      now: 0s,
+    )
   }
 
-  expect access_point.next_frame() is none and access_point.flagged() == [0]
+  expect access_point.next_frame(0s) is none and access_point.flagged() == [0]
   access_point.hear(0, :awake)
   expect access_point.drain() == "ring"
 }
@@ -101,9 +105,9 @@ test "acknowledging a packet that was displaced in flight doesn't remove another
   var access_point = with_tablets(1, slot_count: 1)
   access_point.hear(0, :awake)
   _ = access_point.hold(0, :background, "old", 0s)
-  in_flight = (try access_point.next_frame()).header
+  in_flight = (try access_point.next_frame(0s)).header
   _ = access_point.hold(0, :background, "new", 0s)
-  access_point.frame_sent(in_flight, was_acknowledged: true)
+  access_point.frame_sent(in_flight, was_acknowledged: true, now: 0s)
   expect access_point.drain() == "new"
 }
 
@@ -117,7 +121,7 @@ test "a tablet that takes over an id gets none of the last one's packets" {
   newcomer = access_point.join(0s)
   expect newcomer.tablet == 1
   access_point.hear_notice(1, Notice { membership_number: newcomer.number, power: :awake })
-  expect access_point.flagged() == [] and access_point.next_frame() is none
+  expect access_point.flagged() == [] and access_point.next_frame(0s) is none
 }
 
 test "dropping a stale packet clears its tablet's bit" {
@@ -164,10 +168,10 @@ test "hanging up in mid-frame leaves the tablet awake, and its next call alone" 
   access_point.hear(0, :awake)
   for payload in ["ring", "voice"] { _ = access_point.hold(0, :call, payload, 0s) }
   _ = access_point.hold(0, :background, "news", 0s)
-  in_flight = (try access_point.next_frame()).header
+  in_flight = (try access_point.next_frame(0s)).header
   expect access_point.withdraw(0, :call) == 2
 
   _ = access_point.hold(0, :call, "again", 0s)
-  access_point.frame_sent(in_flight, was_acknowledged: each(true, false))
+  access_point.frame_sent(in_flight, was_acknowledged: each(true, false), now: 0s)
   expect access_point.drain() == "again+ news"
 }

@@ -45,6 +45,8 @@ pub fn Expiries.new(slot_count: Size) -> Expiries {
   Expiries { nodes: List.filled(2 * slot_count, none), slot_count }
 }
 
+pub fn Expiries.get(self, slot: Size) -> Expiry? { @nodes[@slot_count + slot] }
+
 // Returns the earliest expiry, or on a tie the one with the lowest serial.
 pub fn Expiries.first(self) -> Expiry? {
   claim if result is some(first) { first.slot < @slot_count and @of(first.slot) == first }

@@ -170,7 +170,7 @@ pub fn Network.run_until(edit self, end: Uptime, deliver: fn(Frame, Uptime)) {
   claim AccessPoint.leave never called except [deliver]
 
   loop {
-    has_traffic = @with_notice.first() is not none or @access_point.next_frame() is not none
+    has_traffic = @with_notice.first() is not none or @has_frame()
     next_transmission = max(@busy_until, if has_traffic { @now } else { @next_beacon })
     if @alarms.peek()?.time is some(time) and time <= next_transmission and time < end {
       @now = time
@@ -185,6 +185,8 @@ pub fn Network.run_until(edit self, end: Uptime, deliver: fn(Frame, Uptime)) {
   }
 }
 
+fn Network.has_frame(self) -> Bool { @access_point.next_frame(@now) is not none }
+
 fn Network.sound_alarm(edit self) {
   alarm = @alarms.pop(is_earlier) else panic("an alarm is due")
   edit station = @stations[alarm.tablet]
@@ -196,18 +198,22 @@ fn Network.sound_alarm(edit self) {
 
 // A beacon that's due goes first. Otherwise the access point and the tablets take turns.
 fn Network.transmit(edit self, deliver: fn(Frame, Uptime)) {
-  @busy_until = @now + @airtime
   speaker = @with_notice.first_after(@last_speaker) else @with_notice.first()
   if @now >= @next_beacon {
     @send_beacon()
-  } else if speaker is some(id) and (@is_tablets_turn or @access_point.next_frame() is none) {
+  } else if speaker is some(id) and (@is_tablets_turn or not @has_frame()) {
     @send_notice(id)
     @last_speaker = id
     @is_tablets_turn = false
-  } else {
+  } else if @has_frame() {
     @send_frame(deliver)
     @is_tablets_turn = true
+  } else {
+    // What was to be sent expired while the channel was busy.
+    return
   }
+
+  @busy_until = @now + @airtime
 }
 
 fn Network.send_beacon(edit self) {
@@ -239,7 +245,7 @@ fn Network.send_notice(edit self, id: TabletId) {
 }
 
 fn Network.send_frame(edit self, deliver: fn(Frame, Uptime)) {
-  frame = @access_point.next_frame() else panic("there's traffic")
+  frame = @access_point.next_frame(@now) else panic("there's traffic")
   header = frame.header
   edit station = @stations[header.tablet]
   @counts.frames += 1
@@ -247,7 +253,7 @@ fn Network.send_frame(edit self, deliver: fn(Frame, Uptime)) {
 
   was_heard = station.tablet.is_radio_on() and station.gets_through(edit @rng)
   if was_heard and station.tablet.hear_frame(frame, @now) is :fresh { deliver(frame, @now) }
-  @access_point.frame_sent(header, was_heard and station.gets_through(edit @rng))
+  @access_point.frame_sent(header, was_heard and station.gets_through(edit @rng), @now)
   @follow(header.tablet)
 }
 

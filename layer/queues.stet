@@ -100,6 +100,46 @@ pub fn Queues.last(self, queue: Size) -> Size? {
   @item_at(@links[@item_count + queue].previous)
 }
 
+// Searches a queue from its front.
+pub fn Queues.first_where(self, queue: Size, is_wanted: pure fn(Size) -> Bool) -> Size? {
+  require queue < @queue_count()
+
+  claim if result is some(item) { @is_sample(item, queue) and is_wanted(item) }
+  claim every item in 0..@item_count {
+    if @queue_of(item) == queue and is_wanted(item) {
+      result is some(first) and @rank_of(first) <= @rank_of(item)
+    }
+  }
+
+  var next = @first(queue)
+  while next is some(item) {
+    if is_wanted(item) { return item }
+    next = @item_at(@links[item].next)
+  }
+
+  none
+}
+
+// Searches a queue from its back.
+pub fn Queues.last_where(self, queue: Size, is_wanted: pure fn(Size) -> Bool) -> Size? {
+  require queue < @queue_count()
+
+  claim if result is some(item) { @is_sample(item, queue) and is_wanted(item) }
+  claim every item in 0..@item_count {
+    if @queue_of(item) == queue and is_wanted(item) {
+      result is some(last) and @rank_of(item) <= @rank_of(last)
+    }
+  }
+
+  var next = @last(queue)
+  while next is some(item) {
+    if is_wanted(item) { return item }
+    next = @item_at(@links[item].previous)
+  }
+
+  none
+}
+
 fn Queues.item_at(self, node: u32) -> Size? {
   if node < @item_count { Int(node) } else { none }
 }

@@ -11,6 +11,10 @@ test "they agree with plain lists" (moves: List<(Item, Queue)>) {
 
     for queue, list in lists {
       expect queues.first(queue) == list.first() and queues.last(queue) == list.last()
+      expect queues.first_where(queue, other => other < item)
+        == list.first_where(other => other < item)
+      expect queues.last_where(queue, other => other < item)
+        == list.last_where(other => other < item)
     }
   }
 }

@@ -1,7 +1,10 @@
 // The fixed store that all held packets share. Each packet takes one slot.
+//
+// A packet starts out queued for sending. Once it has expired, searches step over it, until
+// `set_aside_expired` takes it out of their way. It keeps its slot until it's reported.
 
 import ./bitmap { TabletId, max_tablets }
-import ./expiries { Expiries, Expiry }
+import ./expiries { Expiries, Expiry, earlier }
 import ./packet { Header, Kind, Lifetime, Packet, Uptime }
 import ./queues { Queues }
 
@@ -26,18 +29,19 @@ pub type DropReason = expired | displaced
 
 type Slot { header: Header, arrived: Uptime, size: u32, has_lifetime: Bool }
 
-// Every slot is in two queues, which both have their oldest packet first.
+// Every slot is in two queues, which both have the packet that entered them first at the front.
 pub type Store {
   slots: List<Slot>,
   payloads: List<u8>,
   pub readonly max_packet_size: Size,
-  by_tablet: Queues,  // The order for sending.
+  by_tablet: Queues,  // The order for sending, with other queues for packets that are set aside.
   by_kind: Queues,    // The order for dropping.
   call_counts: [u32; max_tablets],
-  expiries: Expiries,
+  queued_expiries: Expiries,
+  aside_expiries: Expiries,
 }
   claim @by_tablet.item_count == @slots.size and @by_kind.item_count == @slots.size
-  claim @by_tablet.queue_count() == 1 + 2 * max_tablets
+  claim @by_tablet.queue_count() == 1 + 4 * max_tablets
   claim @payloads.size == @slots.size * @max_packet_size
   claim every slot in @slots { slot.size <= @max_packet_size }
   // A slot is either free in both orders, or in the two queues that its header names.
@@ -46,10 +50,16 @@ pub type Store {
       @by_tablet.queue_of(at) == free_queue
     } else {
       @by_kind.queue_of(at) == kind_queue(slot.header.kind)
-        and @by_tablet.queue_of(at) == tablet_queue(slot.header.tablet, slot.header.kind)
+        and @by_tablet.queue_of(at)
+          == if @is_aside(at) {
+            aside_queue(slot.header.tablet, slot.header.kind)
+          } else {
+            tablet_queue(slot.header.tablet, slot.header.kind)
+          }
     }
   }
-  claim @expiries.slot_count == @slots.size
+  claim @queued_expiries.slot_count == @slots.size and @aside_expiries.slot_count == @slots.size
+  claim every slot in 0..@slots.size { @queued_expiries.of(slot) is none or not @is_aside(slot) }
   claim every at, slot in @slots {
     if @expiry_in(at) is some(expiry) {
       slot.has_lifetime and @header_in(at)?.serial == expiry.serial
@@ -61,7 +71,8 @@ pub type Store {
     every other in 0..@slots.size {
       if @header_in(slot) is some(older)
           and @header_in(other) is some(newer)
-          and older.serial < newer.serial {
+          and older.serial < newer.serial
+          and not @is_aside(slot) {
         @by_tablet.rank_of(slot) < @by_tablet.rank_of(other)
       }
     }
@@ -73,6 +84,10 @@ fn kind_queue(kind: Kind) -> Size { 1 + Int(kind) }
 
 fn tablet_queue(tablet: TabletId, kind: Kind) -> Size { 2 * tablet + kind_queue(kind) }
 
+fn aside_queue(tablet: TabletId, kind: Kind) -> Size {
+  2 * max_tablets + tablet_queue(tablet, kind)
+}
+
 pub fn Store.new(slot_count: SlotCount, max_packet_size: u32) -> Store {
   claim result.slot_count() == slot_count
   claim every slot in 0..slot_count { result.header_in(slot) is none }
@@ -82,35 +97,54 @@ pub fn Store.new(slot_count: SlotCount, max_packet_size: u32) -> Store {
     slots: List.filled(slot_count, Slot { header, arrived: 0s, size: 0, has_lifetime: false }),
     payloads: List.filled(slot_count * max_packet_size, u8(0)),
     max_packet_size,
-    by_tablet: Queues.new(slot_count, 1 + 2 * max_tablets),
+    by_tablet: Queues.new(slot_count, 1 + 4 * max_tablets),
     by_kind: Queues.new(slot_count, 1 + 2),
     call_counts: [0; max_tablets],
-    expiries: Expiries.new(slot_count),
+    queued_expiries: Expiries.new(slot_count),
+    aside_expiries: Expiries.new(slot_count),
   }
 }
 
 pub fn Store.has(self, tablet: TabletId, kind: Kind) -> Bool {
   claim result == @holds(tablet, kind)
 
+  @has_queued(tablet, kind) or @by_tablet.first(aside_queue(tablet, kind)) is not none
+}
+
+pub fn Store.has_queued(self, tablet: TabletId, kind: Kind) -> Bool {
+  claim result == @holds_queued(tablet, kind)
+
   @by_tablet.first(tablet_queue(tablet, kind)) is not none
 }
 
-pub fn Store.has_several(self, tablet: TabletId, kind: Kind) -> Bool {
-  queue = tablet_queue(tablet, kind)
-  @by_tablet.first(queue) != @by_tablet.last(queue)
+// Whether any packet besides this one is waiting for its tablet.
+pub fn Store.has_more(self, header: Header, now: Uptime) -> Bool {
+  Kind.all.any(kind => {
+    queue = tablet_queue(header.tablet, kind)
+    @by_tablet.first_where(
+      queue,
+      slot => @slots[slot].header.serial != header.serial and not @is_due(slot, now),
+    ) is not none
+  })
 }
 
-// Returns the tablet's oldest packet of this kind.
-pub fn Store.first(self, tablet: TabletId, kind: Kind) -> Packet? {
-  claim (result is not none) == @holds(tablet, kind)
+// Returns the oldest packet of this kind that's waiting for the tablet.
+pub fn Store.first(self, tablet: TabletId, kind: Kind, now: Uptime) -> Packet? {
+  claim (result is not none) == @has_waiting(tablet, kind, now)
   claim if result is some(found) { found.header.tablet == tablet and found.header.kind == kind }
+  claim if result?.header is some(header) { @is_waiting(header, now) and @is_at_front(header, now) }
   claim if result is some(found) {
     @holds_packet(tablet, kind, found.header.serial, found.payload)
   }
 
-  slot = try @by_tablet.first(tablet_queue(tablet, kind))
+  slot = try @by_tablet.first_where(tablet_queue(tablet, kind), slot => not @is_due(slot, now))
   start = slot * @max_packet_size
   Packet { header: @slots[slot].header, payload: @payloads[start..start + @slots[slot].size] }
+}
+
+// Whether the slot has a packet that has expired, but is still queued.
+fn Store.is_due(self, slot: Size, now: Uptime) -> Bool {
+  @slots[slot].has_lifetime and @queued_expiries.get(slot) is some(expiry) and expiry.has_come(now)
 }
 
 // Copies a packet into the store, and returns any packet whose slot it took.
@@ -182,7 +216,7 @@ pub fn Store.add(edit self, packet: Packet, now: Uptime, lifetime: Lifetime?) ->
   @by_kind.move_to_back(slot, kind_queue(header.kind))
   if header.kind is :call { @call_counts[header.tablet] += 1 }
   if lifetime is some(span) {
-    @expiries.set(slot, Expiry {
+    @queued_expiries.set(slot, Expiry {
       micros: now.micros() + span.micros(),
       serial: header.serial,
       slot,
@@ -196,13 +230,35 @@ pub fn Store.add(edit self, packet: Packet, now: Uptime, lifetime: Lifetime?) ->
 fn Store.first_expired(self, now: Uptime) -> Size? {
   claim if result is some(slot) { @expired_first(slot, now) } else { not @has_any_expired(now) }
 
-  first = try @expiries.first()
-  if first.has_come(now) { first.slot } else { none }
+  earlier(@aside_expiries.first(), @first_due(now))?.slot
+}
+
+// The same, among the packets that are still queued.
+fn Store.first_due(self, now: Uptime) -> Expiry? {
+  first = try @queued_expiries.first()
+  if first.has_come(now) { first } else { none }
+}
+
+// Sets aside one queued packet that has expired, if there is one, and returns its tablet.
+pub fn Store.set_aside_expired(edit self, now: Uptime) -> TabletId? {
+  claim only_sets_aside(old self, self, now)
+  claim differs_only_for(old self, self, result, none)
+  claim if result is none { @queues_nothing_expired(now) }
+
+  due = try @first_due(now)
+  Header { tablet, kind, .. } = @slots[due.slot].header
+  @by_tablet.move_to_back(due.slot, aside_queue(tablet, kind))
+  if kind is :call { @call_counts[tablet] -= 1 }
+  @queued_expiries.set(due.slot, none)
+  @aside_expiries.set(due.slot, due)
+  tablet
 }
 
 // Chooses what a full store gives up for a new packet, when nothing has expired.
 fn Store.slot_to_displace(self, tablet: TabletId, kind: Kind) -> Size? {
-  proved require every slot in 0..@slots.size { @header_in(slot) is not none }
+  proved require every slot in 0..@slots.size {
+    @header_in(slot) is not none and not @is_aside(slot)
+  }
 
   claim if result is some(slot) {
     @header_in(slot) is some(header) and (kind is :call or header.kind is :background)
@@ -226,18 +282,26 @@ fn Store.slot_to_displace(self, tablet: TabletId, kind: Kind) -> Size? {
   @by_tablet.last(tablet_queue(longest, :call))
 }
 
-// Removes the packet that `first` returns.
-pub fn Store.remove_first(edit self, tablet: TabletId, kind: Kind) -> Header? {
-  claim keeps_all_but(old self, self, (old self).first(tablet, kind)?.header.serial)
-  claim if (old self).first(tablet, kind) is some(found) {
-    frees(old self, self, found.header.serial)
-  }
+// Removes a packet, if it's at the front of its queue or has been set aside.
+pub fn Store.remove_sent(edit self, header: Header) {
+  claim keeps_all_but(old self, self, header.serial)
+  claim if (old self).is_within_reach(header) { frees(old self, self, header.serial) }
 
   claim adds_nothing(old self, self)
-  claim differs_only_for(old self, self, tablet, none)
-  claim if kind is :background { keeps_calls(old self, self) }
+  claim differs_only_for(old self, self, header.tablet, none)
+  claim if header.kind is :background { keeps_calls(old self, self) }
 
-  @release(try @by_tablet.first(tablet_queue(tablet, kind)))
+  Header { tablet, kind, serial, .. } = header
+  if @by_tablet.first(tablet_queue(tablet, kind)) is some(front)
+      and @slots[front].header.serial == serial {
+    _ = @release(front)
+    return
+  }
+
+  // A packet that expired while its frame was on its way is among the last to have been set aside.
+  late =
+    @by_tablet.last_where(aside_queue(tablet, kind), slot => @slots[slot].header.serial == serial)
+  if late is some(slot) { _ = @release(slot) }
 }
 
 // Removes all of a tablet's packets of this kind, and returns how many there were.
@@ -248,9 +312,11 @@ pub fn Store.remove_all(edit self, tablet: TabletId, kind: Kind) -> Int {
   claim not @holds(tablet, kind)
 
   var count = 0
-  while @remove_first(tablet, kind) is not none {
+  (queued, aside) = (tablet_queue(tablet, kind), aside_queue(tablet, kind))
+  while (@by_tablet.first(queued) else @by_tablet.first(aside)) is some(slot) {
     invariant keeps_other_queues(old self, self, tablet, kind)
 
+    _ = @release(slot)
     count += 1
   }
 
@@ -287,11 +353,17 @@ fn Store.release(edit self, slot: Size) -> Header {
   proved require @header_in(slot) is not none
 
   header = @slots[slot].header
-  prove @by_tablet.queue_of(slot) == tablet_queue(header.tablet, header.kind)
+  is_aside = @slots[slot].has_lifetime and @aside_expiries.get(slot) is not none
+  prove is_aside or @by_tablet.queue_of(slot) == tablet_queue(header.tablet, header.kind)
   @by_tablet.move_to_back(slot, free_queue)
   @by_kind.move_to_back(slot, free_queue)
-  if header.kind is :call { @call_counts[header.tablet] -= 1 }
-  if @slots[slot].has_lifetime { @expiries.set(slot, none) }
+  if is_aside {
+    @aside_expiries.set(slot, none)
+  } else {
+    if header.kind is :call { @call_counts[header.tablet] -= 1 }
+    if @slots[slot].has_lifetime { @queued_expiries.set(slot, none) }
+  }
+
   header
 }
 
@@ -303,10 +375,29 @@ pub spec fn Store.header_in(self, slot: Int) -> Header? {
   if @by_kind.queue_of(slot) == free_queue { none } else { @slots.get(slot)?.header }
 }
 
-pub spec fn Store.expiry_in(self, slot: Int) -> Expiry? { @expiries.of(slot) }
+pub spec fn Store.expiry_in(self, slot: Int) -> Expiry? {
+  @queued_expiries.of(slot) else @aside_expiries.of(slot)
+}
 
+pub spec fn Store.is_aside(self, slot: Int) -> Bool { @aside_expiries.of(slot) is not none }
+
+// Being set aside adds nothing to this where `none_expired_early` holds. It lets the other claims
+// hold even for a clock that goes back.
 pub spec fn Store.has_expired(self, slot: Int, now: Uptime) -> Bool {
-  @expiry_in(slot) is some(expiry) and expiry.micros <= now.micros()
+  @expiry_in(slot) is some(expiry) and (expiry.micros <= now.micros() or @is_aside(slot))
+}
+
+// Every packet that has been set aside has reached the end of its lifetime by this time.
+pub spec fn Store.none_expired_early(self, now: Uptime) -> Bool {
+  every slot in 0..@slot_count() {
+    if @is_aside(slot) {
+      @expiry_in(slot) is some(expiry) and expiry.micros <= now.micros()
+    }
+  }
+}
+
+pub spec fn Store.queues_nothing_expired(self, now: Uptime) -> Bool {
+  every slot in 0..@slot_count() { @is_aside(slot) == @has_expired(slot, now) }
 }
 
 pub spec fn Store.has_any_expired(self, now: Uptime) -> Bool {
@@ -360,6 +451,38 @@ pub spec fn Store.holds(self, tablet: Int, kind: Kind) -> Bool {
   }
 }
 
+pub spec fn Store.holds_queued(self, tablet: Int, kind: Kind) -> Bool {
+  any slot in 0..@slot_count() {
+    @header_in(slot) is some(header)
+      and header.tablet == tablet
+      and header.kind == kind
+      and not @is_aside(slot)
+  }
+}
+
+// The packet is held, and no older one of its kind is waiting for its tablet.
+pub spec fn Store.is_at_front(self, header: Header, now: Uptime) -> Bool {
+  (any slot in 0..@slot_count() { @header_in(slot) == header })
+    and every slot in 0..@slot_count() { @has_expired(slot, now) or not @is_ahead_of(slot, header) }
+}
+
+// The same, but every older one has been set aside too.
+pub spec fn Store.is_within_reach(self, header: Header) -> Bool {
+  (any slot in 0..@slot_count() { @header_in(slot) == header })
+    and every slot in 0..@slot_count() { @is_aside(slot) or not @is_ahead_of(slot, header) }
+}
+
+spec fn Store.is_ahead_of(self, slot: Int, header: Header) -> Bool {
+  @header_in(slot) is some(held)
+    and held.tablet == header.tablet
+    and held.kind == header.kind
+    and held.serial < header.serial
+}
+
+pub spec fn Store.is_waiting(self, header: Header, now: Uptime) -> Bool {
+  any slot in 0..@slot_count() { @header_in(slot) == header and not @has_expired(slot, now) }
+}
+
 pub spec fn Store.has_waiting(self, tablet: Int, kind: Kind, now: Uptime) -> Bool {
   any slot in 0..@slot_count() {
     @header_in(slot) is some(header)
@@ -384,9 +507,9 @@ pub spec fn Store.is_full_of_calls(self, now: Uptime) -> Bool {
   }
 }
 
-// How many slots hold a call packet for the tablet.
+// How many call packets are queued for the tablet. If nothing has expired, that's all that it has.
 pub spec fn Store.calls_for(self, tablet: TabletId) -> Int {
-  claim result >= 0 and (result > 0) == @holds(tablet, :call)
+  claim result >= 0 and (result > 0) == @holds_queued(tablet, :call)
 
   @by_tablet.length(tablet_queue(tablet, :call))
 }
@@ -417,12 +540,7 @@ pub spec fn Store.is_newest(self, header: Header) -> Bool {
 
 // One of the packets that are held for its tablet, of its kind, was accepted before it.
 pub spec fn Store.holds_older_than(self, header: Header) -> Bool {
-  any slot in 0..@slot_count() {
-    @header_in(slot) is some(held)
-      and held.tablet == header.tablet
-      and held.kind == header.kind
-      and held.serial < header.serial
-  }
+  any slot in 0..@slot_count() { @is_ahead_of(slot, header) }
 }
 
 pub spec fn keeps_slot(before: Store, after: Store, slot: Int) -> Bool {
@@ -491,6 +609,14 @@ pub spec fn adds_nothing(before: Store, after: Store) -> Bool {
   }
 }
 
+// The same packets are held, and any that has been set aside had expired.
+pub spec fn only_sets_aside(before: Store, after: Store, now: Uptime) -> Bool {
+  every slot in 0..before.slot_count() {
+    keeps_slot(before, after, slot)
+      and after.has_expired(slot, now) == before.has_expired(slot, now)
+  }
+}
+
 // One slot now has this header, and the others have the headers that they had.
 pub spec fn adds_only(before: Store, after: Store, header: Header) -> Bool {
   any slot in 0..before.slot_count() {
@@ -500,7 +626,7 @@ pub spec fn adds_only(before: Store, after: Store, header: Header) -> Bool {
   }
 }
 
-// Apart from these two, every tablet has the same kinds of packet waiting as before.
+// Apart from these two, every tablet has the same kinds of packet queued as before.
 pub spec fn differs_only_for(
   before: Store,
   after: Store,
@@ -509,7 +635,9 @@ pub spec fn differs_only_for(
 ) -> Bool {
   every tablet in 0..max_tablets {
     if one != tablet and another != tablet {
-      every kind: Kind { after.holds(tablet, kind) == before.holds(tablet, kind) }
+      every kind: Kind {
+        after.holds_queued(tablet, kind) == before.holds_queued(tablet, kind)
+      }
     }
   }
 }

@@ -10,11 +10,13 @@ test "a tablet's packets come out intact, oldest first" {
   expect store.put(8, :call, 2, "") is none
   expect store.put(7, :call, 3, "hi") is none
 
-  expect (try store.first(7, :call)).payload == "ring".bytes
-  expect store.remove_first(7, :call)?.serial == 1
-  expect (try store.first(7, :call)).payload == "hi".bytes
-  expect (try store.first(8, :call)).payload.is_empty()
-  expect store.first(7, :background) is none
+  expect (try store.first(7, :call, 10s)).payload == "ring".bytes
+  sent = (try store.first(7, :call, 10s)).header
+  expect sent.serial == 1
+  store.remove_sent(sent)
+  expect (try store.first(7, :call, 10s)).payload == "hi".bytes
+  expect (try store.first(8, :call, 10s)).payload.is_empty()
+  expect store.first(7, :background, 10s) is none
 }
 
 test "a packet that's too large is refused, and displaces nothing" {
@@ -47,7 +49,7 @@ test "one tablet's calls can't stop others from ringing, and it keeps its own fi
   expect store.put(2, :call, 6) fails :store_full
   expect store.put(3, :call, 7) == 2
   expect store.put(4, :call, 8) fails :store_full
-  expect store.remove_first(1, :call)?.serial == 1
+  expect store.first(1, :call, 10s)?.header.serial == 1
 }
 
 test "only a packet of the given kind, from before the cutoff, is stale" {

@@ -63,11 +63,11 @@ fn Link.carry_notices_and_frames(edit self) {
     @tablet.notice_sent(notice, was_acknowledged: true, now: clock)
   }
 
-  while @access_point.next_frame() is some(frame) {
+  while @access_point.next_frame(@now) is some(frame) {
     expect @tablet.is_radio_on()
     expect @tablet.hear_frame(frame, clock) == :fresh
     @rings += 1
-    @access_point.frame_sent(frame.header, was_acknowledged: true)
+    @access_point.frame_sent(frame.header, was_acknowledged: true, now: @now)
   }
 }
 

@@ -98,7 +98,7 @@ test "a frame finds a radio off only after a loss, and every such frame is count
   for tablet in 0..3 { network.set_loss(tablet, loss) }
   for _ in 0..100s / 250us {
     if rng.chance(0.001) { _ = network.hold(rng.below(3), :background, "news") }
-    target = network.access_point.next_frame()?.header.tablet else 0
+    target = network.access_point.next_frame(network.now)?.header.tablet else 0
     belief = network.access_point.power(target)
     (frames, radio_time) = (network.counts.frames, network.radio_time(target))
     var delivered = 0

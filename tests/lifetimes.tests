@@ -1,6 +1,9 @@
 // Packets that expire, and how the access point's owner is told of them.
 
-import dozemail { AccessPoint, AccessPointSettings, DropReason, Dropped, Lifetime, Uptime }
+import dozemail {
+  AccessPoint, AccessPointSettings, Beacon, DropReason, Dropped, Lifetime, NotJoined, Notice,
+  Uptime,
+}
 
 fn with_tablets(count: Int, settings: AccessPointSettings = AccessPointSettings {}) -> AccessPoint {
   var access_point = AccessPoint.new(settings)
@@ -13,6 +16,18 @@ fn collect(edit access_point: AccessPoint, now: Uptime) -> List<u64> {
   var serials = List<u64>()
   while access_point.collect_expired(now) is some(header) { serials.push(header.serial) }
   serials
+}
+
+// Writes a beacon, and returns its size and the tablets that it flags.
+fn beacon(edit access_point: AccessPoint, now: Uptime) -> (Int, List<Int>) {
+  var out = [u8(0); dozemail.max_beacon_size]
+  size = access_point.write_beacon(now, edit out)
+  heard = Beacon.read(out[..size])
+  (size, List.filled_by(dozemail.max_tablets, id => id).filter(id => heard.flags(id)))
+}
+
+fn wake_first_tablet(edit access_point: AccessPoint) {
+  access_point.hear_notice(0, Notice { membership_number: 0, power: :awake })
 }
 
 fn report(answer: Dropped?) -> (u64, DropReason)? {
@@ -44,4 +59,81 @@ test "a lifetime that runs past the end of the clock never passes" {
   _ = access_point.hold(0, :call, "ring", 1us, lifetime: longest)
   expect collect(edit access_point, longest - 1us) == []
   expect collect(edit access_point, longest) == [0]
+}
+
+test "a packet expires at the very instant that its lifetime has passed" {
+  var access_point = with_tablets(1)
+  _ = access_point.hold(0, :call, "ring", 40ms, lifetime: 160ms)
+  expect beacon(edit access_point, 199.999ms) == (7, [0])
+  expect collect(edit access_point, 199.999ms) == []
+  expect beacon(edit access_point, 200ms) == (6, [])
+  expect access_point.is_holding(0, :call)
+  expect collect(edit access_point, 200ms) == [0]
+  expect not access_point.is_holding(0, :call)
+
+  _ = access_point.hold(0, :call, "ring", 300ms)
+  wake_first_tablet(edit access_point)
+  expect access_point.next_frame(300ms)?.header.gap == 260ms
+}
+
+test "expired packets hold up no others, and don't count as being behind them" {
+  var access_point = with_tablets(1, AccessPointSettings { call_lifetime: 200ms })
+  _ = access_point.hold(0, :call, "ring", 0s, lifetime: 30s)
+  _ = access_point.hold(0, :call, "voice", 0s)
+  _ = access_point.hold(0, :call, "voice", 0s, lifetime: 1s)
+  _ = access_point.hold(0, :background, "news", 0s, lifetime: 100ms)
+  wake_first_tablet(edit access_point)
+
+  var offered = List<(u64, Bool)>()
+  while access_point.next_frame(500ms) is some(frame) {
+    offered.push((frame.header.serial, frame.has_more))
+    access_point.frame_sent(frame.header, was_acknowledged: true, now: 500ms)
+  }
+
+  expect offered == [(0, true), (2, false)]
+  expect collect(edit access_point, 500ms) == [3, 1]
+}
+
+test "a packet that expires on its way is delivered or reported, whichever comes first" {
+  (was_acknowledged, was_collected) = (each(true, false), each(true, false))
+  var access_point = with_tablets(1)
+  wake_first_tablet(edit access_point)
+  _ = access_point.hold(0, :call, "voice", 0s, lifetime: 100ms)
+  _ = access_point.hold(0, :call, "voice", 0s)
+  in_flight = (try access_point.next_frame(99ms)).header
+  expect in_flight.serial == 0
+
+  if each(true, false) { expect beacon(edit access_point, 100ms) == (7, [0]) }
+  if was_collected { expect collect(edit access_point, 100ms) == [0] }
+  access_point.frame_sent(in_flight, was_acknowledged, 101ms)
+  if not was_acknowledged and not was_collected { expect collect(edit access_point, 101ms) == [0] }
+  expect collect(edit access_point, 101ms) == []
+  expect access_point.next_frame(101ms)?.header.serial == 1
+}
+
+test "hanging up takes a tablet's packets of one kind, expired or not" {
+  var access_point = with_tablets(2)
+  for lifetime in [30s, 100ms, 30s] { _ = access_point.hold(0, :call, "ring", 0s, lifetime) }
+  _ = access_point.hold(0, :background, "news", 0s)
+  _ = access_point.hold(1, :call, "ring", 0s)
+  if each(true, false) { _ = beacon(edit access_point, 1s) }
+
+  expect access_point.withdraw(0, :call) == 3
+  expect access_point.withdraw(0, :call) == 0
+  expect beacon(edit access_point, 1s) == (7, [0, 1])
+  expect collect(edit access_point, 1s) == []
+  expect access_point.withdraw(0, :background) == 1
+  expect beacon(edit access_point, 1s) == (7, [1])
+  expect access_point.withdraw(2, :call) fails NotJoined { tablet: 2 }
+}
+
+test "a tablet that's removed takes its expired packets with it" {
+  var access_point = with_tablets(1)
+  for lifetime in [100ms, 30s] { _ = access_point.hold(0, :call, "ring", 0s, lifetime) }
+  if each(true, false) { _ = beacon(edit access_point, 1s) }
+
+  expect access_point.leave(0) == 2
+  expect access_point.join(1s).tablet == 0
+  expect beacon(edit access_point, 1s) == (6, [])
+  expect collect(edit access_point, 1s) == []
 }

@@ -5,7 +5,7 @@ import dozemail {
 }
 import random { Rng }
 
-fn carry_beacon(access_point: AccessPoint, edit tablet: Tablet, now: Uptime) {
+fn carry_beacon(edit access_point: AccessPoint, edit tablet: Tablet, now: Uptime) {
   var buffer = [u8(0); dozemail.max_beacon_size]
   size = access_point.write_beacon(now, edit buffer)
   tablet.hear_beacon(Beacon.read(buffer[..size]), now)
@@ -24,20 +24,20 @@ test "a removed tablet can't fetch or hold up the call of the next one with its 
   var newcomer = Tablet.new(access_point.join(0s), 0s)
   expect removed.membership.tablet == 0 and newcomer.membership.tablet == 0
   _ = access_point.hold(0, :call, "ring", 0s)
-  carry_beacon(access_point, edit removed, 100ms)
-  carry_beacon(access_point, edit newcomer, 100ms)
+  carry_beacon(edit access_point, edit removed, 100ms)
+  carry_beacon(edit access_point, edit newcomer, 100ms)
 
   expect removed.phase == :waking
   expect carry_notice(edit access_point, edit removed, 101ms) fails NotJoined { tablet: 0 }
-  expect access_point.power(0) == :asleep and access_point.next_frame() is none
+  expect access_point.power(0) == :asleep and access_point.next_frame(101ms) is none
   carry_notice(edit access_point, edit newcomer, 101ms)
-  expect access_point.next_frame() is not none
+  expect access_point.next_frame(101ms) is not none
 
   removed.hear_beacon(Beacon { until_next: 98ms, offset: 0, slice: [] }, 102ms)
   expect removed.phase == :leaving
   expect carry_notice(edit access_point, edit removed, 102ms) fails NotJoined { tablet: 0 }
 
-  frame = try access_point.next_frame()
+  frame = try access_point.next_frame(103ms)
   expect removed.hear_frame(frame, 103ms) == :for_another
   expect newcomer.hear_frame(frame, 103ms) == :fresh
 }
@@ -46,19 +46,19 @@ test "a frame that's on its way to a removed tablet does nothing to the next one
   var access_point = AccessPoint.new(AccessPointSettings { max_tries: 1 })
   var removed = Tablet.new(access_point.join(0s), 0s)
   _ = access_point.hold(0, :call, "ring", 0s)
-  carry_beacon(access_point, edit removed, 0s)
+  carry_beacon(edit access_point, edit removed, 0s)
   carry_notice(edit access_point, edit removed, 1ms)
   sender = copy access_point
-  in_flight = try sender.next_frame()
+  in_flight = try sender.next_frame(1ms)
 
   _ = access_point.leave(0)
   var newcomer = Tablet.new(access_point.join(2ms), 2ms)
   _ = access_point.hold(0, :background, "news", 2ms)
-  carry_beacon(access_point, edit newcomer, 100ms)
+  carry_beacon(edit access_point, edit newcomer, 100ms)
   carry_notice(edit access_point, edit newcomer, 101ms)
 
   expect newcomer.hear_frame(in_flight, 102ms) == :for_another
-  access_point.frame_sent(in_flight.header, was_acknowledged: false)
+  access_point.frame_sent(in_flight.header, was_acknowledged: false, now: 102ms)
   expect access_point.power(0) == :awake
 }
 
@@ -80,7 +80,7 @@ fn House.is_member(self, position: Int) -> Bool {
 
 // Who the access point takes to be awake, and what it would send next.
 fn House.beliefs(self) -> (Power?, Power?, Header?) {
-  (@access_point.power(0), @access_point.power(1), @access_point.next_frame()?.header)
+  (@access_point.power(0), @access_point.power(1), @access_point.next_frame(0s)?.header)
 }
 
 fn House.leave_or_join(edit self, id: Int) {
@@ -94,7 +94,7 @@ fn House.leave_or_join(edit self, id: Int) {
 }
 
 fn House.let_speak(edit self, position: Int) {
-  carry_beacon(@access_point, edit @tablets[position], 0s)
+  carry_beacon(edit @access_point, edit @tablets[position], 0s)
   if @tablets[position].next_notice() is none { return }
   if @is_member(position) {
     carry_notice(edit @access_point, edit @tablets[position], 0s)
@@ -107,7 +107,7 @@ fn House.let_speak(edit self, position: Int) {
 
 // Ends the sending of one frame and starts the next, so other steps happen while it's on its way.
 fn House.send(edit self, was_acknowledged: Bool) {
-  if @sender.next_frame() is some(frame) {
+  if @sender.next_frame(0s) is some(frame) {
     owner = Int(frame.payload[0])
     for position in 0..@tablets.size {
       before = copy @tablets[position]
@@ -118,7 +118,7 @@ fn House.send(edit self, was_acknowledged: Bool) {
     }
 
     before = @beliefs()
-    @access_point.frame_sent(frame.header, was_acknowledged)
+    @access_point.frame_sent(frame.header, was_acknowledged, 0s)
     expect @is_member(owner) or @beliefs() == before
   }
 

@@ -64,12 +64,16 @@ fn Plain.to_drop(self, tablet: Int, kind: Kind, now: Duration) -> Dropped? {
   Dropped { header: try @to_displace(tablet, kind), reason: :displaced }
 }
 
-fn Plain.to_send(self) -> Held? {
+fn Plain.waiting_for(self, tablet: Int, now: Duration) -> List<Held> {
+  @held.filter(held => held.header.tablet == tablet and not held.has_expired(now))
+}
+
+fn Plain.to_send(self, now: Duration) -> Held? {
   for kind in [Kind.call, Kind.background] {
     last_served = @last_served.get(kind) else -1
     for tablet in busy_tablets.sorted_by(id => id <= last_served) {
       if @members.get(tablet)?.power != :awake { continue }
-      queue = @queue(tablet, kind)
+      queue = @waiting_for(tablet, now).filter(held => held.header.kind == kind)
       if not queue.is_empty() { return queue[0] }
     }
   }
@@ -134,9 +138,9 @@ fn Pair.hear_notice(edit self, tablet: Int, power: Power) {
 }
 
 // Ends the sending of one frame and starts the next, so other steps happen while it's in flight.
-fn Pair.send(edit self, was_acknowledged: Bool) {
+fn Pair.send(edit self, was_acknowledged: Bool, now: Duration) {
   if @in_flight is some(header) {
-    @real.frame_sent(header, was_acknowledged)
+    @real.frame_sent(header, was_acknowledged, now)
     if was_acknowledged { @plain.remove(header) }
     if edit @plain.members.get(header.tablet) is some(member)
         and member.number == header.membership_number {
@@ -146,7 +150,7 @@ fn Pair.send(edit self, was_acknowledged: Bool) {
     }
   }
 
-  @in_flight = @real.next_frame()?.header
+  @in_flight = @real.next_frame(now)?.header
 }
 
 fn Pair.drop_stale(edit self, kind: Kind, cutoff: Duration) {
@@ -191,7 +195,7 @@ fn Pair.take_random_step(edit self, edit rng: Rng, now: Duration, lifetime: Life
   match rng.below(22) {
     0..=8 => @hold(tablet, kind, rng.bytes(rng.below(max_packet_size + 2)), now, lifetime)
     9..=12 => @hear_notice(tablet, Power.all[rng.below(2)])
-    13..=17 => @send(rng.chance(0.6))
+    13..=17 => @send(rng.chance(0.6), now)
     18 => @drop_stale(kind, now - rng.below(20) * 1s)
     // This is rare, so that the largest store still fills up.
     19 => if rng.chance(0.1) { @withdraw(tablet, kind) }
@@ -200,23 +204,26 @@ fn Pair.take_random_step(edit self, edit rng: Rng, now: Duration, lifetime: Life
   }
 }
 
-fn Pair.expect_same_on_air(self) {
+fn Pair.expect_same_on_air(edit self, now: Duration) {
   var out = [u8(0); dozemail.max_beacon_size]
-  size = @real.write_beacon(0s, edit out)
+  size = @real.write_beacon(now, edit out)
   beacon = Beacon.read(out[..size])
   for tablet in busy_tablets {
-    expect beacon.flags(tablet) == @plain.held.any(held => held.header.tablet == tablet)
+    expect beacon.flags(tablet) == not @plain.waiting_for(tablet, now).is_empty()
     expect @real.power(tablet) == @plain.members.get(tablet)?.power
+    for kind in Kind.all {
+      expect @real.is_holding(tablet, kind)
+        == @plain.held.any(held => held.header.tablet == tablet and held.header.kind == kind)
+    }
   }
 
   expect beacon.slice.sum(byte => byte.count_ones()) == busy_tablets.count(id => beacon.flags(id))
 
-  expected = @plain.to_send()
-  expect @real.next_frame()?.header == expected?.header
-  if @real.next_frame() is some(frame) and expected is some(next) {
+  expected = @plain.to_send(now)
+  expect @real.next_frame(now)?.header == expected?.header
+  if @real.next_frame(now) is some(frame) and expected is some(next) {
     expect frame.payload == next.payload
-    expect frame.has_more
-      == (@plain.held.count(held => held.header.tablet == next.header.tablet) > 1)
+    expect frame.has_more == (@plain.waiting_for(next.header.tablet, now).size > 1)
   }
 }
 
@@ -225,7 +232,7 @@ test "the access point agrees with a plain list of packets" {
   var pair = Pair.new(slot_count, none, none), rng = random.new(slot_count)
   for step in 0..20_000 {
     pair.take_random_step(edit rng, step * 1s, lifetime: none)
-    pair.expect_same_on_air()
+    pair.expect_same_on_air(step * 1s)
   }
 }
 
@@ -239,6 +246,6 @@ test "it agrees when packets have lifetimes" {
   for _ in 0..20_000 {
     now += rng.below(2) * 1us
     pair.take_random_step(edit rng, now, Lifetime.of((rng.below(40) - 15) * 1us))
-    if rng.chance(0.3) { pair.expect_same_on_air() }
+    if rng.chance(0.3) { pair.expect_same_on_air(now) }
   }
 }
