@@ -1,6 +1,8 @@
 // Whole networks under loss, floods and long calls.
 
-import dozemail { AccessPoint, AccessPointSettings, Frame, Header, Kind, Network, NetworkSettings }
+import dozemail {
+  AccessPoint, AccessPointSettings, Dropped, Frame, Header, Kind, Network, NetworkSettings,
+}
 import random
 
 fn with_tablets(count: Int, slot_count: Int, seed: Int = 0) -> Network {
@@ -36,6 +38,11 @@ fn Ledger.record_dropped(edit self, dropped: Header) {
     // It had just arrived, but its acknowledgment was lost.
     expect @loss > 0.0 and @latest.get((dropped.tablet, dropped.kind)) == dropped.serial
   }
+}
+
+// If its acknowledgment was lost, it may have arrived, and so may later ones.
+fn Ledger.record_expired(edit self, expired: Header) {
+  expect @owed.swap_remove(expired.serial) is not none or @loss > 0.0
 }
 
 fn Ledger.record_delivered(edit self, frame: Frame) {
@@ -88,6 +95,48 @@ test "every packet arrives once, intact and in order, or is reported as dropped"
   expect stale_kind is none or stale_count > 0
   expect loss > 0.0 or network.counts.frames_to_dozing == 0
   expect loss > 0.0 or network.counts.frames == ledger.delivered
+}
+
+test "every packet with a lifetime arrives within it, or is reported once" {
+  loss = each(0.0, 0.2, 0.6)
+  seed = each(0..4)
+  var network = with_tablets(6, slot_count: 24, seed: seed), rng = random.new(seed + 200)
+  for tablet in 0..6 { network.set_loss(tablet, loss) }
+
+  var ledger = Ledger { loss }, expiries = List<Duration>(), reported = Set<u64>()
+  for step in 0..=3000 {
+    (tablet, kind, payload) = (rng.below(6), Kind.all[rng.below(2)], rng.bytes(rng.below(17)))
+    lifetime = (1 + rng.below(1 << rng.below(18))) * 125us
+    {
+      if network.hold(tablet, kind, payload, lifetime) is some(Dropped { header, reason }) {
+        expect (reason is :expired) == (expiries[Int(header.serial)] <= network.now)
+        expect reported.add(header.serial)
+        if reason is :expired {
+          ledger.record_expired(header)
+        } else {
+          ledger.record_dropped(header)
+        }
+      }
+
+      ledger.record_accepted(tablet, kind, payload)
+      expiries.push(network.now + lifetime)
+    } catch :store_full {
+      expect calls_held(network.access_point) == 24 and network.collect_expired() is none
+    }
+
+    pause = if step == 3000 { 5m } else { rng.below(30) * 1ms }
+    network.run_until(network.now + pause, (frame, now) => {
+      expect now < expiries[Int(frame.header.serial)]
+      ledger.record_delivered(frame)
+    })
+
+    while step % 100 == 0 and network.collect_expired() is some(header) {
+      expect expiries[Int(header.serial)] <= network.now and reported.add(header.serial)
+      ledger.record_expired(header)
+    }
+  }
+
+  expect ledger.owed.is_empty() and ledger.delivered > 100 and reported.size > 100
 }
 
 // Everything here happens at a multiple of the airtime, so each step has one transmission at most,

@@ -1,8 +1,8 @@
 // Packets that expire, and how the access point's owner is told of them.
 
 import dozemail {
-  AccessPoint, AccessPointSettings, Beacon, DropReason, Dropped, Lifetime, NotJoined, Notice,
-  Uptime,
+  AccessPoint, AccessPointSettings, Beacon, DropReason, Dropped, Lifetime, Network, NotJoined,
+  Notice, Uptime,
 }
 
 fn with_tablets(count: Int, settings: AccessPointSettings = AccessPointSettings {}) -> AccessPoint {
@@ -136,4 +136,71 @@ test "a tablet that's removed takes its expired packets with it" {
   expect access_point.join(1s).tablet == 0
   expect beacon(edit access_point, 1s) == (6, [])
   expect collect(edit access_point, 1s) == []
+}
+
+test "voice for a tablet that's out of range keeps nothing out, and isn't there on its return" {
+  var network = Network.new(), arrived = [0; 2], reported = 0, collected = 0
+  for _ in 0..2 { _ = network.add_tablet() }
+  network.set_loss(0, 1.0)
+  for step in 0..1500 + 54 {
+    time = if step < 1500 { step * 20ms } else { 60s + (step - 1500) * 10s }
+    network.run_until(time, (frame, _) => { arrived[frame.header.tablet] += 1 })
+    answer = if step < 1500 {
+      network.hold(0, :call, "voice", lifetime: 200ms)
+    } else {
+      network.hold(1, :background, "news")
+    }
+
+    if answer is some(dropped) {
+      expect dropped.reason == :expired
+      reported += 1
+    }
+  }
+
+  network.run_until(3600s, (frame, _) => { arrived[frame.header.tablet] += 1 })
+  network.set_loss(0, 0.0)
+  network.run_until(3610s, (frame, _) => { arrived[frame.header.tablet] += 1 })
+  while network.collect_expired() is not none { collected += 1 }
+  expect arrived == [0, 54] and reported == 477 and collected == 1023
+}
+
+// Calls a lone tablet at 60s, and returns the network at 120s, and when the call arrived.
+fn call_a_lone_tablet(lifetime: Lifetime) -> (Network, Uptime?) {
+  var network = Network.new(), arrived: Uptime? = none
+  tablet = network.add_tablet()
+  network.run_until(60s, (_, _) => {})
+  _ = network.hold(tablet, :call, "ring", lifetime)
+  network.run_until(120s, (_, now) => { arrived = now })
+  (network, arrived)
+}
+
+expect call_a_lone_tablet(each(30s, 300.501ms)).1 == 60.3005s
+
+test "a call that expires during a doze costs the tablet nothing" {
+  var idle = Network.new()
+  _ = idle.add_tablet()
+  idle.run_until(120s, (_, _) => {})
+
+  var (network, arrived) = call_a_lone_tablet(300ms)
+  expect arrived is none and network.radio_time(0) == idle.radio_time(0)
+  expect network.collect_expired()?.serial == 0
+}
+
+test "a call that expires while it's being fetched isn't sent, and the tablet soon dozes" {
+  var (network, arrived) = call_a_lone_tablet(each(300.001ms, 300.4ms, 300.5ms))
+
+  // The four beacons from 60s to 60.3s flag it.
+  expect network.counts.beacon_bytes == network.counts.beacons * 6 + 4
+  expect arrived is none and network.counts.frames == 0 and network.radio_time(0) < 400ms
+  expect network.collect_expired()?.serial == 0
+}
+
+test "a packet that expires while the channel is busy takes no airtime" {
+  var network = Network.new(), arrivals = List<Uptime>()
+  tablet = network.add_tablet()
+  _ = network.hold(tablet, :call, "voice", lifetime: 400us)
+  network.run_until(501us, (_, now) => arrivals.push(now))
+  _ = network.hold(tablet, :call, "voice")
+  network.run_until(1s, (_, now) => arrivals.push(now))
+  expect arrivals == [501us]
 }
