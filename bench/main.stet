@@ -69,6 +69,17 @@ fn time_store_of_calls() {
   })
 }
 
+// Nobody wakes, so each packet takes the slot of one that has expired.
+fn time_expiry() {
+  var access_point = full_house(), buffer = [u8(0); max_beacon_size]
+  time("hold a packet, and let it expire", 10_000_000, round => {
+    now = round * 1us
+    if round % 100 == 0 { _ = access_point.write_beacon(now, edit buffer) }
+    lifetime = (1 + scattered(round)) * 1us
+    Int(access_point.hold(scattered(round), :call, payload, now, lifetime) is not none)
+  })
+}
+
 fn time_simulation() {
   var network = Network.new(), rng = random.new(1)
   for _ in 0..max_tablets { network.set_loss(network.add_tablet(), 0.02) }
@@ -87,5 +98,6 @@ fn main() {
   time_delivery()
   time_full_store()
   time_store_of_calls()
+  time_expiry()
   time_simulation()
 }
