@@ -61,12 +61,14 @@ fn main() {
 The demo plays a day with three tablets. Build it with `stet build demo/main.stet -o tmp/demo`, and run `tmp/demo`:
 
 ```text
-tablet  loss  ring limit  slowest ring  radio on
-Edith     0%          1s         792ms  33.1 min
-Walter    0%          3s        2705ms  30.9 min
-Mabel    20%          1s         817ms  63.3 min
+tablet  loss  ring limit  slowest ring  radio on  expired
+Edith     0%          1s         792ms  33.1 min      100
+Walter    0%          3s        2705ms  30.9 min      372
+Mabel    20%          1s         841ms  63.3 min     1461
 
 Each tablet spent 30 of the day's 1440 minutes on calls.
+Rings last 30s, and voice lasts 200ms.
+A packet whose lifetime is shorter than the ring limit can expire during a doze.
 ```
 
 ## How it behaves
