@@ -7,8 +7,8 @@ import ./packet {
   Frame, Header, Kind, Lifetime, Membership, MembershipNumber, Notice, Packet, Power, Tries, Uptime,
 }
 import ./store {
-  Dropped, Refusal, SlotCount, Store, keeps_all_but, keeps_calls, keeps_other_queues,
-  keeps_other_tablets, keeps_waiting_calls, only_sets_aside, removes,
+  Dropped, Refusal, SlotCount, Store, adds_nothing, keeps_all_but, keeps_calls, keeps_other_queues,
+  keeps_other_tablets, keeps_waiting_calls, only_sets_aside, removes, sets_nothing_aside,
 }
 
 pub data AccessPointSettings {
@@ -102,6 +102,15 @@ pub type AccessPoint {
     frame_sent,
     leave,
   ] { identical(@store, old @store) }
+  // A packet that has gone never comes back, and nor does its serial, so none is reported twice.
+  claim every pub method except [hold] {
+    adds_nothing(old @store, @store) and @next_serial == old @next_serial
+  }
+  // Only these two set a packet aside, and they wait until it has expired. So none expires early,
+  // unless the clock goes back.
+  claim every pub method except [write_beacon, frame_sent] {
+    sets_nothing_aside(old @store, @store)
+  }
   // Only a tablet's own notice makes the access point believe that it's awake.
   claim every pub method except [hear_notice] {
     every tablet in 0..max_tablets {
@@ -154,6 +163,14 @@ pub spec fn AccessPoint.has_waiting_for(self, tablet: TabletId, now: Uptime) -> 
 
 pub spec fn AccessPoint.can_send(self, tablet: TabletId, kind: Kind, now: Uptime) -> Bool {
   @members[tablet]?.power == :awake and @store.has_waiting(tablet, kind, now)
+}
+
+spec fn AccessPoint.can_offer(self, packet: Packet, now: Uptime) -> Bool {
+  Packet { header, payload } = packet
+  @power(header.tablet) == :awake
+    and @store.is_waiting(header, now)
+    and @store.is_at_front(header, now)
+    and @store.holds_packet(header.tablet, header.kind, header.serial, payload)
 }
 
 // Sets aside all the memory that the access point will use.
@@ -211,6 +228,10 @@ pub fn AccessPoint.join(edit self, now: Uptime) -> Membership fails NoFreeId {
 pub fn AccessPoint.leave(edit self, tablet: TabletId) -> Int fails NotJoined {
   claim never allocates
   claim if succeeds { not @has_packets_for(tablet) }
+  claim if succeeds {
+    result == (old @store).count_for(tablet, :call) + (old @store).count_for(tablet, :background)
+  }
+
   claim keeps_other_tablets(old @store, @store, tablet)
   claim every id in 0..max_tablets {
     @power(id) == if id == tablet { none } else { (old self).power(id) }
@@ -245,6 +266,10 @@ pub fn AccessPoint.hold(
   claim if fails { identical(self, old self) } else { @is_holding(tablet, kind) }
   claim if succeeds { @store.holds_packet(tablet, kind, old @next_serial, payload) }
   claim if succeeds { keeps_all_but(old @store, @store, result?.header.serial) }
+  claim every slot in 0..@store.slot_count() {
+    @store.header_in(slot) == (old @store).header_in(slot)
+      or @store.header_in(slot)?.serial == old @next_serial
+  }
 
   spec usual = if kind is :call {
     old @settings.call_lifetime
@@ -366,6 +391,7 @@ pub fn AccessPoint.withdraw(edit self, tablet: TabletId, kind: Kind) -> Int fail
   claim never allocates
   claim succeeds == ((old self).power(tablet) is not none)
   claim if fails { identical(self, old self) } else { not @is_holding(tablet, kind) }
+  claim if succeeds { result == (old @store).count_for(tablet, kind) }
   claim keeps_other_queues(old @store, @store, tablet, kind)
   claim every id in 0..max_tablets { @power(id) == (old self).power(id) }
 
@@ -386,6 +412,7 @@ pub fn AccessPoint.until_next_beacon(self, now: Uptime) -> BeaconInterval {
 pub fn AccessPoint.write_beacon(edit self, now: Uptime, edit out: BeaconBuffer) -> Size {
   claim never allocates
   claim only_sets_aside(old @store, @store, now)
+  claim if (old @store).none_expired_early(now) { @store.none_expired_early(now) }
   claim every tablet in 0..max_tablets {
     Beacon.read(out[..result]).flags(tablet) == @has_waiting_for(tablet, now)
   }
@@ -422,6 +449,10 @@ pub fn AccessPoint.next_frame(self, now: Uptime) -> Frame? {
     @store.is_waiting(header, now) and @store.is_at_front(header, now)
   }
 
+  claim if result is some(frame) {
+    frame.has_more == @store.has_waiting_besides(frame.header, now)
+  }
+
   // Nothing is sent to a tablet that's known to be asleep.
   claim if result is some(frame) { @power(frame.header.tablet) == :awake }
 
@@ -448,6 +479,11 @@ pub fn AccessPoint.next_frame(self, now: Uptime) -> Frame? {
 
 // Tablets take turns.
 fn AccessPoint.next_packet(self, kind: Kind, now: Uptime) -> Packet? {
+  claim if result is some(found) { found.header.kind == kind and @can_offer(found, now) }
+  claim every id in 0..max_tablets {
+    if @can_send(id, kind, now) { result is not none }
+  }
+
   ready = @marks.ready[Int(kind)]
   @first_packet_from(ready.first_after(@last_served[Int(kind)]), kind, now)
     else @first_packet_from(ready.first(), kind, now)
@@ -455,8 +491,22 @@ fn AccessPoint.next_packet(self, kind: Kind, now: Uptime) -> Packet? {
 
 // A tablet that's marked as ready may have nothing left that hasn't expired.
 fn AccessPoint.first_packet_from(self, start: TabletId?, kind: Kind, now: Uptime) -> Packet? {
+  proved require if start is some(tablet) { @marks.ready[Int(kind)].has(tablet) }
+
+  claim if result is some(found) { found.header.kind == kind and @can_offer(found, now) }
+  claim every id in 0..max_tablets {
+    if @can_send(id, kind, now) and start is some(first) and first <= id { result is not none }
+  }
+
   var next = start
   while next is some(tablet) {
+    invariant if next is some(at) { @marks.ready[Int(kind)].has(at) }
+    invariant every id in 0..max_tablets {
+      if @can_send(id, kind, now) and start is some(first) and first <= id {
+        next is some(at) and at <= id
+      }
+    }
+
     if @store.first(tablet, kind, now) is some(found) { return found }
     next = @marks.ready[Int(kind)].first_after(tablet)
   }
@@ -470,6 +520,7 @@ pub fn AccessPoint.frame_sent(edit self, header: Header, was_acknowledged: Bool,
   claim never allocates
   claim keeps_all_but(old @store, @store, if was_acknowledged { header.serial } else { none })
   claim if header.kind is :background or not was_acknowledged { keeps_calls(old @store, @store) }
+  claim if (old @store).none_expired_early(now) { @store.none_expired_early(now) }
 
   // An acknowledged packet is gone, even if it has expired or another frame has gone on offer.
   claim if was_acknowledged and (old @store).is_at_front(header, now) {
@@ -519,6 +570,20 @@ type Marks {
 
 // Brings a tablet's bits up to date, after any change to its packets or its power.
 fn Marks.refresh(edit self, tablet: TabletId, held: Store, members: Members) {
+  claim @waiting.has(tablet)
+    == (held.holds_queued(tablet, :call) or held.holds_queued(tablet, :background))
+  claim every id in 0..max_tablets { id == tablet or @waiting.has(id) == (old @waiting).has(id) }
+  claim every id in 0..max_tablets {
+    every kind: Kind {
+      @ready[Int(kind)].has(id)
+        == if id == tablet {
+          members[tablet]?.power == :awake and held.holds_queued(tablet, kind)
+        } else {
+          (old @ready)[Int(kind)].has(id)
+        }
+    }
+  }
+
   has_call = held.has_queued(tablet, :call)
   has_background = held.has_queued(tablet, :background)
   is_awake = members[tablet]?.power == :awake

@@ -51,6 +51,9 @@ pub fn Bitmap.last(self) -> TabletId? {
 // Returns the lowest member that's greater than `tablet`.
 pub fn Bitmap.first_after(self, tablet: TabletId) -> TabletId? {
   claim if result is some(next) { @has(next) and next > tablet }
+  claim every other in 0..max_tablets {
+    if @has(other) and other > tablet { result is some(next) and next <= other }
+  }
 
   at = tablet / 64
   rest = bits_above(@words[at], tablet % 64)

@@ -164,7 +164,15 @@ pub fn Network.run_until(edit self, end: Uptime, deliver: fn(Frame, Uptime)) {
     }
   } except [deliver]
 
+  // A frame is heard at the very time that it's offered, so its packet can't expire in between.
+  claim before Tablet.hear_frame(_, frame, now) {
+    last AccessPoint.next_frame(_, asked) returned offer
+      and asked == now
+      and offer?.header == frame.header
+  } except [deliver]
+
   claim AccessPoint.hold never called except [deliver]
+  claim AccessPoint.collect_expired never called except [deliver]
   claim AccessPoint.drop_stale never called except [deliver]
   claim AccessPoint.withdraw never called except [deliver]
   claim AccessPoint.leave never called except [deliver]

@@ -79,10 +79,11 @@ pub fn Queues.first(self, queue: Size) -> Size? {
   require queue < @queue_count()
 
   claim @is_sample(result, queue)
-
-  prove every item in 0..@item_count { @head_has_items(@queue_of(item)) } by {
-    reaches_head(self, item)
+  claim every item in 0..@item_count {
+    if @queue_of(item) == queue { result is some(first) and @rank_of(first) <= @rank_of(item) }
   }
+
+  prove every item in 0..@item_count { @is_within_front(item) } by { reaches_head(self, item) }
 
   @item_at(@links[@item_count + queue].next)
 }
@@ -113,7 +114,15 @@ pub fn Queues.first_where(self, queue: Size, is_wanted: pure fn(Size) -> Bool) -
 
   var next = @first(queue)
   while next is some(item) {
+    invariant if next is some(at) { @is_sample(at, queue) }
+    invariant every other in 0..@item_count {
+      if @queue_of(other) == queue and is_wanted(other) {
+        next is some(at) and @rank_of(at) <= @rank_of(other)
+      }
+    }
+
     if is_wanted(item) { return item }
+    proof skips_nothing(self, @links[item].next)
     next = @item_at(@links[item].next)
   }
 
@@ -133,7 +142,15 @@ pub fn Queues.last_where(self, queue: Size, is_wanted: pure fn(Size) -> Bool) ->
 
   var next = @last(queue)
   while next is some(item) {
+    invariant if next is some(at) { @is_sample(at, queue) }
+    invariant every other in 0..@item_count {
+      if @queue_of(other) == queue and is_wanted(other) {
+        next is some(at) and @rank_of(other) <= @rank_of(at)
+      }
+    }
+
     if is_wanted(item) { return item }
+    proof skips_nothing(self, item)
     next = @item_at(@links[item].previous)
   }
 
@@ -182,15 +199,18 @@ pub spec fn Queues.is_sample(self, found: Size?, queue: Int) -> Bool {
   every item in 0..@item_count { @queue_of(item) != queue }
 }
 
-spec fn Queues.head_has_items(self, queue: Int) -> Bool {
-  @links.get(@item_count + queue) is some(head) and head.next < @item_count
+// The front of the item's queue is an item too, and its rank is no higher.
+spec fn Queues.is_within_front(self, item: Int) -> Bool {
+  @links.get(@item_count + @queue_of(item)) is some(head)
+    and head.next < @item_count
+    and @rank_of(head.next) <= @rank_of(item)
 }
 
 proof fn reaches_head(queues: Queues, item: Int) {
   require 0 <= item < queues.item_count
   decreases queues.places[item].rank
 
-  claim queues.head_has_items(queues.queue_of(item))
+  claim queues.is_within_front(item)
 
   previous = queues.links[item].previous
   if previous < queues.item_count { reaches_head(queues, previous) }
@@ -211,4 +231,44 @@ proof fn reaches_back(queues: Queues, item: Int) {
 
   next = queues.links[item].next
   if next < queues.item_count { reaches_back(queues, next) }
+}
+
+// No item of the same queue is ranked between a node and the one before it in their ring.
+proof fn skips_nothing(queues: Queues, node: Int) {
+  require 0 <= node < queues.links.size
+
+  spec previous = queues.links[node].previous
+  claim every item in 0..queues.item_count {
+    if queues.queue_of(item) == queues.queue_of(node) and item != node and item != previous {
+      (previous < queues.item_count and queues.rank_of(item) < queues.rank_of(previous))
+        or (node < queues.item_count and queues.rank_of(node) < queues.rank_of(item))
+    }
+  } by {
+    reaches_head(queues, item)
+    reaches_back(queues, item)
+    if node < queues.item_count { keeps_clear(queues, item, node) }
+    if previous < queues.item_count { keeps_clear(queues, item, previous) }
+  }
+}
+
+// An item is never ranked between another and the one before that.
+proof fn keeps_clear(queues: Queues, item: Int, other: Int) {
+  require 0 <= item < queues.item_count, 0 <= other < queues.item_count
+  require item != other, queues.queue_of(item) == queues.queue_of(other)
+  decreases queues.places[item].rank + queues.places[other].rank
+
+  claim queues.rank_of(item) <= queues.rank_of(queues.links[other].previous)
+    or queues.rank_of(other) < queues.rank_of(item)
+
+  (before_item, before_other) = (queues.links[item].previous, queues.links[other].previous)
+  if before_item < queues.item_count {
+    reaches_head(queues, before_item)
+    if before_item != other { keeps_clear(queues, before_item, other) }
+  }
+
+  if before_other < queues.item_count {
+    reaches_head(queues, before_other)
+    if before_other != item { keeps_clear(queues, before_other, item) }
+    if before_item < queues.item_count { keeps_clear(queues, before_item, before_other) }
+  }
 }

@@ -71,7 +71,8 @@ pub type Store {
     every other in 0..@slots.size {
       if @header_in(slot) is some(older)
           and @header_in(other) is some(newer)
-          and older.serial < newer.serial
+          and slot != other
+          and older.serial <= newer.serial
           and not @is_aside(slot) {
         @by_tablet.rank_of(slot) < @by_tablet.rank_of(other)
       }
@@ -119,6 +120,8 @@ pub fn Store.has_queued(self, tablet: TabletId, kind: Kind) -> Bool {
 
 // Whether any packet besides this one is waiting for its tablet.
 pub fn Store.has_more(self, header: Header, now: Uptime) -> Bool {
+  claim result == @has_waiting_besides(header, now)
+
   Kind.all.any(kind => {
     queue = tablet_queue(header.tablet, kind)
     @by_tablet.first_where(
@@ -155,6 +158,7 @@ pub fn Store.add(edit self, packet: Packet, now: Uptime, lifetime: Lifetime?) ->
   }
 
   claim if fails { identical(self, old self) }
+  claim @slot_count() == (old self).slot_count() and @max_packet_size == old @max_packet_size
   claim if succeeds { @holds(packet.header.tablet, packet.header.kind) }
   claim if succeeds {
     @holds_packet(packet.header.tablet, packet.header.kind, packet.header.serial, packet.payload)
@@ -163,6 +167,7 @@ pub fn Store.add(edit self, packet: Packet, now: Uptime, lifetime: Lifetime?) ->
   claim if succeeds { keeps_all_but(old self, self, result?.header.serial) }
   claim if succeeds { @gives_lifetime(packet.header.serial, now, lifetime) }
   claim if succeeds { adds_only(old self, self, packet.header) }
+  claim sets_nothing_aside(old self, self)
   claim if succeeds {
     differs_only_for(old self, self, packet.header.tablet, result?.header.tablet)
   }
@@ -176,7 +181,9 @@ pub fn Store.add(edit self, packet: Packet, now: Uptime, lifetime: Lifetime?) ->
   claim if succeeds
       and result is some(Dropped { header: dropped, reason: :displaced })
       and dropped.kind is :call {
-    (old self).gives_way(dropped.tablet, packet.header.tablet) and (old self).is_newest(dropped)
+    (old self).gives_way(dropped.tablet, packet.header.tablet)
+      and (old self).is_newest(dropped)
+      and @holds_older_than(dropped)
   } else {
     keeps_waiting_calls(old self, self, now)
   }
@@ -268,6 +275,7 @@ fn Store.slot_to_displace(self, tablet: TabletId, kind: Kind) -> Size? {
     (every other in 0..@slots.size { @header_in(other)?.kind == :call })
       and @gives_way(header.tablet, tablet)
       and @is_newest(header)
+      and @holds_older_than(header)
   }
 
   claim if result is none and kind is :call { @has_its_share(tablet) }
@@ -287,7 +295,7 @@ pub fn Store.remove_sent(edit self, header: Header) {
   claim keeps_all_but(old self, self, header.serial)
   claim if (old self).is_within_reach(header) { frees(old self, self, header.serial) }
 
-  claim adds_nothing(old self, self)
+  claim adds_nothing(old self, self) and sets_nothing_aside(old self, self)
   claim differs_only_for(old self, self, header.tablet, none)
   claim if header.kind is :background { keeps_calls(old self, self) }
 
@@ -307,14 +315,22 @@ pub fn Store.remove_sent(edit self, header: Header) {
 // Removes all of a tablet's packets of this kind, and returns how many there were.
 pub fn Store.remove_all(edit self, tablet: TabletId, kind: Kind) -> Int {
   claim keeps_other_queues(old self, self, tablet, kind)
-  claim adds_nothing(old self, self)
+  claim adds_nothing(old self, self) and sets_nothing_aside(old self, self)
   claim differs_only_for(old self, self, tablet, none)
   claim not @holds(tablet, kind)
+  claim result == (old self).count_for(tablet, kind)
+  claim every other: Kind {
+    other == kind or @count_for(tablet, other) == (old self).count_for(tablet, other)
+  }
 
   var count = 0
   (queued, aside) = (tablet_queue(tablet, kind), aside_queue(tablet, kind))
   while (@by_tablet.first(queued) else @by_tablet.first(aside)) is some(slot) {
     invariant keeps_other_queues(old self, self, tablet, kind)
+    invariant every other: Kind {
+      (old self).count_for(tablet, other)
+        == @count_for(tablet, other) + if other == kind { count } else { 0 }
+    }
 
     _ = @release(slot)
     count += 1
@@ -326,7 +342,7 @@ pub fn Store.remove_all(edit self, tablet: TabletId, kind: Kind) -> Int {
 // Removes the oldest packet of this kind, if it arrived before the cutoff.
 pub fn Store.remove_stale(edit self, kind: Kind, cutoff: Uptime) -> Header? {
   claim keeps_all_but(old self, self, result?.serial)
-  claim adds_nothing(old self, self)
+  claim adds_nothing(old self, self) and sets_nothing_aside(old self, self)
   claim if result is some(dropped) { dropped.kind == kind and removes(old self, self, dropped) }
   claim differs_only_for(old self, self, result?.tablet, none)
   claim if kind is :background { keeps_calls(old self, self) }
@@ -338,7 +354,7 @@ pub fn Store.remove_stale(edit self, kind: Kind, cutoff: Uptime) -> Header? {
 // Removes the packet that expired first, if any has.
 pub fn Store.remove_expired(edit self, now: Uptime) -> Header? {
   claim keeps_all_but(old self, self, result?.serial)
-  claim adds_nothing(old self, self)
+  claim adds_nothing(old self, self) and sets_nothing_aside(old self, self)
   claim differs_only_for(old self, self, result?.tablet, none)
   claim if result is some(header) {
     (old self).is_next_to_report(header, now) and removes(old self, self, header)
@@ -381,8 +397,8 @@ pub spec fn Store.expiry_in(self, slot: Int) -> Expiry? {
 
 pub spec fn Store.is_aside(self, slot: Int) -> Bool { @aside_expiries.of(slot) is not none }
 
-// Being set aside adds nothing to this where `none_expired_early` holds. It lets the other claims
-// hold even for a clock that goes back.
+// A packet that has been set aside stays expired, even if the clock goes back. Otherwise
+// `none_expired_early` holds, and only the time counts.
 pub spec fn Store.has_expired(self, slot: Int, now: Uptime) -> Bool {
   @expiry_in(slot) is some(expiry) and (expiry.micros <= now.micros() or @is_aside(slot))
 }
@@ -492,6 +508,15 @@ pub spec fn Store.has_waiting(self, tablet: Int, kind: Kind, now: Uptime) -> Boo
   }
 }
 
+pub spec fn Store.has_waiting_besides(self, header: Header, now: Uptime) -> Bool {
+  any slot in 0..@slot_count() {
+    @header_in(slot) is some(held)
+      and held.tablet == header.tablet
+      and held.serial != header.serial
+      and not @has_expired(slot, now)
+  }
+}
+
 pub spec fn Store.holds_packet(self, tablet: Int, kind: Kind, serial: u64, payload: [u8]) -> Bool {
   any slot in 0..@slot_count() {
     @header_in(slot) is some(header)
@@ -505,6 +530,11 @@ pub spec fn Store.is_full_of_calls(self, now: Uptime) -> Bool {
   every slot in 0..@slot_count() {
     @header_in(slot)?.kind == :call and not @has_expired(slot, now)
   }
+}
+
+// How many slots hold a packet of this kind for the tablet.
+pub spec fn Store.count_for(self, tablet: TabletId, kind: Kind) -> Int {
+  @by_tablet.length(tablet_queue(tablet, kind)) + @by_tablet.length(aside_queue(tablet, kind))
 }
 
 // How many call packets are queued for the tablet. If nothing has expired, that's all that it has.
@@ -606,6 +636,14 @@ pub spec fn frees(before: Store, after: Store, serial: u64) -> Bool {
 pub spec fn adds_nothing(before: Store, after: Store) -> Bool {
   every slot in 0..before.slot_count() {
     after.header_in(slot) is none or after.header_in(slot) == before.header_in(slot)
+  }
+}
+
+pub spec fn sets_nothing_aside(before: Store, after: Store) -> Bool {
+  every slot in 0..before.slot_count() {
+    if after.is_aside(slot) {
+      before.is_aside(slot) and after.expiry_in(slot) == before.expiry_in(slot)
+    }
   }
 }
 
