@@ -14,8 +14,8 @@ fn main() {
   edith = network.add_tablet(TabletSettings { ring_limit: 1s })
   network.run_until(60s, (_, _) => {})
 
-  if network.hold(edith, :call, "Anna is calling") is some(dropped) {
-    Console.print("that displaced a packet for tablet {dropped.tablet}")
+  if network.hold(edith, :call, "Anna is calling", lifetime: 30s) is some(dropped) {
+    Console.print("tablet {dropped.header.tablet} lost a packet: {dropped.reason}")
   }
 
   network.run_until(120s, (frame, now) => Console.print("{now}: {frame.payload.utf8_lossy()}"))
@@ -48,9 +48,9 @@ fn main() {
     tablet.notice_sent(notice, was_acknowledged: true, now: 101ms)
   }
 
-  while access_point.next_frame() is some(frame) {
+  while access_point.next_frame(102ms) is some(frame) {
     if tablet.hear_frame(frame, 102ms) is :fresh { Console.print(frame.payload.utf8_lossy()) }
-    access_point.frame_sent(frame.header, was_acknowledged: true)
+    access_point.frame_sent(frame.header, was_acknowledged: true, now: 102ms)
   }
 
   // After each call, set your timer to `deadline`, and switch the radio by `is_radio_on()`.
@@ -73,14 +73,24 @@ A packet whose lifetime is shorter than the ring limit can expire during a doze.
 
 ## How it behaves
 - **Beacons** go out every 100 ms by default. One takes 6 bytes, plus the slice of the bitmap from its first flagged tablet to its last (layer/beacon.stet).
-- **The store** has 1,024 slots of 1,500 bytes by default. When it's full, a new packet displaces the oldest background packet. If it holds only calls, a new call packet displaces the newest one of the tablet that holds the most (the lowest id on a tie), if that tablet holds at least two more than the new packet's does. Anything else is refused.
-- **A packet is kept** until it's acknowledged or displaced, or you remove it with `drop_stale` or `leave`. Call `drop_stale` now and then, so that a tablet that has been away doesn't get old calls, and its calls don't fill the store. By default, 21 seconds of voice at 50 packets a second would. The others' calls would still get their share, but background packets would be refused while it's full.
+- **The store** has 1,024 slots of 1,500 bytes by default. When it's full and nothing has expired, a new packet displaces the oldest background packet. If it holds only calls, a new call packet displaces the newest one of the tablet that holds the most (the lowest id on a tie), if that tablet holds at least two more than the new packet's does. Anything else is refused.
+- **A packet is kept** until it's acknowledged, displaced or reported as expired, or you remove it with `withdraw`, `drop_stale` or `leave`. Give packets lifetimes, or call `drop_stale` now and then, so that a tablet that has been away doesn't get old calls, and its calls don't fill the store. By default, 21 seconds of voice at 50 packets a second would. The others' calls would still get their share, but background packets would be refused while it's full.
 - **An id is given out again** after `leave`, but each join is a membership of its own, whose number is in its frames and notices. A notice from one that has ended fails with `NotJoined`, reporting its frame as sent changes nothing, and to a tablet any other membership's frame is `for_another`. A removed tablet isn't told, so it may wake for its old bit, and go unanswered. Each `AccessPoint` has its own numbers, so they don't tell its tablets from those of another, or of one that it replaces.
 - **A tablet dozes** until just before the last beacon that's within its `ring_limit`. Each tablet has its own, which is 1 s by default. The limit bounds the doze, and the next section says when it bounds the ring too.
 - **It learns a wait for each kind** of packet, which `linger(kind)` returns. A packet's gap is the time since that tablet's previous accepted packet of the same kind, or since it joined. The wait is no time, or twice one of the kind's last 16 gaps, whichever would have cost the least over those gaps. Each call packet that it wouldn't have waited for counts as `wake_cost`, 200 ms by default, and each background packet as `background_wake_cost`, 20 ms by default.
 - **After a frame with nothing behind it,** it stays awake until both waits have run out. Each counts from the last frame of its kind that it heard, fresh or repeated. So by default it stays up through a conversation or a quick burst, and dozes through a background packet every 150 ms.
 - **If it misses a beacon,** it listens for one more and then dozes again. Out of range, its radio is on about a tenth of the time by default, against 0.2% when it's idle and in range.
 - **If it's flagged but isn't heard,** it tries again at each beacon that it wakes for, and doesn't back off. With a try every 20 ms, that keeps its radio on 61% of the time until its bit is cleared.
+
+## Lifetimes and hanging up
+**A packet whose lifetime is shorter than its tablet's `ring_limit` can expire during a doze,** so give a ring much longer than that.
+
+- **A lifetime** is the last argument of `hold`. Without one, a packet gets the access point's `call_lifetime` or `background_lifetime`. Both are unset by default, and then it never expires. A lifetime of zero or less panics, and `Lifetime.of` tests one first.
+- **A packet expires** at the very instant that its lifetime has passed since it was accepted. It's then no longer *waiting*: it sets no bit, is never offered, even as a retry, and doesn't count toward `has_more`. The others keep their order and their gaps.
+- **It keeps its slot until you're told.** `collect_expired` returns the header of the one that expired first (the lowest serial on a tie), or none. If no slot is free, a new packet of either kind takes that one's, and `hold` returns a `Dropped` whose `reason` is `:expired`, and not `:displaced`. Until then, `is_holding`, `drop_stale` and `leave` treat it like any other packet, and if it goes that way, that's its report.
+- **A frame that was offered in time** can be acknowledged after its packet has expired. It then counts as delivered, unless it has been reported already. So a packet that's reported as expired may have arrived, if its acknowledgment was late or lost.
+- **To hang up,** call `withdraw(tablet, kind)`. It removes all of those packets, expired or not, and returns how many went. Whether the tablet counts as awake doesn't change.
+- **On your own channel,** ask for each frame as you send it, retries included, since one that you keep can't be called back. Never pass in a time that hasn't come yet, as what expires by then may stay expired.
 
 ## When a call rings within the limit
 `margin` has to cover the time that it takes to fetch a call. In a `Network` that loses nothing, a call rings within `ring_limit` if no other call packet is held meanwhile, and `margin` and the beacon interval are each at least:
@@ -95,14 +105,19 @@ On your own channel, `margin` also has to cover what the tablet's clock drifts b
 These hold for all inputs, though they don't rule out a panic. Only reading a beacon is proved never to panic, whatever its bytes.
 
 Of the access point:
-- A beacon, as a tablet reads it, flags that tablet exactly when the store holds a packet for it. Its slice never begins or ends with an empty byte.
+- A beacon, as a tablet reads it, flags that tablet exactly when the store holds a packet for it that hasn't expired. Its slice never begins or ends with an empty byte.
 - It offers a frame only for a tablet that it believes is awake. It believes that only after the tablet's own notice, and stops at its doze notice. If such a tablet has a packet waiting, a frame is offered, and calls go first.
-- Holding, sending or dropping background traffic never removes a waiting call, or changes its bytes. A call displaces another only if every slot holds a call, and only from the tablet that holds the most (the lowest id on a tie), which has to hold at least two more. It takes that tablet's newest, and never its oldest.
-- A packet that fits a slot, for a tablet that has joined, is refused only if every slot holds a call. A call packet is refused only if, besides, no tablet holds two more than its own does.
-- An accepted packet is kept, byte for byte, until it's acknowledged, `hold` or `drop_stale` reports it as dropped, or its tablet leaves. A frame carries those same bytes, and acknowledging the frame that's on offer removes its packet. A tablet that joins inherits no packets, and its id isn't given out again until `leave` is called for it.
+- A packet is given exactly its own lifetime, or else its kind's, and that never changes. It doesn't expire early, so long as the times that you pass in never go back.
+- A frame never has a packet that has expired. It has its tablet's oldest waiting packet of that kind, and `has_more` is set exactly when another is waiting for that tablet.
+- `collect_expired` removes the packet that expired first (the lowest serial on a tie), and returns none only if none has. `hold` drops a packet only if no slot is free. It drops that same one, and displaces another only if none has expired.
+- `withdraw` removes all of a tablet's packets of one kind and no others, and leaves every tablet awake or asleep as it was. It fails exactly when the tablet hasn't joined. It and `leave` return how many packets went.
+- A packet that's reported was held, and is held no longer. It never comes back, so it can't be offered or reported again.
+- Holding, sending or dropping background traffic never removes a waiting call, or changes its bytes. A call displaces another only if every slot holds a waiting call, and only from the tablet that holds the most (the lowest id on a tie), which has to hold at least two more. It takes that tablet's newest, and never its oldest.
+- A packet that fits a slot, for a tablet that has joined, is refused only if every slot holds a waiting call. A call packet is refused only if, besides, no tablet holds two more than its own does.
+- An accepted packet is kept, byte for byte, until it's acknowledged, `hold`, `collect_expired` or `drop_stale` reports it, it's withdrawn, or its tablet leaves. A frame carries those same bytes, and acknowledging it removes its packet, even one that has expired since. A tablet that joins inherits no packets, and its id isn't given out again until `leave` is called for it.
 - No two joins get the same membership number, and a frame has the number of the membership that its packet was accepted for. A notice is taken exactly when its membership has the id that it's given with. Any other notice changes nothing, and nor does reporting a frame of a membership that has ended.
 - A packet's gap counts from its tablet's previous accepted packet of the same kind, or from when it joined.
-- Joining, leaving, holding, dropping, sending and writing beacons allocate no memory.
+- Joining, leaving, holding, collecting, withdrawing, dropping, sending and writing beacons allocate no memory.
 
 Of a tablet:
 - It keeps the membership that it was given, and its notices have that number. A frame is `for_another` exactly when it's for any other membership, and then it changes nothing.
@@ -114,11 +129,12 @@ Of a tablet:
 - Only its own frames of a kind change the wait that it has learned for that kind. A frame with nothing behind it sets its deadline to the end of whichever wait runs out last. While it's fetching or staying awake after a packet, no beacon makes it doze or start its doze notice before both waits have run out.
 
 Of a `Network`:
-- `hold` and `drop_stale` remove no packet but the one that they report, and no call when they're asked for background traffic. `add_tablet` and `set_loss` remove none.
-- `run_until` hands no frame to a radio that's off, and acknowledges a frame only after handing it to a tablet. It never calls `hold`, `drop_stale` or `leave`. That the right tablet gets the frame, and that it reaches your `deliver`, is only tested.
+- `hold`, `collect_expired` and `drop_stale` remove no packet but the one that they report, and holding or dropping background traffic removes no waiting call. `withdraw` removes just the packets that it's asked to. `add_tablet` and `set_loss` remove none.
+- `run_until` hands no frame to a radio that's off, and acknowledges a frame only after handing it to a tablet, which it does at the very time that the frame is offered. It never calls `hold`, `collect_expired`, `drop_stale`, `withdraw` or `leave`. That the right tablet gets the frame, and that it reaches your `deliver`, is only tested.
 
 ## What's only tested
-- From end to end, payloads arrive intact, once and in order, or are reported as dropped. This is simulated with up to 60% loss, and while stale packets are dropped.
+- From end to end, payloads arrive intact, once and in order, or are reported as dropped. This is simulated with up to 60% loss, and while packets expire or stale ones are dropped.
+- A `Network` passes on the right lifetimes and times, so that none of its packets expires early or arrives late.
 - Which background packet is displaced, which packet of a kind is stale, and whose turn is next. These are compared with a plain version.
 - Voice stays prompt through bursts of background traffic, and a trickle of that traffic lets a tablet doze.
 - A frame finds a radio off only on a channel that loses things. `frames_to_dozing` is compared with the time that each radio was on.
