@@ -554,11 +554,7 @@ pub fn AccessPoint.frame_sent(edit self, header: Header, was_acknowledged: Bool,
 fn AccessPoint.set_aside_expired(edit self, now: Uptime) {
   claim only_sets_aside(old @store, @store, now) and @store.queues_nothing_expired(now)
 
-  while @store.set_aside_expired(now) is some(tablet) {
-    invariant only_sets_aside(old @store, @store, now)
-
-    @marks.refresh(tablet, @store, @members)
-  }
+  while @store.set_aside_expired(now) is some(tablet) { @marks.refresh(tablet, @store, @members) }
 }
 
 // What the store and the members say about each tablet, as bitmaps that are quick to search.

@@ -75,10 +75,7 @@ pub fn Expiries.set(edit self, slot: Size, expiry: Expiry?) {
 
   var node = @slot_count + slot
   @nodes[node] = expiry
-  spec leaves = @nodes
   while node > 1 {
-    invariant 1 <= node < @nodes.size and @nodes.size == 2 * @slot_count
-    invariant every leaf in @slot_count..@nodes.size { @nodes[leaf] == leaves[leaf] }
     invariant every other in 1..@slot_count { other == node / 2 or is_settled(@nodes, other) }
 
     node /= 2
@@ -97,11 +94,8 @@ proof fn comes_from_a_leaf(tree: Expiries, node: Int) {
   }
 
   if node < tree.slot_count {
-    prove is_settled(tree.nodes, node)
     comes_from_a_leaf(tree, 2 * node)
     comes_from_a_leaf(tree, 2 * node + 1)
-  } else {
-    prove tree.of(node - tree.slot_count) == tree.nodes[node]
   }
 }
 
@@ -113,8 +107,5 @@ proof fn never_beats_the_root(tree: Expiries, node: Int) {
     tree.nodes[1] is some(root) and not expiry.is_before(root)
   }
 
-  if node > 1 {
-    prove is_settled(tree.nodes, node / 2)
-    never_beats_the_root(tree, node / 2)
-  }
+  if node > 1 { never_beats_the_root(tree, node / 2) }
 }

@@ -326,7 +326,6 @@ pub fn Store.remove_all(edit self, tablet: TabletId, kind: Kind) -> Int {
   var count = 0
   (queued, aside) = (tablet_queue(tablet, kind), aside_queue(tablet, kind))
   while (@by_tablet.first(queued) else @by_tablet.first(aside)) is some(slot) {
-    invariant keeps_other_queues(old self, self, tablet, kind)
     invariant every other: Kind {
       (old self).count_for(tablet, other)
         == @count_for(tablet, other) + if other == kind { count } else { 0 }
