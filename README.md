@@ -146,3 +146,5 @@ Indexes and sums that aren't proved safe are checked at run time.
 
 ## Speed
 Build the benchmark with `stet build bench/main.stet -o tmp/bench`. With 2,040 tablets and 160-byte packets, holding, sending and acknowledging a packet took about 70 ns, and writing the longest beacon took 20 ns. Simulating all of them for three days took 90 seconds.
+
+A lifetime costs time that's logarithmic in `slot_count`, and holding a packet and letting it expire took about 500 ns. `next_frame` changes nothing, so each call steps over any packets in its way that have expired since the last `write_beacon` or `frame_sent`. Keeping track of lifetimes takes about 130 bytes for each slot, whether or not you use them.

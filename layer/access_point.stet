@@ -99,6 +99,7 @@ pub type AccessPoint {
     drop_stale,
     withdraw,
     write_beacon,
+    has_frame,
     frame_sent,
     leave,
   ] { identical(@store, old @store) }
@@ -106,9 +107,9 @@ pub type AccessPoint {
   claim every pub method except [hold] {
     adds_nothing(old @store, @store) and @next_serial == old @next_serial
   }
-  // Only these two set a packet aside, and they wait until it has expired. So none expires early,
+  // Only these set a packet aside, and they wait until it has expired. So none expires early,
   // unless the clock goes back.
-  claim every pub method except [write_beacon, frame_sent] {
+  claim every pub method except [write_beacon, has_frame, frame_sent] {
     sets_nothing_aside(old @store, @store)
   }
   // Only a tablet's own notice makes the access point believe that it's awake.
@@ -475,6 +476,18 @@ pub fn AccessPoint.next_frame(self, now: Uptime) -> Frame? {
 
   Packet { header, payload } = try (@next_packet(:call, now) else @next_packet(:background, now))
   Frame { header, payload, has_more: @store.has_more(header, now) }
+}
+
+// A `Network` asks this at every event, so it mustn't step over the same expired packets each time.
+internal fn AccessPoint.has_frame(edit self, now: Uptime) -> Bool {
+  claim never allocates
+  claim only_sets_aside(old @store, @store, now)
+  claim if (old @store).none_expired_early(now) { @store.none_expired_early(now) }
+  claim result
+    == any id in 0..max_tablets { @can_send(id, :call, now) or @can_send(id, :background, now) }
+
+  @set_aside_expired(now)
+  (@marks.ready[Int(Kind.call)].first() else @marks.ready[Int(Kind.background)].first()) is not none
 }
 
 // Tablets take turns.

@@ -178,7 +178,7 @@ pub fn Network.run_until(edit self, end: Uptime, deliver: fn(Frame, Uptime)) {
   claim AccessPoint.leave never called except [deliver]
 
   loop {
-    has_traffic = @with_notice.first() is not none or @has_frame()
+    has_traffic = @with_notice.first() is not none or @access_point.has_frame(@now)
     next_transmission = max(@busy_until, if has_traffic { @now } else { @next_beacon })
     if @alarms.peek()?.time is some(time) and time <= next_transmission and time < end {
       @now = time
@@ -192,8 +192,6 @@ pub fn Network.run_until(edit self, end: Uptime, deliver: fn(Frame, Uptime)) {
     }
   }
 }
-
-fn Network.has_frame(self) -> Bool { @access_point.next_frame(@now) is not none }
 
 fn Network.sound_alarm(edit self) {
   alarm = @alarms.pop(is_earlier) else panic("an alarm is due")
@@ -209,11 +207,11 @@ fn Network.transmit(edit self, deliver: fn(Frame, Uptime)) {
   speaker = @with_notice.first_after(@last_speaker) else @with_notice.first()
   if @now >= @next_beacon {
     @send_beacon()
-  } else if speaker is some(id) and (@is_tablets_turn or not @has_frame()) {
+  } else if speaker is some(id) and (@is_tablets_turn or not @access_point.has_frame(@now)) {
     @send_notice(id)
     @last_speaker = id
     @is_tablets_turn = false
-  } else if @has_frame() {
+  } else if @access_point.has_frame(@now) {
     @send_frame(deliver)
     @is_tablets_turn = true
   } else {
