@@ -1,7 +1,7 @@
 # Notes
 
 ## Open questions
-None.
+- Should a tablet that fills the store with calls give way to other tablets' mail? The order of displacing speaks of all held packets, but taking calls in that order would break rules 4 and 8. So it passes over calls, though they count toward their tablet's total. A tablet that holds only calls therefore keeps them all, even while others lose their only background packet.
 
 ## Rules that must always hold
 These take a link that keeps messages in order, and a clock that never goes back. A packet is waiting if it's held and hasn't expired.
@@ -17,6 +17,8 @@ These take a link that keeps messages in order, and a clock that never goes back
 9. Background packets never change the wait that my tablet has learned for calls.
 10. No packet is sent to my tablet once it has expired or been withdrawn, and none expires early.
 11. Every accepted packet is still held, was acknowledged, or was reported to the access point's owner, and none is reported twice.
+12. A packet for another tablet never displaces my tablet's only packet while some tablet holds two or more background packets.
+13. Nothing is displaced while a slot is free, or has an expired packet in it.
 
 ## Other rules
 - The packets of one kind reach a tablet in the order in which they were accepted.
