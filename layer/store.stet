@@ -4,9 +4,10 @@
 // `set_aside_expired` takes it out of their way. It keeps its slot until it's reported.
 
 import ./bitmap { TabletId, max_tablets }
-import ./expiries { Expiries, Expiry, earlier }
+import ./expiries { Expiries, Expiry }
 import ./packet { Header, Kind, Lifetime, Packet, Uptime }
 import ./queues { Queues }
+import ./tournament { first_of }
 
 // Slots share 32-bit links with the heads of the queues.
 pub type SlotCount = Int where 1 <= it <= 1 << 31
@@ -58,7 +59,7 @@ pub type Store {
           }
     }
   }
-  claim @queued_expiries.slot_count == @slots.size and @aside_expiries.slot_count == @slots.size
+  claim @queued_expiries.seat_count == @slots.size and @aside_expiries.seat_count == @slots.size
   claim every slot in 0..@slots.size { @queued_expiries.of(slot) is none or not @is_aside(slot) }
   claim every at, slot in @slots {
     if @expiry_in(at) is some(expiry) {
@@ -237,7 +238,7 @@ pub fn Store.add(edit self, packet: Packet, now: Uptime, lifetime: Lifetime?) ->
 fn Store.first_expired(self, now: Uptime) -> Size? {
   claim if result is some(slot) { @expired_first(slot, now) } else { not @has_any_expired(now) }
 
-  earlier(@aside_expiries.first(), @first_due(now))?.slot
+  first_of(@aside_expiries.first(), @first_due(now))?.slot
 }
 
 // The same, among the packets that are still queued.
