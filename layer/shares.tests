@@ -1,0 +1,32 @@
+// Tablets 0 and 2039 have leaves at different depths of the tree.
+fn with_two_slots_each() -> Shares {
+  var shares = Shares.new()
+  for tablet in [0, 0, 2039, 2039] { shares.add_slot(tablet) }
+  shares.rank(0, 6)
+  shares.rank(2039, 5)
+  shares
+}
+
+expect Shares.new().giver(0) is none
+
+test "a tie goes against the older packet, unless the new one breaks it" {
+  expect with_two_slots_each().giver(each(1, 2039)) == 2039
+  expect with_two_slots_each().giver(0) == 0
+}
+
+test "a tablet has to be ranked again after a change" {
+  var shares = with_two_slots_each()
+  expect shares.unranked.first() is none
+  shares.remove_slot(2039)
+  expect shares.unranked.first() == 2039
+  shares.rank(2039, 5)
+  expect shares.giver(1) == 0
+}
+
+test "a tablet with no background packet is passed over" {
+  var shares = with_two_slots_each()
+  shares.add_slot(2039)
+  expect shares.unranked.first() == 2039
+  shares.rank(2039, none)
+  expect shares.giver(each(1, 2039)) == 0
+}
