@@ -1,37 +1,13 @@
 // Packets that expire, and how the access point's owner is told of them.
 
-import dozemail {
-  AccessPoint, AccessPointSettings, Beacon, DropReason, Dropped, Lifetime, Network, NotJoined,
-  Notice, Uptime,
-}
-
-fn with_tablets(count: Int, settings: AccessPointSettings = AccessPointSettings {}) -> AccessPoint {
-  var access_point = AccessPoint.new(settings)
-  for _ in 0..count { _ = access_point.join(0s) }
-  access_point
-}
+import dozemail { AccessPoint, AccessPointSettings, Lifetime, Network, NotJoined, Uptime }
+import ./helpers { beacon, report, wake_first_tablet, with_tablets }
 
 // Collects all that has expired, and returns the serials.
 fn collect(edit access_point: AccessPoint, now: Uptime) -> List<u64> {
   var serials = List<u64>()
   while access_point.collect_expired(now) is some(header) { serials.push(header.serial) }
   serials
-}
-
-// Writes a beacon, and returns its size and the tablets that it flags.
-fn beacon(edit access_point: AccessPoint, now: Uptime) -> (Int, List<Int>) {
-  var out = [u8(0); dozemail.max_beacon_size]
-  size = access_point.write_beacon(now, edit out)
-  heard = Beacon.read(out[..size])
-  (size, List.filled_by(dozemail.max_tablets, id => id).filter(id => heard.flags(id)))
-}
-
-fn wake_first_tablet(edit access_point: AccessPoint) {
-  access_point.hear_notice(0, Notice { membership_number: 0, power: :awake })
-}
-
-fn report(answer: Dropped?) -> (u64, DropReason)? {
-  answer.map(dropped => (dropped.header.serial, dropped.reason))
 }
 
 expect Lifetime.of(0s) is none and Lifetime.of(-1us) is none and Lifetime.of(1us) == 1us

@@ -1,0 +1,26 @@
+import dozemail { AccessPoint, AccessPointSettings, Beacon, DropReason, Dropped, Notice, Uptime }
+
+pub fn with_tablets(
+  count: Int,
+  settings: AccessPointSettings = AccessPointSettings {},
+) -> AccessPoint {
+  var access_point = AccessPoint.new(settings)
+  for _ in 0..count { _ = access_point.join(0s) }
+  access_point
+}
+
+// Writes a beacon, and returns its size and the tablets that it flags.
+pub fn beacon(edit access_point: AccessPoint, now: Uptime) -> (Int, List<Int>) {
+  var out = [u8(0); dozemail.max_beacon_size]
+  size = access_point.write_beacon(now, edit out)
+  heard = Beacon.read(out[..size])
+  (size, List.filled_by(dozemail.max_tablets, id => id).filter(id => heard.flags(id)))
+}
+
+pub fn wake_first_tablet(edit access_point: AccessPoint) {
+  access_point.hear_notice(0, Notice { membership_number: 0, power: :awake })
+}
+
+pub fn report(answer: Dropped?) -> (u64, DropReason)? {
+  answer.map(dropped => (dropped.header.serial, dropped.reason))
+}
