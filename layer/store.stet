@@ -7,6 +7,7 @@ import ./bitmap { TabletId, max_tablets }
 import ./expiries { Expiries, Expiry }
 import ./packet { Header, Kind, Lifetime, Packet, Uptime }
 import ./queues { Queues }
+import ./shares { Shares }
 import ./tournament { first_of }
 
 // Slots share 32-bit links with the heads of the queues.
@@ -36,8 +37,9 @@ pub type Store {
   payloads: List<u8>,
   pub readonly max_packet_size: Size,
   by_tablet: Queues,  // The order for sending, with other queues for packets that are set aside.
-  by_kind: Queues,    // The order for dropping.
+  by_kind: Queues,    // The order for dropping stale packets.
   call_counts: [u32; max_tablets],
+  shares: Shares,
   queued_expiries: Expiries,
   aside_expiries: Expiries,
 }
@@ -102,6 +104,7 @@ pub fn Store.new(slot_count: SlotCount, max_packet_size: u32) -> Store {
     by_tablet: Queues.new(slot_count, 1 + 4 * max_tablets),
     by_kind: Queues.new(slot_count, 1 + 2),
     call_counts: [0; max_tablets],
+    shares: Shares.new(),
     queued_expiries: Expiries.new(slot_count),
     aside_expiries: Expiries.new(slot_count),
   }
@@ -222,6 +225,7 @@ pub fn Store.add(edit self, packet: Packet, now: Uptime, lifetime: Lifetime?) ->
 
   @by_tablet.move_to_back(slot, tablet_queue(header.tablet, header.kind))
   @by_kind.move_to_back(slot, kind_queue(header.kind))
+  @shares.add_slot(header.tablet)
   if header.kind is :call { @call_counts[header.tablet] += 1 }
   if lifetime is some(span) {
     @queued_expiries.set(slot, Expiry {
@@ -263,7 +267,7 @@ pub fn Store.set_aside_expired(edit self, now: Uptime) -> TabletId? {
 }
 
 // Chooses what a full store gives up for a new packet, when nothing has expired.
-fn Store.slot_to_displace(self, tablet: TabletId, kind: Kind) -> Size? {
+fn Store.slot_to_displace(edit self, tablet: TabletId, kind: Kind) -> Size? {
   proved require every slot in 0..@slots.size {
     @header_in(slot) is not none and not @is_aside(slot)
   }
@@ -282,13 +286,23 @@ fn Store.slot_to_displace(self, tablet: TabletId, kind: Kind) -> Size? {
   claim if result is none and kind is :call { @has_its_share(tablet) }
   claim every slot in 0..@slots.size { @header_in(slot)?.kind != :background or result is not none }
 
-  if @by_kind.first(kind_queue(:background)) is some(oldest) { return oldest }
+  if @by_kind.first(kind_queue(:background)) is not none { return @background_to_displace(tablet) }
   if kind is :background { return none }
 
   // A call to a tablet that's out of range can fill the store, and the others still need room.
   longest = @call_counts.find_max_by(count => count) else panic("every tablet has a count")
   if @call_counts[longest] < Int(@call_counts[tablet]) + 2 { return none }
   @by_tablet.last(tablet_queue(longest, :call))
+}
+
+// Finds the oldest background packet of the tablet that has to give way to the taker.
+fn Store.background_to_displace(edit self, taker: TabletId) -> Size? {
+  while @shares.unranked.first() is some(tablet) {
+    oldest = @by_tablet.first(tablet_queue(tablet, :background))
+    @shares.rank(tablet, oldest.map(slot => @slots[slot].header.serial))
+  }
+
+  @by_tablet.first(tablet_queue(try @shares.giver(taker), :background))
 }
 
 // Removes a packet, if it's at the front of its queue or has been set aside.
@@ -373,6 +387,7 @@ fn Store.release(edit self, slot: Size) -> Header {
   prove is_aside or @by_tablet.queue_of(slot) == tablet_queue(header.tablet, header.kind)
   @by_tablet.move_to_back(slot, free_queue)
   @by_kind.move_to_back(slot, free_queue)
+  @shares.remove_slot(header.tablet)
   if is_aside {
     @aside_expiries.set(slot, none)
   } else {

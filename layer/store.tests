@@ -26,13 +26,13 @@ test "a packet that's too large is refused, and displaces nothing" {
   expect store.has(1, :background)
 }
 
-test "a full store gives up its oldest background packet" {
+test "a full store gives up a background packet of the tablet that holds the most" {
   var store = Store.new(3, 0)
   _ = store.put(1, :call, 1)
   _ = store.put(2, :background, 2)
   _ = store.put(1, :background, 3)
-  expect store.put(3, each(Kind.all), 4) == 2
-  expect store.has(1, :call) and not store.has(2, :background)
+  expect store.put(3, each(Kind.all), 4) == 3
+  expect store.has(1, :call) and store.has(2, :background) and not store.has(1, :background)
 }
 
 test "background traffic is refused by a store that's full of calls" {

@@ -24,7 +24,7 @@ test "a full store gives up its expired packets before it displaces any" {
 
   expect report(access_point.hold(1, :background, "news", 100ms)) == (1, :expired)
   expect report(access_point.hold(1, :background, "news", 100ms)) == (2, :expired)
-  expect report(access_point.hold(1, :background, "news", 100ms)) == (0, :displaced)
+  expect report(access_point.hold(1, :background, "news", 100ms)) == (3, :displaced)
   expect collect(edit access_point, 100ms) == []
 }
 

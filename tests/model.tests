@@ -41,10 +41,13 @@ fn Plain.queue(self, tablet: Int, kind: Kind) -> List<Held> {
 fn Plain.remove(edit self, header: Header?) { @held.retain(held => held.header != header) }
 
 fn Plain.to_displace(self, tablet: Int, kind: Kind) -> Header? {
-  if @held.first_where(held => held.header.kind is :background) is some(oldest) {
-    return oldest.header
-  }
+  background = @held.map(held => held.header).filter(header => header.kind is :background)
+  first = background.min_by(header => {
+    slots_used = @held.count(held => held.header.tablet == header.tablet)
+    (-(slots_used + Int(header.tablet == tablet)), header.serial)
+  })
 
+  if first is some(header) { return header }
   if kind is :background { return none }
   var longest = List<Held>()
   for other in busy_tablets {
