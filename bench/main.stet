@@ -55,7 +55,16 @@ fn time_full_store() {
   })
 }
 
-// The worst case for `hold`, in which tablet 0 keeps the store full of calls.
+// Every other tablet has one packet waiting.
+fn time_download() {
+  var access_point = full_house()
+  for tablet in 1..max_tablets { _ = access_point.hold(tablet, :background, payload, 0s) }
+  time("hold a download in a full store", 10_000_000, _ => {
+    Int(access_point.hold(0, :background, payload, 0s) is not none)
+  })
+}
+
+// Tablet 0 keeps the store full of calls.
 fn time_store_of_calls() {
   var access_point = full_house()
   for _ in 1..slot_count { _ = access_point.hold(0, :call, payload, 0s) }
@@ -97,6 +106,7 @@ fn time_simulation() {
 fn main() {
   time_delivery()
   time_full_store()
+  time_download()
   time_store_of_calls()
   time_expiry()
   time_simulation()
