@@ -287,6 +287,19 @@ pub fn AccessPoint.hold(
     (old @store).may_drop(dropped, now) and removes(old @store, @store, dropped.header)
   }
 
+  // Whoever is using the most of the store is the first to give up a background packet.
+  claim if succeeds and result is some(Dropped { header: dropped, reason: :displaced }) {
+    dropped.kind is :call or (old @store).is_first_to_go(dropped, tablet)
+  }
+
+  // No tablet loses its only packet to another while some tablet holds two background packets.
+  claim if succeeds
+      and result is some(Dropped { header: dropped, reason: :displaced })
+      and dropped.tablet != tablet
+      and (old @store).slots_used_by(dropped.tablet) <= 1 {
+    every id in 0..max_tablets { (old @store).count_for(id, :background) < 2 }
+  }
+
   // Background traffic never displaces a call, and never keeps one out.
   claim if kind is :background { keeps_waiting_calls(old @store, @store, now) }
   claim keeps_waiting_calls(old @store, @store, now) or (old @store).is_full_of_calls(now)

@@ -199,6 +199,13 @@ pub spec fn Queues.is_sample(self, found: Size?, queue: Int) -> Bool {
   every item in 0..@item_count { @queue_of(item) != queue }
 }
 
+// A queue of two or more has an item besides any given one.
+pub proof fn has_another(queues: Queues, queue: Int, item: Size?) {
+  require queues.length(queue) >= 2
+
+  claim any other in 0..queues.item_count { queues.queue_of(other) == queue and item != other }
+}
+
 // The front of the item's queue is an item too, and its rank is no higher.
 spec fn Queues.is_within_front(self, item: Int) -> Bool {
   @links.get(@item_count + @queue_of(item)) is some(head)

@@ -6,14 +6,17 @@
 import ./bitmap { Bitmap, TabletId, max_tablets }
 import ./tournament { Entrant, Tournament, first_of }
 
-// `oldest` is the serial of the tablet's oldest background packet.
-data Share { tablet: TabletId, slots_used: Int, oldest: u64 }
+// The packet that a tablet would give up, which is its oldest background packet.
+pub data Candidate { slot: Size, serial: u64 }
+
+data Share { tablet: TabletId, slots_used: Int, candidate: Candidate }
 
 pub Share is Entrant {
   fn seat(self) -> Size { @tablet }
 
   fn is_before(self, other: Share) -> Bool {
-    @slots_used > other.slots_used or (@slots_used == other.slots_used and @oldest < other.oldest)
+    @slots_used > other.slots_used
+      or (@slots_used == other.slots_used and @candidate.serial < other.candidate.serial)
   }
 }
 
@@ -22,8 +25,23 @@ pub type Shares {
   pub readonly unranked: Bitmap,
   ranking: Tournament<Share>,
 }
+  claim @ranking.seat_count == max_tablets
+  claim every tablet in 0..max_tablets {
+    if @is_ranked(tablet) and @ranking.of(tablet) is some(share) {
+      share.slots_used == @slots_used[tablet]
+    }
+  }
+
+pub spec fn Shares.is_ranked(self, tablet: TabletId) -> Bool { not @unranked.has(tablet) }
+
+// The candidate that the tablet was last ranked with.
+pub spec fn Shares.candidate_of(self, tablet: Int) -> Candidate? { @ranking.of(tablet)?.candidate }
 
 pub fn Shares.new() -> Shares {
+  claim every tablet in 0..max_tablets {
+    result.slots_used[tablet] == 0 and result.candidate_of(tablet) is none
+  }
+
   Shares {
     slots_used: [0; max_tablets],
     unranked: Bitmap.new(),
@@ -32,26 +50,59 @@ pub fn Shares.new() -> Shares {
 }
 
 pub fn Shares.add_slot(edit self, tablet: TabletId) {
+  claim every id in 0..max_tablets {
+    @is_ranked(id) == (id != tablet and (old self).is_ranked(id))
+  }
+
   @slots_used[tablet] += 1
   @unranked.set(tablet, true)
 }
 
 pub fn Shares.remove_slot(edit self, tablet: TabletId) {
+  claim every id in 0..max_tablets {
+    @is_ranked(id) == (id != tablet and (old self).is_ranked(id))
+  }
+
   @slots_used[tablet] -= 1
   @unranked.set(tablet, true)
 }
 
-// Ranks a tablet, given the serial of its oldest background packet. With none, it never gives way.
-pub fn Shares.rank(edit self, tablet: TabletId, serial: u64?) {
+// A tablet with no candidate never gives way.
+pub fn Shares.rank(edit self, tablet: TabletId, oldest: Candidate?) {
+  claim every id in 0..max_tablets {
+    @is_ranked(id) == (id == tablet or (old self).is_ranked(id))
+      and @candidate_of(id) == if id == tablet { oldest } else { (old self).candidate_of(id) }
+  }
+
   slots_used = @slots_used[tablet]
-  @ranking.set(tablet, serial.map(oldest => Share { tablet, slots_used, oldest }))
+  @ranking.set(tablet, oldest.map(candidate => Share { tablet, slots_used, candidate }))
   @unranked.set(tablet, false)
 }
 
-// Returns the tablet that gives way to a new packet, which counts toward the taker's slots.
-pub fn Shares.giver(self, taker: TabletId) -> TabletId? {
-  proved require every tablet in 0..max_tablets { not @unranked.has(tablet) }
+// Returns the candidate that gives way to a new packet, which counts toward the taker's slots.
+pub fn Shares.first_to_go(self, taker: TabletId) -> Candidate? {
+  proved require every tablet in 0..max_tablets { @is_ranked(tablet) }
+
+  claim if result is some(first) {
+    any giver in 0..max_tablets { @candidate_of(giver) == first and @gives_way(giver, taker) }
+  } else {
+    every tablet in 0..max_tablets { @candidate_of(tablet) is none }
+  }
 
   own = @ranking.get(taker).map(share => Share { ..share, slots_used: share.slots_used + 1 })
-  first_of(own, @ranking.first())?.tablet
+  winner = try first_of(own, @ranking.first())
+  prove @gives_way(winner.tablet, taker)
+  winner.candidate
+}
+
+// Of the tablets that have a candidate, none uses more slots, or as many with an older candidate.
+spec fn Shares.gives_way(self, giver: TabletId, taker: TabletId) -> Bool {
+  first = @candidate_of(giver) else return false
+  most = Int(@slots_used[giver]) + Int(giver == taker)
+  every other in 0..max_tablets {
+    if @candidate_of(other) is some(rival) {
+      theirs = Int(@slots_used[other]) + Int(other == taker)
+      theirs < most or (theirs == most and first.serial <= rival.serial)
+    }
+  }
 }

@@ -1,17 +1,20 @@
+const older = Candidate { slot: 3, serial: 5 }
+const newer = Candidate { slot: 1, serial: 6 }
+
 // Tablets 0 and 2039 have leaves at different depths of the tree.
 fn with_two_slots_each() -> Shares {
   var shares = Shares.new()
   for tablet in [0, 0, 2039, 2039] { shares.add_slot(tablet) }
-  shares.rank(0, 6)
-  shares.rank(2039, 5)
+  shares.rank(0, newer)
+  shares.rank(2039, older)
   shares
 }
 
-expect Shares.new().giver(0) is none
+expect Shares.new().first_to_go(0) is none
 
 test "a tie goes against the older packet, unless the new one breaks it" {
-  expect with_two_slots_each().giver(each(1, 2039)) == 2039
-  expect with_two_slots_each().giver(0) == 0
+  expect with_two_slots_each().first_to_go(each(1, 2039)) == older
+  expect with_two_slots_each().first_to_go(0) == newer
 }
 
 test "a tablet has to be ranked again after a change" {
@@ -19,8 +22,8 @@ test "a tablet has to be ranked again after a change" {
   expect shares.unranked.first() is none
   shares.remove_slot(2039)
   expect shares.unranked.first() == 2039
-  shares.rank(2039, 5)
-  expect shares.giver(1) == 0
+  shares.rank(2039, older)
+  expect shares.first_to_go(1) == newer
 }
 
 test "a tablet with no background packet is passed over" {
@@ -28,5 +31,5 @@ test "a tablet with no background packet is passed over" {
   shares.add_slot(2039)
   expect shares.unranked.first() == 2039
   shares.rank(2039, none)
-  expect shares.giver(each(1, 2039)) == 0
+  expect shares.first_to_go(each(1, 2039)) == newer
 }

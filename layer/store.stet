@@ -6,8 +6,8 @@
 import ./bitmap { TabletId, max_tablets }
 import ./expiries { Expiries, Expiry }
 import ./packet { Header, Kind, Lifetime, Packet, Uptime }
-import ./queues { Queues }
-import ./shares { Shares }
+import ./queues { Queues, has_another }
+import ./shares { Candidate, Shares }
 import ./tournament { first_of }
 
 // Slots share 32-bit links with the heads of the queues.
@@ -69,6 +69,21 @@ pub type Store {
     }
   }
   claim every tablet in 0..max_tablets { @call_counts[tablet] == @calls_for(tablet) }
+  claim every tablet in 0..max_tablets { @shares.slots_used[tablet] == @slots_used_by(tablet) }
+  // A ranked tablet's candidate is one of its background packets, and none that's queued is older.
+  claim every tablet in 0..max_tablets {
+    if @shares.is_ranked(tablet) and @shares.candidate_of(tablet) is some(candidate) {
+      @header_in(candidate.slot) is some(header)
+        and (header.tablet, header.kind, header.serial) == (tablet, :background, candidate.serial)
+    }
+  }
+  claim every slot in 0..@slots.size {
+    if @header_in(slot) is some(Header { tablet, kind: :background, serial, .. })
+        and @shares.is_ranked(tablet)
+        and not @is_aside(slot) {
+      @shares.candidate_of(tablet) is some(candidate) and candidate.serial <= serial
+    }
+  }
   // Packets are queued for sending in the order of their serials.
   claim every slot in 0..@slots.size {
     every other in 0..@slots.size {
@@ -180,6 +195,10 @@ pub fn Store.add(edit self, packet: Packet, now: Uptime, lifetime: Lifetime?) ->
     (old self).may_drop(dropped, now) and removes(old self, self, dropped.header)
   }
 
+  claim if succeeds and result is some(Dropped { header: dropped, reason: :displaced }) {
+    dropped.kind is :call or (old self).is_first_to_go(dropped, packet.header.tablet)
+  }
+
   claim if packet.header.kind is :background { keeps_waiting_calls(old self, self, now) }
   claim keeps_waiting_calls(old self, self, now) or (old self).is_full_of_calls(now)
   claim if succeeds
@@ -213,7 +232,23 @@ pub fn Store.add(edit self, packet: Packet, now: Uptime, lifetime: Lifetime?) ->
   slot = free else expired else @slot_to_displace(header.tablet, header.kind) else fail :store_full
   reason: DropReason = if expired is none { :displaced } else { :expired }
   dropped = if free is none { some(Dropped { header: @release(slot), reason }) } else { none }
+  @fill(slot, packet, now, lifetime)
+  dropped
+}
 
+fn Store.fill(edit self, slot: Size, packet: Packet, now: Uptime, lifetime: Lifetime?) {
+  proved require slot < @slots.size and @header_in(slot) is none
+  proved require packet.payload.size <= @max_packet_size
+  proved require every other in 0..@slots.size {
+    if @header_in(other) is some(held) { held.serial < packet.header.serial }
+  }
+
+  claim @header_in(slot) == packet.header and changes_only(old self, self, slot)
+  claim every at: Int { @byte_in(slot, at) == packet.payload.get(at) }
+  claim @gives_lifetime(packet.header.serial, now, lifetime) and not @is_aside(slot)
+
+  Packet { header, payload } = packet
+  prove @by_tablet.queue_of(slot) == free_queue
   start = slot * @max_packet_size
   @payloads[start..start + payload.size].copy_from(payload)
   @slots[slot] = Slot {
@@ -226,6 +261,13 @@ pub fn Store.add(edit self, packet: Packet, now: Uptime, lifetime: Lifetime?) ->
   @by_tablet.move_to_back(slot, tablet_queue(header.tablet, header.kind))
   @by_kind.move_to_back(slot, kind_queue(header.kind))
   @shares.add_slot(header.tablet)
+  proof counts_a_move(
+    old @by_tablet,
+    @by_tablet,
+    header.tablet,
+    tablet_queue(header.tablet, header.kind),
+    1,
+  )
   if header.kind is :call { @call_counts[header.tablet] += 1 }
   if lifetime is some(span) {
     @queued_expiries.set(slot, Expiry {
@@ -234,8 +276,6 @@ pub fn Store.add(edit self, packet: Packet, now: Uptime, lifetime: Lifetime?) ->
       slot,
     })
   }
-
-  dropped
 }
 
 // Finds the packet that expired first, if any has.
@@ -283,6 +323,11 @@ fn Store.slot_to_displace(edit self, tablet: TabletId, kind: Kind) -> Size? {
       and @holds_older_than(header)
   }
 
+  claim if result is some(slot) and @header_in(slot) is some(header) {
+    header.kind is :call or @is_first_to_go(header, tablet)
+  }
+
+  claim if result is none { identical(self, old self) }
   claim if result is none and kind is :call { @has_its_share(tablet) }
   claim every slot in 0..@slots.size { @header_in(slot)?.kind != :background or result is not none }
 
@@ -292,17 +337,35 @@ fn Store.slot_to_displace(edit self, tablet: TabletId, kind: Kind) -> Size? {
   // A call to a tablet that's out of range can fill the store, and the others still need room.
   longest = @call_counts.find_max_by(count => count) else panic("every tablet has a count")
   if @call_counts[longest] < Int(@call_counts[tablet]) + 2 { return none }
-  @by_tablet.last(tablet_queue(longest, :call))
+  newest = @by_tablet.last(tablet_queue(longest, :call))
+  proof has_another(@by_tablet, tablet_queue(longest, :call), newest)
+  newest
 }
 
 // Finds the oldest background packet of the tablet that has to give way to the taker.
 fn Store.background_to_displace(edit self, taker: TabletId) -> Size? {
-  while @shares.unranked.first() is some(tablet) {
-    oldest = @by_tablet.first(tablet_queue(tablet, :background))
-    @shares.rank(tablet, oldest.map(slot => @slots[slot].header.serial))
+  proved require every slot in 0..@slots.size { not @is_aside(slot) }
+
+  claim if result is some(slot) {
+    @header_in(slot) is some(header)
+      and header.kind is :background
+      and @is_first_to_go(header, taker)
   }
 
-  @by_tablet.first(tablet_queue(try @shares.giver(taker), :background))
+  claim every slot in 0..@slots.size { @header_in(slot)?.kind != :background or result is not none }
+
+  @rank_tablets()
+  @shares.first_to_go(taker)?.slot
+}
+
+// Ranks each tablet whose packets have changed since the last time.
+fn Store.rank_tablets(edit self) {
+  claim every tablet in 0..max_tablets { @shares.is_ranked(tablet) }
+
+  while @shares.unranked.first() is some(tablet) {
+    oldest = @by_tablet.first(tablet_queue(tablet, :background))
+    @shares.rank(tablet, oldest.map(slot => Candidate { slot, serial: @slots[slot].header.serial }))
+  }
 }
 
 // Removes a packet, if it's at the front of its queue or has been set aside.
@@ -382,12 +445,22 @@ pub fn Store.remove_expired(edit self, now: Uptime) -> Header? {
 fn Store.release(edit self, slot: Size) -> Header {
   proved require @header_in(slot) is not none
 
+  claim @header_in(slot) is none and changes_only(old self, self, slot)
+
   header = @slots[slot].header
   is_aside = @slots[slot].has_lifetime and @aside_expiries.get(slot) is not none
+  prove not is_aside or @by_tablet.queue_of(slot) == aside_queue(header.tablet, header.kind)
   prove is_aside or @by_tablet.queue_of(slot) == tablet_queue(header.tablet, header.kind)
   @by_tablet.move_to_back(slot, free_queue)
   @by_kind.move_to_back(slot, free_queue)
   @shares.remove_slot(header.tablet)
+  proof counts_a_move(
+    old @by_tablet,
+    @by_tablet,
+    header.tablet,
+    (old @by_tablet).queue_of(slot),
+    -1,
+  )
   if is_aside {
     @aside_expiries.set(slot, none)
   } else {
@@ -549,7 +622,53 @@ pub spec fn Store.is_full_of_calls(self, now: Uptime) -> Bool {
 
 // How many slots hold a packet of this kind for the tablet.
 pub spec fn Store.count_for(self, tablet: TabletId, kind: Kind) -> Int {
+  claim result >= 0 and (result > 0) == @holds(tablet, kind)
+
   @by_tablet.length(tablet_queue(tablet, kind)) + @by_tablet.length(aside_queue(tablet, kind))
+}
+
+pub spec fn Store.slots_used_by(self, tablet: TabletId) -> Int {
+  claim result == @count_for(tablet, :call) + @count_for(tablet, :background)
+
+  total_length(@by_tablet, tablet)
+}
+
+spec fn total_length(by_tablet: Queues, tablet: TabletId) -> Int {
+  by_tablet.length(tablet_queue(tablet, :call))
+    + by_tablet.length(aside_queue(tablet, :call))
+    + by_tablet.length(tablet_queue(tablet, :background))
+    + by_tablet.length(aside_queue(tablet, :background))
+}
+
+// A change to one of a tablet's four queues changes its total, and no other tablet's.
+proof fn counts_a_move(before: Queues, after: Queues, tablet: TabletId, queue: Int, change: Int) {
+  require any kind: Kind {
+    queue == tablet_queue(tablet, kind) or queue == aside_queue(tablet, kind)
+  }
+
+  require every other in 1..=4 * max_tablets {
+    after.length(other) == before.length(other) + if other == queue { change } else { 0 }
+  }
+
+  claim every id in 0..max_tablets {
+    total_length(after, id) == total_length(before, id) + if id == tablet { change } else { 0 }
+  }
+}
+
+// No background packet comes before this one in the order of displacing, with the new packet
+// counted toward the taker.
+pub spec fn Store.is_first_to_go(self, header: Header, taker: TabletId) -> Bool {
+  claim if result and header.tablet != taker {
+    every id in 0..max_tablets { @count_for(id, :background) <= @slots_used_by(header.tablet) }
+  }
+
+  most = @slots_used_by(header.tablet) + Int(header.tablet == taker)
+  every slot in 0..@slot_count() {
+    if @header_in(slot) is some(other) and other.kind is :background {
+      theirs = @slots_used_by(other.tablet) + Int(other.tablet == taker)
+      theirs < most or (theirs == most and header.serial <= other.serial)
+    }
+  }
 }
 
 // How many call packets are queued for the tablet. If nothing has expired, that's all that it has.
@@ -592,6 +711,13 @@ pub spec fn keeps_slot(before: Store, after: Store, slot: Int) -> Bool {
   after.header_in(slot) == before.header_in(slot)
     and after.expiry_in(slot) == before.expiry_in(slot)
     and every at: Int { after.byte_in(slot, at) == before.byte_in(slot, at) }
+}
+
+spec fn changes_only(before: Store, after: Store, slot: Int) -> Bool {
+  every other in 0..before.slot_count() {
+    other == slot
+      or (keeps_slot(before, after, other) and after.is_aside(other) == before.is_aside(other))
+  }
 }
 
 // Every call that was waiting is still in its slot, byte for byte.
