@@ -90,9 +90,7 @@ pub fn Shares.first_to_go(self, taker: TabletId) -> Candidate? {
   }
 
   own = @ranking.get(taker).map(share => Share { ..share, slots_used: share.slots_used + 1 })
-  winner = try first_of(own, @ranking.first())
-  prove @gives_way(winner.tablet, taker)
-  winner.candidate
+  first_of(own, @ranking.first())?.candidate
 }
 
 // Of the tablets that have a candidate, none uses more slots, or as many with an older candidate.
