@@ -106,3 +106,16 @@ test "a download for a dozing tablet costs the other 39 none of their mail" {
 fn serials(first: Int, last: Int) -> List<u64> {
   List.filled_by(last - first + 1, offset => u64(first + offset))
 }
+
+// A search through every slot for each packet would take too long to pass.
+test "a large store is shared out evenly among as many tablets as can join" {
+  (share, count) = (50, dozemail.max_tablets)
+  var access_point =
+    with_tablets(count, AccessPointSettings { slot_count: share * count, max_packet_size: 4 })
+  for _ in 0..share * count { expect send(edit access_point, 0) is none }
+  for serial in 0..share * (count - 1) {
+    expect send(edit access_point, 1 + serial % (count - 1)) == (u64(serial), :displaced)
+  }
+
+  for tablet in 0..count { expect access_point.withdraw(tablet, :background) == share }
+}
