@@ -73,14 +73,24 @@ A packet whose lifetime is shorter than the ring limit can expire during a doze.
 
 ## How it behaves
 - **Beacons** go out every 100 ms by default. One takes 6 bytes, plus the slice of the bitmap from its first flagged tablet to its last (layer/beacon.stet).
-- **The store** has 1,024 slots of 1,500 bytes by default. When it's full and nothing has expired, a new packet displaces the oldest background packet. If it holds only calls, a new call packet displaces the newest one of the tablet that holds the most (the lowest id on a tie), if that tablet holds at least two more than the new packet's does. Anything else is refused.
+- **The store** has 1,024 slots of 1,500 bytes by default. There's no quota, so one tablet can use it all while nobody else needs it. Once it's [full](#when-the-store-is-full), whoever is using the most is the first to give way.
 - **A packet is kept** until it's acknowledged, displaced or reported as expired, or you remove it with `withdraw`, `drop_stale` or `leave`. Give packets lifetimes, or call `drop_stale` now and then, so that a tablet that has been away doesn't get old calls, and its calls don't fill the store. By default, 21 seconds of voice at 50 packets a second would. The others' calls would still get their share, but background packets would be refused while it's full.
 - **An id is given out again** after `leave`, but each join is a membership of its own, whose number is in its frames and notices. A notice from one that has ended fails with `NotJoined`, reporting its frame as sent changes nothing, and to a tablet any other membership's frame is `for_another`. A removed tablet isn't told, so it may wake for its old bit, and go unanswered. Each `AccessPoint` has its own numbers, so they don't tell its tablets from those of another, or of one that it replaces.
-- **A tablet dozes** until just before the last beacon that's within its `ring_limit`. Each tablet has its own, which is 1 s by default. The limit bounds the doze, and the next section says when it bounds the ring too.
+- **A tablet dozes** until just before the last beacon that's within its `ring_limit`. Each tablet has its own, which is 1 s by default. The limit bounds the doze, and [a later section](#when-a-call-rings-within-the-limit) says when it bounds the ring too.
 - **It learns a wait for each kind** of packet, which `linger(kind)` returns. A packet's gap is the time since that tablet's previous accepted packet of the same kind, or since it joined. The wait is no time, or twice one of the kind's last 16 gaps, whichever would have cost the least over those gaps. Each call packet that it wouldn't have waited for counts as `wake_cost`, 200 ms by default, and each background packet as `background_wake_cost`, 20 ms by default.
 - **After a frame with nothing behind it,** it stays awake until both waits have run out. Each counts from the last frame of its kind that it heard, fresh or repeated. So by default it stays up through a conversation or a quick burst, and dozes through a background packet every 150 ms.
 - **If it misses a beacon,** it listens for one more and then dozes again. Out of range, its radio is on about a tenth of the time by default, against 0.2% when it's idle and in range.
 - **If it's flagged but isn't heard,** it tries again at each beacon that it wakes for, and doesn't back off. With a try every 20 ms, that keeps its radio on 61% of the time until its bit is cleared.
+
+## When the store is full
+A new packet takes a free slot, or else an expired packet's. With neither, a packet of either kind displaces a background packet, which `hold` returns with the reason `:displaced`. It's picked in this order:
+
+1. Those of the tablet that holds the most packets come first, then those of the tablet with the next most, and so on. A tablet's calls count toward its total. So does the new packet, though it's never the one that's picked.
+2. Within a tablet, and among tablets that tie, the oldest background packet (the lowest serial) comes first.
+
+So a download makes room at its own expense. If 39 tablets each have one message waiting when 3,000 packets come for another, they all keep theirs, and it keeps its last 985.
+
+**No call is displaced while the store has a background packet.** A tablet that holds only calls is passed over, however many it has. If the store holds nothing but calls, a new call packet displaces the newest one of the tablet that holds the most (the lowest id on a tie), if that tablet holds at least two more than the new packet's does. Anything else is refused.
 
 ## Lifetimes and hanging up
 **A packet whose lifetime is shorter than its tablet's `ring_limit` can expire during a doze,** so give a ring much longer than that.
@@ -110,6 +120,8 @@ Of the access point:
 - A packet is given exactly its own lifetime, or else its kind's, and that never changes. It doesn't expire early, so long as the times that you pass in never go back.
 - A frame never has a packet that has expired. It has its tablet's oldest waiting packet of that kind, and `has_more` is set exactly when another is waiting for that tablet.
 - `collect_expired` removes the packet that expired first (the lowest serial on a tie), and returns none only if none has. `hold` drops a packet only if no slot is free. It drops that same one, and displaces another only if none has expired.
+- A background packet that's displaced is the first in the order above.
+- A packet for another tablet never displaces a tablet's only packet while some tablet holds two or more background packets. A tablet that also holds calls can lose its only background packet.
 - `withdraw` removes all of a tablet's packets of one kind and no others, and leaves every tablet awake or asleep as it was. It fails exactly when the tablet hasn't joined. It and `leave` return how many packets went.
 - A packet that's reported was held, and is held no longer. It never comes back, so it can't be offered or reported again.
 - Holding, sending or dropping background traffic never removes a waiting call, or changes its bytes. A call displaces another only if every slot holds a waiting call, and only from the tablet that holds the most (the lowest id on a tie), which has to hold at least two more. It takes that tablet's newest, and never its oldest.
@@ -135,7 +147,7 @@ Of a `Network`:
 ## What's only tested
 - From end to end, payloads arrive intact, once and in order, or are reported as dropped. This is simulated with up to 60% loss, and while packets expire or stale ones are dropped.
 - A `Network` passes on the right lifetimes and times, so that none of its packets expires early or arrives late.
-- Which background packet is displaced, which packet of a kind is stale, and whose turn is next. These are compared with a plain version.
+- Which packet of a kind is stale, and whose turn is next. These are compared with a plain version.
 - Voice stays prompt through bursts of background traffic, and a trickle of that traffic lets a tablet doze.
 - A frame finds a radio off only on a channel that loses things. `frames_to_dozing` is compared with the time that each radio was on.
 - A call rings within the limit on the terms above. That's tried at the least margin, with up to five tablets, and on both sides of the edge for a lone tablet's airtime and for a slow clock.
@@ -146,5 +158,7 @@ Indexes and sums that aren't proved safe are checked at run time.
 
 ## Speed
 Build the benchmark with `stet build bench/main.stet -o tmp/bench`. With 2,040 tablets and 160-byte packets, holding, sending and acknowledging a packet took about 70 ns, and writing the longest beacon took 20 ns. Simulating all of them for three days took 90 seconds.
+
+Picking a background packet to displace searches no slots. It ranks again each tablet whose packets have changed since the last pick, which is usually one or two, and took 0.13 ms for all 2,040. Holding a packet in a full store took about 200 ns for one tablet's download, and 450 ns with traffic for them all. The ranking takes about 170 KB, whatever the size of the store.
 
 A lifetime costs time that's logarithmic in `slot_count`, and holding a packet and letting it expire took about 500 ns. `next_frame` changes nothing, so each call steps over any packets in its way that have expired since the last `write_beacon` or `frame_sent`. Keeping track of lifetimes takes about 130 bytes for each slot, whether or not you use them.
