@@ -112,40 +112,61 @@ Less than that is accepted, but a call can then be late. With one tablet, a `mar
 On your own channel, `margin` also has to cover what the tablet's clock drifts between two beacons that it hears. With the defaults, that allows 0.2%. A slower clock can miss a beacon, and ring one interval later.
 
 ## What's proved
-These hold for all inputs, though they don't rule out a panic. Only reading a beacon is proved never to panic, whatever its bytes.
+These hold for all inputs, though they don't rule out a panic. Only reading a beacon is proved never to panic, whatever its bytes. No proof follows a packet from end to end. That it arrives once, and that a call rings in time, are [only tested](#whats-only-tested).
 
-Of the access point:
-- A beacon, as a tablet reads it, flags that tablet exactly when the store holds a packet for it that hasn't expired. Its slice never begins or ends with an empty byte.
-- It offers a frame only for a tablet that it believes is awake. It believes that only after the tablet's own notice, and stops at its doze notice. If such a tablet has a packet waiting, a frame is offered, and calls go first.
+A packet is *waiting* if it's held and hasn't expired.
+
+**Beacons and frames**
+- A beacon, as a tablet reads it, flags that tablet exactly when a packet is waiting for it. Its slice never begins or ends with an empty byte.
+- The access point offers frames only to tablets that it believes are awake. It starts to believe that only at a tablet's own wake notice, and stops at its doze notice.
+- While a packet is waiting for any of those tablets, there's a frame on offer, and calls go first.
+- A frame carries its tablet's oldest waiting packet of that kind, byte for byte, and so never one that has expired. `has_more` is set exactly when another is waiting for that tablet.
+- A packet's gap counts from its tablet's previous accepted packet of the same kind, or from when the tablet joined.
+
+**Keeping and removing packets**
+- An accepted packet is kept, byte for byte, until it's acknowledged, reported or withdrawn, or its tablet leaves. It's reported when `hold`, `collect_expired` or `drop_stale` returns it.
+- A packet that's reported was held, and is gone for good, so it can't be offered or reported again.
+- Acknowledging a frame removes its packet, even one that has expired since it was offered.
 - A packet is given exactly its own lifetime, or else its kind's, and that never changes. It doesn't expire early, so long as the times that you pass in never go back.
-- A frame never has a packet that has expired. It has its tablet's oldest waiting packet of that kind, and `has_more` is set exactly when another is waiting for that tablet.
-- `collect_expired` removes the packet that expired first (the lowest serial on a tie), and returns none only if none has. `hold` drops a packet only if no slot is free. It drops that same one, and displaces another only if none has expired.
-- A background packet that's displaced is the first in the order above.
-- A packet for another tablet never displaces a tablet's only packet while some tablet holds two or more background packets. A tablet that also holds calls can lose its only background packet.
+- `collect_expired` removes the packet that expired first (the lowest serial on a tie), and returns none only if none has expired.
 - `withdraw` removes all of a tablet's packets of one kind and no others, and leaves every tablet awake or asleep as it was. It fails exactly when the tablet hasn't joined. It and `leave` return how many packets went.
-- A packet that's reported was held, and is held no longer. It never comes back, so it can't be offered or reported again.
-- Holding, sending or dropping background traffic never removes a waiting call, or changes its bytes. A call displaces another only if every slot holds a waiting call, and only from the tablet that holds the most (the lowest id on a tie), which has to hold at least two more. It takes that tablet's newest, and never its oldest.
-- A packet that fits a slot, for a tablet that has joined, is refused only if every slot holds a waiting call. A call packet is refused only if, besides, no tablet holds two more than its own does.
-- An accepted packet is kept, byte for byte, until it's acknowledged, `hold`, `collect_expired` or `drop_stale` reports it, it's withdrawn, or its tablet leaves. A frame carries those same bytes, and acknowledging it removes its packet, even one that has expired since. A tablet that joins inherits no packets, and its id isn't given out again until `leave` is called for it.
-- No two joins get the same membership number, and a frame has the number of the membership that its packet was accepted for. A notice is taken exactly when its membership has the id that it's given with. Any other notice changes nothing, and nor does reporting a frame of a membership that has ended.
-- A packet's gap counts from its tablet's previous accepted packet of the same kind, or from when it joined.
 - Joining, leaving, holding, collecting, withdrawing, dropping, sending and writing beacons allocate no memory.
 
-Of a tablet:
-- It keeps the membership that it was given, and its notices have that number. A frame is `for_another` exactly when it's for any other membership, and then it changes nothing.
-- A doze's deadline is at most `ring_limit` after its start, and is never put off. A `tick` at that deadline turns the radio on. Calling it on time is up to you.
-- When it wakes, its radio stays on for a beacon interval and two margins, unless it hears a beacon or a frame of its own first.
-- Each doze is timed to end one `margin` before a beacon, by the schedule in the last one that it heard. This leaves out clock readings and limits of more than 4,000 years.
-- Once a beacon has flagged it, it dozes only after a doze notice is acknowledged, or `max_tries` notices in a row have gone unanswered. It always dozes then, whatever beacons came between them, and for no more than a beacon interval if the last was a wake notice.
-- If its radio is on, a `tick` at its deadline makes it doze or start its doze notice. It does the same at a beacon that doesn't flag it, unless it's staying awake after a packet. It never sets a deadline in the past.
-- Only its own frames of a kind change the wait that it has learned for that kind. A frame with nothing behind it sets its deadline to the end of whichever wait runs out last. While it's fetching or staying awake after a packet, no beacon makes it doze or start its doze notice before both waits have run out.
+**A full store**
+- `hold` drops a packet only if no slot is free. If any has expired, it drops the one that expired first, and displaces nothing.
+- A background packet that's displaced is the first in [the order above](#when-the-store-is-full).
+- A packet for another tablet never displaces a tablet's only packet while some tablet holds two or more background packets. But a tablet that also holds calls can lose its only background packet to a download, and one tablet's calls can push out everyone's background packets.
+- Holding, sending or dropping background traffic never removes a waiting call, or changes its bytes.
+- A call displaces another only if every slot holds a waiting call. The one that goes is the newest of the tablet that holds the most (the lowest id on a tie), and never its oldest. That tablet has to hold at least two more than the new packet's tablet does.
+- A packet that fits a slot, for a tablet that has joined, is refused only if every slot holds a waiting call. Even then, a call packet is accepted if some tablet holds at least two more than the new packet's tablet does.
 
-Of a `Network`:
+**Memberships**
+
+These don't reach from one access point to another. If you replace yours, a tablet that kept running can take and acknowledge another tablet's packets.
+- A tablet that joins inherits no packets, and its id isn't given out again until `leave` is called for it.
+- No two joins get the same membership number. A frame has the number of the membership that its packet was accepted for.
+- `hear_notice` succeeds exactly when the notice is from the membership that now has the id that you pass in. Any other notice changes nothing, and nor does `frame_sent` for a membership that has ended.
+- A tablet keeps the membership that it was given, and its notices have that number. A frame is `for_another` exactly when it's for any other membership, and then it changes nothing.
+
+**When a tablet dozes**
+- A doze's deadline is at most `ring_limit` after its start, and is never put off. A `tick` at that deadline turns the radio on. Calling it on time is up to you.
+- Each doze is timed to end one `margin` before a beacon, by the schedule in the last one that the tablet heard. This leaves out clock readings and limits of more than 4,000 years.
+- When it wakes, its radio stays on for a beacon interval and two margins, unless it hears a beacon or a frame of its own first.
+- Once a beacon has flagged it, it dozes exactly when its doze notice is acknowledged, or `max_tries` notices in a row have gone unanswered, whatever beacons came between them. If the last was a wake notice, it dozes for no more than a beacon interval.
+- If its radio is on, a `tick` at its deadline makes it doze or start its doze notice. So does a beacon that doesn't flag it, unless it's staying awake after a packet. It never sets a deadline in the past.
+- The wait that it has learned for calls changes only with its own call frames, and the same goes for background packets.
+- After a frame with nothing behind it, its deadline is the end of whichever wait runs out last. That the waits are long enough for a conversation isn't proved.
+- While it's fetching or staying awake after a packet, no beacon cuts those waits short. But a beacon that flags it starts a wake notice, and if that goes unanswered, it can doze with a wait still running.
+
+**A `Network`**
 - `hold`, `collect_expired` and `drop_stale` remove no packet but the one that they report, and holding or dropping background traffic removes no waiting call. `withdraw` removes just the packets that it's asked to. `add_tablet` and `set_loss` remove none.
-- `run_until` hands no frame to a radio that's off, and acknowledges a frame only after handing it to a tablet, which it does at the very time that the frame is offered. It never calls `hold`, `collect_expired`, `drop_stale`, `withdraw` or `leave`. That the right tablet gets the frame, and that it reaches your `deliver`, is only tested.
+- `run_until` hands no frame to a radio that's off. It hands over a frame at the very time that it's offered, and acknowledges none that it hasn't handed over.
+- `run_until` never calls `hold`, `collect_expired`, `drop_stale`, `withdraw` or `leave`.
 
 ## What's only tested
 - From end to end, payloads arrive intact, once and in order, or are reported as dropped. This is simulated with up to 60% loss, and while packets expire or stale ones are dropped.
+- A tablet tells a `fresh` frame from a `repeat`. A `Network` hands each frame to the right tablet, and the fresh ones to your `deliver`.
+- `join` succeeds while an id is free, and a beacon gives the right time until the next.
 - A `Network` passes on the right lifetimes and times, so that none of its packets expires early or arrives late.
 - Which packet of a kind is stale, and whose turn is next. These are compared with a plain version.
 - Voice stays prompt through bursts of background traffic, and a trickle of that traffic lets a tablet doze.
