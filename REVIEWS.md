@@ -26,3 +26,33 @@ Each of these follows README.md or NOTES.md, but could hurt a user. The worst co
 4. **A tablet on a poor link can go flat.** With one message held and its notices unheard, its radio was on 61% of the time. With its notices heard but every frame lost, as could happen to long frames, it was on all the time, which README.md doesn't mention. Neither ends until the packet goes.
 5. **A tablet with calls waiting can lose its only message to a download,** as the ticket's case 5 asks. One with 512 call packets and a message lost the message to the 512th packet of another's download.
 6. **The default margin is too short for a large site.** With background packets waiting for all the others, a call rang in 920 ms among 40 tablets, 1.025 s among 250 and 1.92 s among 2,040, against a limit of 1 s.
+
+## 2027-01-08, at b4c7ecd
+Two more bugs in which a tablet dozes in mid-call. Neither needs a burst, and raising `wake_cost`, even to an hour, changed neither.
+
+### What I tried
+I looked where the review above didn't, through a separate program that imports the package.
+- Voice as it comes from the internet, with jitter and with packets missing before they reach the access point.
+- A channel of my own, with delays both ways, so that frames, notices and acknowledgments cross. In 10,000 random runs, with up to 40% loss and clocks that drift or start below zero, no packet was lost unreported, passed on twice or out of order, or reported twice.
+- Two access points in earshot, a tablet that restarts, up to 100 calls at once, and repeated acknowledgments in a store of a million slots.
+- Networks that are copied or run in tasks, and extreme seeds. Those were fine.
+
+### Bug 1: a few milliseconds of jitter silence a call for a second
+- **Input:** a default `Network` with one tablet and no loss. Hold `:call` packet n at n × 20 ms, for n from 0 to 1,499, but hold packet 992 8 ms early, at 19.832 s.
+- **Right answer:** the tablet stays awake, as it does if the early one is packet 991 or 993. No gap is over 28 ms, against a `wake_cost` of 200 ms, and README.md says that "by default it stays up through a conversation".
+- **What it did:** it dozed after packet 992, and the call was silent for 968.5 ms. Packets 1,008 and 1,024 do the same.
+- **In an ordinary call:** delay each packet by a random 0 to 10 ms, so that no gap is over 30 ms, and give each a lifetime of 200 ms. In ten minutes, with six seeds, the call went silent 28 to 36 times, for up to 1.02 s, and 1,069 to 1,373 of 30,000 packets never came. With delays of 0 to 5 ms, it never did.
+- A gap of 12 ms and then fifteen of 20 ms give a `linger(:call)` of 24 ms, but with the 12 ms last it's 40 ms. README.md's rule allows both, as they cost the same.
+
+### Bug 2: a tablet dozes at a gap that's exactly as long as its wait, however often that comes
+- **Input:** the same `Network`. Hold `:call` packet n at 7 ms + n × 20 ms, for n from 0 to 3,499, with a lifetime of 200 ms. Leave out every tenth (n = 9, 19 and so on), as if it were lost on its way to the access point.
+- **Right answer:** once the call is under way, every packet arrives. Any 16 gaps include one of 40 ms, and by README.md's rule, waiting that out costs less than the 200 ms for a packet that it "wouldn't have waited for". They do all arrive if the call starts at 0 ms in place of 7 ms.
+- **What it did:** of the 2,700 packets held from 10 s on, 1,800 never came, in 50 silences of up to 1.03 s. Every start from 1 ms to 19 ms lost at least as many.
+
+### For the owner to decide
+These follow README.md or NOTES.md, or neither speaks of them. The worst come first.
+1. **A neighbor's beacons can stop a tablet from ringing for good.** A beacon doesn't say whose it is, and README.md doesn't tell your link to keep others' out. With an idle access point in earshot, 50 ms out of step, a tablet missed one of its own beacons, at 9 s, and from then on woke only for the neighbor's. A call held at 60 s hadn't rung 59 minutes later. Without the neighbor, it rang in 400 ms.
+2. **One missing voice packet can cost a second of the call.** This is item 3 above, but it takes a gap of only 40 ms. With 1% of packets missing at random, up to 1 ms of jitter and a lifetime of 200 ms, ten minutes had 121 silences, and 15% of the packets that were held never came.
+3. **A tablet that restarts can pass on a message twice.** If an acknowledgment is lost, and a new `Tablet` is made with the same membership, the retry is `fresh` again.
+4. **Others' calls can keep a tablet awake without its mail.** With voice for 70 others, which by itself takes 88% of the channel, a tablet's one message hadn't come after 50 s, and its radio was on for 49 s. With 40 others, it came in 830 ms.
+5. **Acknowledging a frame twice is slow while expired packets go uncollected.** With 900,000 of them for that tablet, each repeat took 1.5 ms, against under 1 µs for the first.
