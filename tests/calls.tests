@@ -1,0 +1,51 @@
+// Calls as they come from the internet, on a channel that loses nothing.
+
+import dozemail { Lifetime, Network, Uptime }
+import random
+
+// Holds a call packet at each of the times, and counts those from `start` on that arrive promptly.
+fn count_prompt(times: [Uptime], lifetime: Lifetime?, start: Uptime, limit: Duration) -> Int {
+  var network = Network.new(), prompt = 0
+  tablet = network.add_tablet()
+  network.run_until(times[0], (_, _) => {})
+  for at, time in times {
+    _ = network.hold(tablet, :call, "voice", lifetime)
+    network.run_until(times.get(at + 1) else (time + 2s), (frame, now) => {
+      held = times[Int(frame.header.serial)]
+      if held >= start and now - held <= limit { prompt += 1 }
+    })
+  }
+
+  prompt
+}
+
+test "a voice packet that's early doesn't silence a call" {
+  times = List.filled_by(1500, n => if n == 992 { 19.832s } else { n * 20ms })
+  expect count_prompt(times, lifetime: none, start: 3s, limit: 1ms) == 1350
+}
+
+test "up to 10ms of jitter doesn't silence a call" {
+  var rng = random.new(each(0..8))
+  times = List.filled_by(1500, n => n * 20ms + rng.below(10_001) * 1us)
+  expect count_prompt(times, lifetime: none, start: 3s, limit: 1ms) == 1350
+}
+
+test "a break that's just shorter than wake_cost doesn't silence a call" {
+  times = List.filled_by(1500, n => n * 20ms + if n >= 500 { 179ms } else { 0s })
+  expect count_prompt(times, lifetime: none, start: 3s, limit: 1ms) == 1350
+}
+
+test "a call that's missing every tenth packet loses no others" {
+  offset = each(0..20) * 1ms
+  times = List.filled_by(3500, n => n).filter(n => n % 10 != 9).map(n => offset + n * 20ms)
+  expect count_prompt(times, lifetime: 200ms, start: 10s, limit: 1ms) == 2700
+}
+
+test "key frames don't freeze video" {
+  var times = List<Uptime>()
+  for n in 0..1500 {
+    times.grow_by(if n % 50 == 0 { 17 } else { 4 }, n * 40ms)
+  }
+
+  expect count_prompt(times, lifetime: 200ms, start: 3s, limit: 5ms) == 6064
+}
