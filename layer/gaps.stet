@@ -2,16 +2,30 @@
 
 const remembered = 16
 
-type Position = Int where 0 <= it < remembered
+pub type RecentGaps { gaps: [Duration; remembered], recorded: Size }
 
-pub type RecentGaps { gaps: [Duration; remembered], oldest: Position }
+// The gap that came this many before the latest, if there was one and it's still remembered.
+pub spec fn RecentGaps.gap_at(self, age: Int) -> Duration? {
+  if 0 <= age < min(@recorded, remembered) {
+    @gaps[(@recorded - 1 - age) % remembered]
+  } else {
+    none
+  }
+}
 
 // A new tablet starts as if its traffic had been sparse.
-pub fn RecentGaps.new() -> RecentGaps { RecentGaps { gaps: [24h; remembered], oldest: 0 } }
+pub fn RecentGaps.new() -> RecentGaps {
+  claim every age in 0..16 { result.gap_at(age) is none }
+
+  RecentGaps { gaps: [24h; remembered], recorded: 0 }
+}
 
 pub fn RecentGaps.record(edit self, gap: Duration) {
-  @gaps[@oldest] = gap
-  @oldest = (@oldest + 1) % remembered
+  claim @gap_at(0) == gap
+  claim every age in 1..16 { @gap_at(age) == (old self).gap_at(age - 1) }
+
+  @gaps[@recorded % remembered] = gap
+  @recorded += 1
 }
 
 // Returns how long to stay awake after a packet. The candidates are no time at all and twice each

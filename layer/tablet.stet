@@ -84,6 +84,7 @@ pub type Tablet {
   claim every pub method except [hear_frame] {
     @gaps == old @gaps and @last_heard == old @last_heard
   }
+  claim every pub method { @waits_out_its_call() or not (old self).waits_out_its_call() }
 
 // The tablet starts by listening for a beacon.
 pub fn Tablet.new(
@@ -93,7 +94,10 @@ pub fn Tablet.new(
 ) -> Tablet fails RingLimitTooShort {
   claim succeeds == has_room_to_doze(membership, settings)
   claim if succeeds { result.is_radio_on() and result.settings == settings }
-  claim if succeeds { result.membership == membership }
+  claim if succeeds {
+    result.membership == membership and not result.has_call_under_way()
+  }
+
   claim if succeeds {
     result.phase is :listening and result.waits_for_a_beacon(now)
   }
@@ -167,6 +171,24 @@ pub spec fn aims_at_a_beacon(before: Tablet, after: Tablet, now: Uptime) -> Bool
 // The wait for at least one kind of packet hasn't run out.
 pub spec fn Tablet.expects_traffic(self, now: Uptime) -> Bool {
   any kind: Kind { @linger_end(kind) is some(end) and now < end }
+}
+
+// One of the last 16 call gaps is shorter than `wake_cost`.
+pub spec fn Tablet.has_call_under_way(self) -> Bool {
+  any age in 0..16 {
+    @gaps[Int(Kind.call)].gap_at(age) is some(gap) and gap < @settings.wake_cost
+  }
+}
+
+// A call is under way, and its last frame was heard less than `wake_cost` ago.
+pub spec fn Tablet.is_in_a_call(self, now: Uptime) -> Bool {
+  heard = @last_heard[Int(Kind.call)] else return false
+  @has_call_under_way() and now < heard + @settings.wake_cost
+}
+
+// A tablet that's waiting in case another packet comes doesn't plan to stop in mid-call.
+pub spec fn Tablet.waits_out_its_call(self) -> Bool {
+  @phase is not :lingering or (@deadline is some(end) and not @is_in_a_call(end))
 }
 
 // The tablet dozes once this many more notices in a row have gone unanswered.
@@ -266,6 +288,16 @@ pub fn Tablet.hear_frame(edit self, frame: Frame, now: Uptime) -> Reception {
       @linger(kind) == (old self).linger(kind)
         and @last_heard[Int(kind)] == (old self).last_heard[Int(kind)]
     }
+  }
+
+  // It learns the gap of each fresh frame, and nothing from a repeat.
+  spec at = Int(frame.header.kind)
+
+  claim if result is :fresh {
+    @gaps[at].gap_at(0) == frame.header.gap
+      and every age in 1..16 { @gaps[at].gap_at(age) == (old @gaps)[at].gap_at(age - 1) }
+  } else {
+    @gaps == old @gaps
   }
 
   // With nothing behind the frame, the tablet stays awake until both waits have run out.
