@@ -62,9 +62,9 @@ The demo plays a day with three tablets. Build it with `stet build demo/main.ste
 
 ```text
 tablet  loss  ring limit  slowest ring  radio on  expired
-Edith     0%          1s         792ms  33.1 min      100
-Walter    0%          3s        2705ms  30.9 min      372
-Mabel    20%          1s         841ms  63.3 min     1461
+Edith     0%          1s         862ms  33.2 min       81
+Walter    0%          3s        2805ms  30.9 min      432
+Mabel    20%          1s         781ms  63.8 min      113
 
 Each tablet spent 30 of the day's 1440 minutes on calls.
 Rings last 30s, and voice lasts 200ms.
@@ -78,6 +78,7 @@ A packet whose lifetime is shorter than the ring limit can expire during a doze.
 - **An id is given out again** after `leave`, but each join is a membership of its own, whose number is in its frames and notices. A notice from one that has ended fails with `NotJoined`, reporting its frame as sent changes nothing, and to a tablet any other membership's frame is `for_another`. A removed tablet isn't told, so it may wake for its old bit, and go unanswered. Each `AccessPoint` has its own numbers, so they don't tell its tablets from those of another, or of one that it replaces.
 - **A tablet dozes** until just before the last beacon that's within its `ring_limit`. Each tablet has its own, which is 1 s by default. The limit bounds the doze, and [a later section](#when-a-call-rings-within-the-limit) says when it bounds the ring too.
 - **It learns a wait for each kind** of packet, which `linger(kind)` returns. A packet's gap is the time since that tablet's previous accepted packet of the same kind, or since it joined. The wait is no time, or twice one of the kind's last 16 gaps, whichever would have cost the least over those gaps. Each call packet that it wouldn't have waited for counts as `wake_cost`, 200 ms by default, and each background packet as `background_wake_cost`, 20 ms by default.
+- **A call is under way** while any of the tablet's last 16 call gaps is shorter than `wake_cost`. That includes a gap of zero, and a first gap that counts from joining. The wait for calls is then `wake_cost`, or the one above if that's longer. So jitter, bursts and a few missing packets don't interrupt a call, but **a break as long as the wait, or longer, can still cost a doze.** That's the break as the tablet hears it, so it includes any time that the next packet waits for the channel.
 - **After a frame with nothing behind it,** it stays awake until both waits have run out. Each counts from the last frame of its kind that it heard, fresh or repeated. So by default it stays up through a conversation or a quick burst, and dozes through a background packet every 150 ms.
 - **If it misses a beacon,** it listens for one more and then dozes again. Out of range, its radio is on about a tenth of the time by default, against 0.2% when it's idle and in range.
 - **If it's flagged but isn't heard,** it tries again at each beacon that it wakes for, and doesn't back off. With a try every 20 ms, that keeps its radio on 61% of the time until its bit is cleared.
@@ -155,7 +156,8 @@ These don't reach from one access point to another. If you replace yours, a tabl
 - Once a beacon has flagged it, it dozes exactly when its doze notice is acknowledged, or `max_tries` notices in a row have gone unanswered, whatever beacons came between them. If the last was a wake notice, it dozes for no more than a beacon interval.
 - If its radio is on, a `tick` at its deadline makes it doze or start its doze notice. So does a beacon that doesn't flag it, unless it's staying awake after a packet. It never sets a deadline in the past.
 - The wait that it has learned for calls changes only with its own call frames, and the same goes for background packets.
-- After a frame with nothing behind it, its deadline is the end of whichever wait runs out last. That the waits are long enough for a conversation isn't proved.
+- After a frame with nothing behind it, its deadline is the end of whichever wait runs out last.
+- While a call is under way, those waits last until at least `wake_cost` after the last call frame that it heard.
 - While it's fetching or staying awake after a packet, no beacon cuts those waits short. But a beacon that flags it starts a wake notice, and if that goes unanswered, it can doze with a wait still running.
 
 **A `Network`**
@@ -169,7 +171,7 @@ These don't reach from one access point to another. If you replace yours, a tabl
 - `join` succeeds while an id is free, and a beacon gives the right time until the next.
 - A `Network` passes on the right lifetimes and times, so that none of its packets expires early or arrives late.
 - Which packet of a kind is stale, and whose turn is next. These are compared with a plain version.
-- Voice stays prompt through bursts of background traffic, and a trickle of that traffic lets a tablet doze.
+- A call stays prompt through jitter, missing packets, key frames and bursts of background traffic. A tablet dozes once the wait after a call is over, and through a trickle of background traffic.
 - A frame finds a radio off only on a channel that loses things. `frames_to_dozing` is compared with the time that each radio was on.
 - A call rings within the limit on the terms above. That's tried at the least margin, with up to five tablets, and on both sides of the edge for a lone tablet's airtime and for a slow clock.
 - A tablet whose clock drifts keeps hearing its beacons. A `Network` has one clock, so that's tried on a simpler link.

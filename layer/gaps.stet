@@ -28,6 +28,13 @@ pub fn RecentGaps.record(edit self, gap: Duration) {
   @recorded += 1
 }
 
+// The gaps that a new tablet starts with don't count.
+pub fn RecentGaps.has_shorter_than(self, limit: Duration) -> Bool {
+  claim result == any age in 0..16 { @gap_at(age) is some(gap) and gap < limit }
+
+  @gaps.first_items(@recorded).any(gap => gap < limit)
+}
+
 // Returns how long to stay awake after a packet. The candidates are no time at all and twice each
 // gap, which leaves room for jitter. The one that would have cost the least over the gaps wins.
 pub fn RecentGaps.best_linger(self, wake_cost: Duration) -> Duration {

@@ -14,9 +14,10 @@ pub type Span = Duration where it >= 0s
 pub data TabletSettings {
   // The longest that a call should wait for a dozing tablet.
   ring_limit: Span = 1s,
-  // How long it's worth staying awake to spare one call packet from waiting out a doze.
+  // How long it's worth staying awake to spare one call packet from waiting out a doze. While a
+  // call is under way, the tablet waits at least this long after each of its packets.
   wake_cost: Span = 200ms,
-  // The same, for one background packet.
+  // How long it's worth staying awake to spare one background packet.
   background_wake_cost: Span = 20ms,
   // The time that's allowed before a beacon for clock drift, and after it for fetching a call.
   // A lone tablet needs three transmissions' worth to ring within its limit. See README.md.
@@ -117,12 +118,13 @@ pub fn Tablet.is_radio_on(self) -> Bool { @phase is not :dozing }
 
 // How long the tablet has learned to stay awake after its last packet of this kind.
 pub fn Tablet.linger(self, kind: Kind) -> Duration {
-  wake_cost = match kind {
-    :call => @settings.wake_cost
-    :background => @settings.background_wake_cost
-  }
+  recent = @gaps[Int(kind)]
+  if kind is :background { return recent.best_linger(@settings.background_wake_cost) }
 
-  @gaps[Int(kind)].best_linger(wake_cost)
+  // A call's next gap can be much longer than any so far, and a tablet can't know when it's over.
+  cheapest = recent.best_linger(@settings.wake_cost)
+  is_under_way = recent.has_shorter_than(@settings.wake_cost)
+  if is_under_way { max(cheapest, @settings.wake_cost) } else { cheapest }
 }
 
 // When that wait runs out, or none if the tablet has heard no frame of this kind.

@@ -45,9 +45,9 @@ test "a flagged tablet fetches all that's waiting, and gives notice before it do
   var tablet = fetching()
   expect tablet.get(1, has_more: true) == :fresh and tablet.phase == :fetching
   expect tablet.get(2) == :fresh
-  tablet.tick(0s)
+  tablet.tick(200ms)
   expect tablet.next_notice() == doze_notice and tablet.is_radio_on()
-  tablet.notice_sent(doze_notice, true, 0s)
+  tablet.notice_sent(doze_notice, true, 200ms)
   expect not tablet.is_radio_on()
 }
 
@@ -61,7 +61,7 @@ test "a tablet stays awake for a stream, even through a beacon that doesn't flag
   var tablet = fetching()
   for serial in 0..3 { _ = tablet.get(u64(serial)) }
   tablet.hear(is_flagged: false, now: 10ms)
-  expect tablet.phase == :lingering and tablet.deadline == 40ms
+  expect tablet.phase == :lingering and tablet.deadline == 200ms
 }
 
 test "a tablet stays awake for a stream only if the cost for its kind is more than the gap" {
@@ -75,9 +75,46 @@ test "a tablet stays awake for a stream only if the cost for its kind is more th
   expect tablet.deadline == linger
 }
 
+test "a call is under way from one short gap, until it has had 16 long ones" {
+  wake_cost = each(200ms, 0s)
+  var tablet = Tablet.new(membership, 0s, TabletSettings { wake_cost }), waits = List<Duration>()
+  for serial, gap in [30s, 200ms, 199ms] + List.filled(16, 30s) {
+    _ = tablet.get(u64(serial), gap: gap)
+    waits.push(tablet.linger(:call))
+  }
+
+  expect waits == [0s, 0s] + List.filled(16, wake_cost) + [0s]
+}
+
+fn wait_after_16(kind: Kind, gap: Duration, wake_cost: Span) -> Duration {
+  var tablet = Tablet.new(membership, 0s, TabletSettings { wake_cost })
+  for serial in 0..16 { _ = tablet.get(u64(serial), kind, gap: gap) }
+  tablet.linger(kind)
+}
+
+test wait_after_16 {
+  :call, 0s, 200ms        => 200ms
+  :call, 20ms, 200ms      => 200ms
+  :call, 150ms, 200ms     => 300ms
+  :call, 0s, 0s           => 0s
+  :call, 20ms, 0s         => 0s
+  :call, 150ms, 0s        => 0s
+  :background, 5ms, 200ms => 10ms
+  :background, 0s, 200ms  => 0s
+}
+
+// A new tablet prices its waits as if it had heard gaps of 24h, and here picks twice that.
+test "only gaps that were heard put a call under way, however high wake_cost is" {
+  var tablet = Tablet.new(membership, 0s, TabletSettings { wake_cost: 100h })
+  _ = tablet.get(0, gap: 1000h)
+  expect tablet.linger(:call) == 48h
+  _ = tablet.get(1, gap: 24h)
+  expect tablet.linger(:call) == 100h
+}
+
 test "a repeat is recognized after a call has overtaken it, and teaches nothing" {
   var tablet = fetching()
-  expect tablet.get(0, :background) == :fresh and tablet.get(1, :call) == :fresh
+  expect tablet.get(0, :background) == :fresh and tablet.get(1, :call, gap: 30s) == :fresh
   for _ in 0..16 {
     expect tablet.get(1, :call) == :repeat and tablet.get(0, :background, gap: 5ms) == :repeat
   }
@@ -92,10 +129,10 @@ test "a tablet stays awake until the waits for both kinds have run out" {
     _ = tablet.get(u64(serial), :background, has_more: serial < 31, gap: 5ms, now: 1010ms)
   }
 
-  expect tablet.linger(:call) == 40ms and tablet.linger(:background) == 10ms
-  expect tablet.deadline == 1040ms
-  expect tablet.get(32, :background, gap: 5ms, now: 1035ms) == :fresh
-  expect tablet.deadline == 1045ms
+  expect tablet.linger(:call) == 200ms and tablet.linger(:background) == 10ms
+  expect tablet.deadline == 1200ms
+  expect tablet.get(32, :background, gap: 5ms, now: 1195ms) == :fresh
+  expect tablet.deadline == 1205ms
 }
 
 test "a wait counts from the last frame of its kind, even a repeat with more behind it" {
@@ -103,11 +140,11 @@ test "a wait counts from the last frame of its kind, even a repeat with more beh
   for serial in 0..16 { _ = tablet.get(u64(serial)) }
   expect tablet.get(15, has_more: true, now: 30ms) == :repeat
   _ = tablet.get(16, :background, now: 31ms)
-  expect tablet.deadline == 70ms
+  expect tablet.deadline == 230ms
 }
 
 test "a tablet whose promised packet is gone stays awake for just the rest of its waits" {
-  (now, deadline) = each<(Uptime, Uptime?)>((39ms, 40ms), (40ms, none))
+  (now, deadline) = each<(Uptime, Uptime?)>((199ms, 200ms), (200ms, none))
   var tablet = fetching()
   for serial in 0..16 { _ = tablet.get(u64(serial), has_more: true) }
   tablet.hear(is_flagged: false, now: now)
@@ -116,7 +153,7 @@ test "a tablet whose promised packet is gone stays awake for just the rest of it
 
 test "a kind that was never heard isn't waited for, even on a clock that's below zero" {
   var tablet = Tablet.new(membership, -5h)
-  _ = tablet.get(0, each(Kind.all), now: -5h)
+  _ = tablet.get(0, each(Kind.all), gap: 30s, now: -5h)
   expect tablet.deadline == -5h
 }
 

@@ -49,3 +49,32 @@ test "key frames don't freeze video" {
 
   expect count_prompt(times, lifetime: 200ms, start: 3s, limit: 5ms) == 6064
 }
+
+test "a tablet stays awake for wake_cost after a call's last packet, and then dozes" {
+  var network = Network.new()
+  tablet = network.add_tablet()
+  for n in 0..3000 {
+    network.run_until(n * 20ms, (_, _) => {})
+    _ = network.hold(tablet, :call, "voice")
+  }
+
+  at_last_packet = network.radio_time(tablet)
+  for end in [60.18s, 60.5s] {
+    network.run_until(end, (_, _) => {})
+    expect network.radio_time(tablet) - at_last_packet == 200ms
+  }
+}
+
+test "a lone call packet doesn't keep a tablet awake" {
+  var network = Network.new(), rings = List<Uptime>()
+  tablet = network.add_tablet()
+  network.run_until(60s, (_, _) => {})
+  _ = network.hold(tablet, :call, "ring")
+  network.run_until(120s, (_, now) => rings.push(now))
+  expect rings == [60.3005s] and network.radio_time(tablet) == 266.75ms
+}
+
+test "a call's first packet keeps a tablet awake if it comes soon after joining" {
+  expect count_prompt([199ms, 1s], lifetime: none, start: 1s, limit: 1ms) == 1
+  expect count_prompt([200ms, 1s], lifetime: none, start: 1s, limit: 1ms) == 0
+}

@@ -1,7 +1,9 @@
 // A tablet whose clock disagrees with the access point's. A `Network` has only one clock, so these
 // tests carry the messages themselves, on a link that takes no time.
 
-import dozemail { AccessPoint, AccessPointSettings, Beacon, Tablet, Uptime, max_beacon_size }
+import dozemail {
+  AccessPoint, AccessPointSettings, Beacon, Tablet, TabletSettings, Uptime, max_beacon_size,
+}
 
 data Link {
   access_point: AccessPoint,
@@ -18,9 +20,9 @@ data Link {
   rings: Int = 0,
 }
 
-fn Link.new(drift: Int, offset: Duration = 0s) -> Link {
+fn Link.new(drift: Int, offset: Duration = 0s, wake_cost: Duration = 200ms) -> Link {
   var access_point = AccessPoint.new(AccessPointSettings { slot_count: 4, max_packet_size: 4 })
-  tablet = Tablet.new(access_point.join(0s), offset)
+  tablet = Tablet.new(access_point.join(0s), offset, TabletSettings { wake_cost })
   Link { access_point, tablet, offset, drift }
 }
 
@@ -108,11 +110,13 @@ fn Link.count_late_rings(edit self) -> Int {
   late
 }
 
-// A tablet that has lingered can go a whole second between beacons, so the margin covers 2000.
+// A tablet that has lingered just past a beacon can go a whole second until it hears another, so
+// the margin covers 2000. One whose wait ends as a beacon comes goes only 900ms.
 test "a call rings within the limit for as long as the margin covers the drift" {
   drift = each(-2222, -2003, -2000, -50, 50, 2222)
-  var link = Link.new(drift, offset: each(-5h - 1us, 1000h + 37ms))
-  expect (link.count_late_rings() == 0) == (drift >= -2000)
+  (wake_cost, covered) = each((3ms, 2000), (200ms, 2222))
+  var link = Link.new(drift, offset: each(-5h - 1us, 1000h + 37ms), wake_cost: wake_cost)
+  expect (link.count_late_rings() == 0) == (drift >= -covered)
 }
 
 test "a tablet that drifted while it was out of range rings when it's back, and gets in step" {

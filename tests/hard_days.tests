@@ -197,7 +197,7 @@ test "a tablet stays awake through a jittery conversation, and dozes after it" {
   expect prompt == 2900
   during_call = network.radio_time(0)
   network.run_until(network.now + 10s, (_, _) => {})
-  expect network.radio_time(0) - during_call < 80ms
+  expect network.radio_time(0) - during_call < 240ms
 }
 
 test "a tablet that's out of range saves power, blocks nobody, and rings when it's back" {

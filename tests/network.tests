@@ -88,11 +88,11 @@ test "a tablet that's added later listens for the next beacon" {
   network.run_until(60.03s, (_, _) => {})
   tablet = network.add_tablet()
   _ = network.hold(tablet, :call, "ring")
-  network.run_until(61s, (_, now) => rings.push(now))
+  network.run_until(62s, (_, now) => rings.push(now))
   expect rings == [60.1005s]
 
-  // It waited for that beacon, fetched the call, and has woken for another.
-  expect network.radio_time(tablet) == 70ms + 750us + 2ms
+  // It waited for that beacon, fetched the call, waited for more, and has woken for another beacon.
+  expect network.radio_time(tablet) == 70ms + 500us + 200ms + 2ms
 }
 
 fn radio_time_under_loss(seed: Int) -> Duration {
