@@ -78,3 +78,26 @@ test "a call's first packet keeps a tablet awake if it comes soon after joining"
   expect count_prompt([199ms, 1s], lifetime: none, start: 1s, limit: 1ms) == 1
   expect count_prompt([200ms, 1s], lifetime: none, start: 1s, limit: 1ms) == 0
 }
+
+// The beacon at 3.1s also flags 250 other tablets, which fill the channel until after the next one.
+// By then the message for the tablet that's in a call has expired.
+test "a tablet that's waiting for its turn to send a wake notice doesn't doze in mid-call" {
+  var network = Network.new(), heard_at = List<Uptime>()
+  tablet = network.add_tablet()
+  for n in 0..=154 {
+    network.run_until(n * 20ms, (_, _) => {})
+    _ = network.hold(tablet, :call, "voice")
+  }
+
+  network.run_until(3.1s, (_, _) => {})
+  _ = network.hold(tablet, :background, "news", lifetime: 100us)
+  for _ in 0..250 { _ = network.hold(network.add_tablet(), :background, "news") }
+
+  network.run_until(3.27s, (_, _) => {})
+  _ = network.hold(tablet, :call, "voice")
+  network.run_until(5s, (frame, now) => {
+    if frame.header.tablet == tablet { heard_at.push(now) }
+  })
+
+  expect heard_at.size == 1 and heard_at[0] <= 3.271s
+}
