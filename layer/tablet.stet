@@ -86,6 +86,10 @@ pub type Tablet {
     @gaps == old @gaps and @last_heard == old @last_heard
   }
   claim every pub method { @waits_out_its_call() or not (old self).waits_out_its_call() }
+  // Each of these says when it may give up on a call.
+  claim every pub method except [tick, hear_beacon, notice_sent] {
+    @is_staying_up() or not (old self).is_staying_up()
+  }
 
 // The tablet starts by listening for a beacon.
 pub fn Tablet.new(
@@ -193,6 +197,16 @@ pub spec fn Tablet.waits_out_its_call(self) -> Bool {
   @phase is not :lingering or (@deadline is some(end) and not @is_in_a_call(end))
 }
 
+// The tablet isn't heading for a doze, and has no notice that has gone unanswered.
+pub spec fn Tablet.is_staying_up(self) -> Bool {
+  @phase is :fetching | :lingering or (@phase is :waking and @tries_left() == @settings.max_tries)
+}
+
+// A step doesn't start a tablet toward a doze in mid-call.
+pub spec fn stays_up_for_a_call(before: Tablet, after: Tablet, now: Uptime) -> Bool {
+  after.is_staying_up() or not before.is_staying_up() or not after.is_in_a_call(now)
+}
+
 // The tablet dozes once this many more notices in a row have gone unanswered.
 pub spec fn Tablet.tries_left(self) -> Int {
   @settings.max_tries - if @phase is :waking | :leaving { @failed_notices } else { 0 }
@@ -215,6 +229,11 @@ pub fn Tablet.tick(edit self, now: Uptime) {
 
   claim (old @deadline is some(end) and now >= end) or identical(self, old self)
 
+  // Time alone ends a call early only if neither a promised packet nor a beacon has come.
+  claim if old @phase is not :fetching and (old self).waits_out_its_call() {
+    stays_up_for_a_call(old self, self, now)
+  }
+
   // A tablet that has waited in vain doesn't wait again.
   claim if (old self).is_radio_on() and old @deadline is some(end) and now >= end {
     @phase is :dozing | :leaving
@@ -234,6 +253,7 @@ pub fn Tablet.hear_beacon(edit self, heard: Beacon, now: Uptime) {
   claim keeps_ring_limit(old self, self, now)
   claim sets_no_past_deadline(old self, self, now)
   claim aims_at_a_beacon(old self, self, now)
+  claim stays_up_for_a_call(old self, self, now)
   claim if heard.flags(@membership.tablet) { @is_radio_on() and @next_notice()?.power == :awake }
 
   // With nothing waiting, a tablet stays awake only for the time that it has learned.
@@ -272,7 +292,7 @@ pub fn Tablet.hear_frame(edit self, frame: Frame, now: Uptime) -> Reception {
   claim keeps_ring_limit(old self, self, now)
   claim sets_no_past_deadline(old self, self, now)
   claim if result is not :for_another {
-    @is_radio_on() and (not frame.has_more or @waits_for_a_beacon(now))
+    @is_staying_up() and (not frame.has_more or @waits_for_a_beacon(now))
   } else {
     identical(self, old self)
   }
@@ -354,6 +374,7 @@ pub fn Tablet.notice_sent(edit self, notice: Notice, was_acknowledged: Bool, now
   claim keeps_ring_limit(old self, self, now)
   claim sets_no_past_deadline(old self, self, now)
   claim aims_at_a_beacon(old self, self, now)
+  claim if was_acknowledged { stays_up_for_a_call(old self, self, now) }
   claim if (old self).next_notice() != notice {
     identical(self, old self)
   } else if not was_acknowledged and (old self).tries_left() > 1 {
