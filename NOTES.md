@@ -29,6 +29,7 @@ These take a link that keeps messages in order, and a clock that never goes back
 - A tablet that misses `max_tries` frames in a row is taken to be asleep, and its packets are kept. A missed frame counts even if its packet has since expired or been withdrawn.
 - A tablet gives up once `max_tries` notices in a row, of either kind, have gone unanswered. If the last was a wake notice, it dozes until the next beacon that's more than a margin away. If it was a doze notice, it dozes as usual.
 - If a beacon shows that a packet that a tablet was fetching is gone, the tablet still stays awake until both of its waits have run out.
-- A tablet whose wake notice is still unanswered at a beacon that doesn't flag it, or that hears neither a promised packet nor a beacon, heads for a doze even if a wait is still running.
+- A tablet that hears neither a promised packet nor a beacon heads for a doze, even if a wait is still running.
+- So does one that's still sending its wake notice at a beacon that doesn't flag it. But if a call is under way, its wait is still running and no try has gone unanswered yet, the tablet drops the notice and stays awake until both waits have run out.
 - A ring limit is refused if it's shorter than one beacon interval and two margins.
 - A tablet that joins gets the lowest free id, and counts as asleep.

@@ -157,8 +157,8 @@ These don't reach from one access point to another. If you replace yours, a tabl
 - If its radio is on, a `tick` at its deadline makes it doze or start its doze notice. So does a beacon that doesn't flag it, unless it's staying awake after a packet. It never sets a deadline in the past.
 - The wait that it has learned for calls changes only with its own call frames, and the same goes for background packets.
 - After a frame with nothing behind it, its deadline is the end of whichever wait runs out last.
-- While a call is under way, those waits last until at least `wake_cost` after the last call frame that it heard.
 - While it's fetching or staying awake after a packet, no beacon cuts those waits short. But a beacon that flags it starts a wake notice, and if that goes unanswered, it can doze with a wait still running.
+- While a call is under way, it doesn't head for a doze until at least `wake_cost` after the last call frame that it heard. The only exceptions are when a notice goes unanswered, or it hears neither a promised packet nor a beacon.
 
 **A `Network`**
 - `hold`, `collect_expired` and `drop_stale` remove no packet but the one that they report, and holding or dropping background traffic removes no waiting call. `withdraw` removes just the packets that it's asked to. `add_tablet` and `set_loss` remove none.
@@ -171,6 +171,7 @@ These don't reach from one access point to another. If you replace yours, a tabl
 - `join` succeeds while an id is free, and a beacon gives the right time until the next.
 - A `Network` passes on the right lifetimes and times, so that none of its packets expires early or arrives late.
 - Which packet of a kind is stale, and whose turn is next. These are compared with a plain version.
+- In a `Network` that loses nothing, neither of the exceptions above cuts a call's wait short, however crowded the channel is.
 - A call stays prompt through jitter, missing packets, key frames and bursts of background traffic. A tablet dozes once the wait after a call is over, and through a trickle of background traffic.
 - A frame finds a radio off only on a channel that loses things. `frames_to_dozing` is compared with the time that each radio was on.
 - A call rings within the limit on the terms above. That's tried at the least margin, with up to five tablets, and on both sides of the edge for a lone tablet's airtime and for a slow clock.

@@ -100,7 +100,7 @@ pub fn Tablet.new(
   claim succeeds == has_room_to_doze(membership, settings)
   claim if succeeds { result.is_radio_on() and result.settings == settings }
   claim if succeeds {
-    result.membership == membership and not result.has_call_under_way()
+    result.membership == membership and not result.has_a_short_call_gap()
   }
 
   claim if succeeds {
@@ -127,8 +127,7 @@ pub fn Tablet.linger(self, kind: Kind) -> Duration {
 
   // A call's next gap can be much longer than any so far, and a tablet can't know when it's over.
   cheapest = recent.best_linger(@settings.wake_cost)
-  is_under_way = recent.has_shorter_than(@settings.wake_cost)
-  if is_under_way { max(cheapest, @settings.wake_cost) } else { cheapest }
+  if @is_call_under_way() { max(cheapest, @settings.wake_cost) } else { cheapest }
 }
 
 // When that wait runs out, or none if the tablet has heard no frame of this kind.
@@ -137,6 +136,14 @@ fn Tablet.linger_end(self, kind: Kind) -> Uptime? { (try @last_heard[Int(kind)])
 // When both waits have run out.
 fn Tablet.awake_until(self, now: Uptime) -> Uptime {
   max(@linger_end(:call) else now, @linger_end(:background) else now)
+}
+
+fn Tablet.is_call_under_way(self) -> Bool {
+  @gaps[Int(Kind.call)].has_shorter_than(@settings.wake_cost)
+}
+
+fn Tablet.is_waiting_in_a_call(self, now: Uptime) -> Bool {
+  @is_call_under_way() and @linger_end(:call) is some(end) and now < end
 }
 
 // This counts in microseconds, which are exact in a claim, while a sum of times is clamped.
@@ -180,7 +187,7 @@ pub spec fn Tablet.expects_traffic(self, now: Uptime) -> Bool {
 }
 
 // One of the last 16 call gaps is shorter than `wake_cost`.
-pub spec fn Tablet.has_call_under_way(self) -> Bool {
+pub spec fn Tablet.has_a_short_call_gap(self) -> Bool {
   any age in 0..16 {
     @gaps[Int(Kind.call)].gap_at(age) is some(gap) and gap < @settings.wake_cost
   }
@@ -189,7 +196,7 @@ pub spec fn Tablet.has_call_under_way(self) -> Bool {
 // A call is under way, and its last frame was heard less than `wake_cost` ago.
 pub spec fn Tablet.is_in_a_call(self, now: Uptime) -> Bool {
   heard = @last_heard[Int(Kind.call)] else return false
-  @has_call_under_way() and now < heard + @settings.wake_cost
+  @has_a_short_call_gap() and now < heard + @settings.wake_cost
 }
 
 // A tablet that's waiting in case another packet comes doesn't plan to stop in mid-call.
@@ -258,7 +265,8 @@ pub fn Tablet.hear_beacon(edit self, heard: Beacon, now: Uptime) {
 
   // With nothing waiting, a tablet stays awake only for the time that it has learned.
   claim if not heard.flags(@membership.tablet) {
-    if old @phase is :fetching and (old self).expects_traffic(now) {
+    if (old @phase is :fetching and (old self).expects_traffic(now))
+        or (old @phase is :waking and (old self).is_staying_up() and @is_waiting_in_a_call(now)) {
       @phase is :lingering and @deadline == @awake_until(now)
     } else {
       @phase is :dozing | :leaving or (old @phase is :lingering and @deadline == old @deadline)
@@ -282,6 +290,9 @@ pub fn Tablet.hear_beacon(edit self, heard: Beacon, now: Uptime) {
       :listening => @doze(now, @longest_doze())
       // The packet that was promised is gone, but a conversation may still be under way.
       :fetching if now < @awake_until(now) => @wait(:lingering, until: @awake_until(now))
+      // A wake notice that's still waiting for the channel hasn't gone unanswered.
+      :waking if @failed_notices == 0 and @is_waiting_in_a_call(now) =>
+        @wait(:lingering, until: @awake_until(now))
       :waking | :fetching => @announce(:asleep)
       :dozing | :lingering | :leaving => {}
     }

@@ -151,6 +151,25 @@ test "a tablet whose promised packet is gone stays awake for just the rest of it
   expect tablet.deadline == deadline and tablet.is_radio_on()
 }
 
+// A tablet hears 16 frames at 0s, and is flagged again. Returns what it does at the next beacon,
+// which doesn't flag it.
+fn after_a_flag_is_cleared(kind: Kind, gap: Duration, unanswered: Int, now: Uptime) -> Phase {
+  var tablet = fetching()
+  for serial in 0..16 { _ = tablet.get(u64(serial), kind, gap: gap) }
+  tablet.hear(is_flagged: true, now: 1ms)
+  for _ in 0..unanswered { tablet.notice_sent(wake_notice, false, 1ms) }
+  tablet.hear(is_flagged: false, now: now)
+  tablet.phase
+}
+
+test after_a_flag_is_cleared {
+  :call, 20ms, 0, 199ms    => :lingering
+  :call, 20ms, 0, 200ms    => :leaving
+  :call, 150ms, 0, 299ms   => :lingering
+  :call, 20ms, 1, 2ms      => :leaving
+  :background, 5ms, 0, 2ms => :leaving
+}
+
 test "a kind that was never heard isn't waited for, even on a clock that's below zero" {
   var tablet = Tablet.new(membership, -5h)
   _ = tablet.get(0, each(Kind.all), gap: 30s, now: -5h)

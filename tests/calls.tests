@@ -1,6 +1,8 @@
 // Calls as they come from the internet, on a channel that loses nothing.
 
-import dozemail { Lifetime, Network, Uptime }
+import dozemail {
+  AccessPointSettings, Kind, Lifetime, Network, NetworkSettings, TabletSettings, Uptime,
+}
 import random
 
 // Holds a call packet at each of the times, and counts those from `start` on that arrive promptly.
@@ -100,4 +102,42 @@ test "a tablet that's waiting for its turn to send a wake notice doesn't doze in
   })
 
   expect heard_at.size == 1 and heard_at[0] <= 3.271s
+}
+
+// The times are a few microseconds each, so that the channel is crowded, and each one can be
+// checked.
+test "whatever the traffic, a radio stays on for wake_cost after each packet of a call" (
+  seed: Int,
+) {
+  var rng = random.new(seed)
+  (airtime, wake_cost) = ((1 + rng.below(3)) * 1us, (1 + rng.below(80)) * 1us)
+  beacon_interval = airtime + (1 + rng.below(20)) * 1us
+  access_point = AccessPointSettings { slot_count: 64, max_packet_size: 0, beacon_interval }
+  settings = TabletSettings { ring_limit: 40us, wake_cost, margin: rng.below(3) * 1us }
+  var network = Network.new(NetworkSettings { access_point, airtime })
+  for _ in 0..6 { _ = network.add_tablet(settings) }
+
+  var gaps = List.filled(6, List<Duration>()), awake_until = [0s; 6]
+  for _ in 0..1000 {
+    (tablet, kind) = (rng.below(6), Kind.all[rng.below(2)])
+    match rng.below(16) {
+      0..=3 => _ = network.hold(tablet, kind, [], lifetime: (1 + rng.below(40)) * 1us)
+      4 => _ = network.withdraw(tablet, kind)
+      else => {}
+    }
+
+    start = network.now
+    radio_times = List.filled_by(6, id => network.radio_time(id))
+    network.run_until(start + 1us, (frame, now) => {
+      if frame.header.kind is :background { return }
+      id = frame.header.tablet
+      gaps[id].push(frame.header.gap)
+      is_under_way = gaps[id].last_items(16).any(gap => gap < wake_cost)
+      awake_until[id] = if is_under_way { now + wake_cost } else { now }
+    })
+
+    for id in 0..6 {
+      if start < awake_until[id] { expect network.radio_time(id) == radio_times[id] + 1us }
+    }
+  }
 }
