@@ -33,7 +33,8 @@ For a channel of your own, drive an `AccessPoint` and a `Tablet` directly. Neith
 import home/dozemail { AccessPoint, Beacon, Tablet, max_beacon_size }
 
 fn main() {
-  var access_point = AccessPoint.new()
+  // Give a different identity to each access point in earshot, and at each restart.
+  var access_point = AccessPoint.new(identity: 1)
   membership = access_point.join(0s)
   var tablet = Tablet.new(membership, 0s)
   _ = access_point.hold(membership.tablet, :call, "Anna is calling", 40ms)
@@ -72,7 +73,8 @@ A packet whose lifetime is shorter than the ring limit can expire during a doze.
 ```
 
 ## How it behaves
-- **Beacons** go out every 100 ms by default. One takes 6 bytes, plus the slice of the bitmap from its first flagged tablet to its last (layer/beacon.stet).
+- **Beacons** go out every 100 ms by default. One takes 10 bytes, plus the slice of the bitmap from its first flagged tablet to its last (layer/beacon.stet).
+- **An access point's identity** is any 32-bit number, which you give to `AccessPoint.new`. It's the `identity` of its beacons, memberships and frames, and of its tablets' notices. **It's up to you to give a different one to each access point in earshot, and at each restart.** A `Network` needs none from you.
 - **The store** has 1,024 slots of 1,500 bytes by default. There's no quota, so one tablet can use it all while nobody else needs it. Once it's [full](#when-the-store-is-full), whoever is using the most is the first to give way.
 - **A packet is kept** until it's acknowledged, displaced or reported as expired, or you remove it with `withdraw`, `drop_stale` or `leave`. Give packets lifetimes, or call `drop_stale` now and then, so that a tablet that has been away doesn't get old calls, and its calls don't fill the store. By default, 21 seconds of voice at 50 packets a second would. The others' calls would still get their share, but background packets would be refused while it's full.
 - **An id is given out again** after `leave`, but each join is a membership of its own, whose number is in its frames and notices. A notice from one that has ended fails with `NotJoined`, reporting its frame as sent changes nothing, and to a tablet any other membership's frame is `for_another`. A removed tablet isn't told, so it may wake for its old bit, and go unanswered. Each `AccessPoint` has its own numbers, so they don't tell its tablets from those of another, or of one that it replaces.

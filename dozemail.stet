@@ -41,6 +41,7 @@ pub type BeaconBuffer = beacon.BeaconBuffer
 pub type BeaconInterval = beacon.BeaconInterval
 pub type Frame = packet.Frame
 pub type Header = packet.Header
+pub type Identity = beacon.Identity
 pub type Kind = packet.Kind
 pub type Membership = packet.Membership
 pub type MembershipNumber = packet.MembershipNumber

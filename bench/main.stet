@@ -9,14 +9,18 @@ const slot_count = 4096
 const payload = [u8(7); 160]
 
 fn full_house() -> AccessPoint {
-  var access_point = AccessPoint.new(AccessPointSettings { slot_count })
+  var access_point = AccessPoint.new(1, AccessPointSettings { slot_count })
   for _ in 0..max_tablets { _ = access_point.join(0s) }
   access_point
 }
 
 // Nobody has left a full house, so each tablet's membership has the same number as its id.
 fn wake(edit access_point: AccessPoint, tablet: Int) {
-  access_point.hear_notice(tablet, Notice { membership_number: u64(tablet), power: :awake })
+  access_point.hear_notice(tablet, Notice {
+    identity: 1,
+    membership_number: u64(tablet),
+    power: :awake,
+  })
 }
 
 // Each job returns a count, which is printed so that the compiler can't drop its work.

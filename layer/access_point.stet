@@ -1,7 +1,7 @@
 // The access point holds packets, flags them in beacons, and sends them to tablets that are awake.
 // It has no radio or clock. Its owner passes in the time and what was heard, and does the sending.
 
-import ./beacon { Beacon, BeaconBuffer, BeaconInterval }
+import ./beacon { Beacon, BeaconBuffer, BeaconInterval, Identity }
 import ./bitmap { Bitmap, TabletId, max_tablets }
 import ./packet {
   Frame, Header, Kind, Lifetime, Membership, MembershipNumber, Notice, Packet, Power, Tries, Uptime,
@@ -53,6 +53,7 @@ type Member {
 type Members = [Member?; max_tablets]
 
 pub type AccessPoint {
+  pub readonly identity: Identity,
   pub readonly settings: AccessPointSettings,
   members: Members,
   next_membership: MembershipNumber,
@@ -64,6 +65,7 @@ pub type AccessPoint {
 }
   claim @store.slot_count() == @settings.slot_count
   claim @store.max_packet_size == @settings.max_packet_size
+  claim every pub method { @identity == old @identity }
   // A serial names just one packet.
   claim every slot in 0..@store.slot_count() {
     if @store.header_in(slot) is some(header) { header.serial < @next_serial }
@@ -76,7 +78,7 @@ pub type AccessPoint {
   // A packet is only held for the membership that it was accepted for.
   claim every slot in 0..@store.slot_count() {
     if @store.header_in(slot) is some(header) {
-      @number_of(header.tablet) == header.membership_number
+      header.identity == @identity and @number_of(header.tablet) == header.membership_number
     }
   }
   claim every tablet in 0..max_tablets {
@@ -174,12 +176,17 @@ spec fn AccessPoint.can_offer(self, packet: Packet, now: Uptime) -> Bool {
     and @store.holds_packet(header.tablet, header.kind, header.serial, payload)
 }
 
-// Sets aside all the memory that the access point will use.
-pub fn AccessPoint.new(settings: AccessPointSettings = AccessPointSettings {}) -> AccessPoint {
-  claim result.settings == settings
+// Sets aside all the memory that the access point will use. Give a different identity to each
+// access point in earshot, and at each restart.
+pub fn AccessPoint.new(
+  identity: Identity,
+  settings: AccessPointSettings = AccessPointSettings {},
+) -> AccessPoint {
+  claim result.identity == identity and result.settings == settings
   claim every tablet in 0..max_tablets { result.power(tablet) is none }
 
   AccessPoint {
+    identity,
     settings,
     members: [none; max_tablets],
     next_membership: 0,
@@ -193,7 +200,10 @@ pub fn AccessPoint.new(settings: AccessPointSettings = AccessPointSettings {}) -
 // Adds a tablet, which counts as asleep. It gets the lowest free id, which keeps beacons short.
 pub fn AccessPoint.join(edit self, now: Uptime) -> Membership fails NoFreeId {
   claim never allocates
-  claim if succeeds { not @has_packets_for(result.tablet) }
+  claim if succeeds {
+    result.identity == @identity and not @has_packets_for(result.tablet)
+  }
+
   claim if succeeds {
     every kind: Kind { @gap_start(result.tablet, kind) == now }
   }
@@ -221,7 +231,7 @@ pub fn AccessPoint.join(edit self, now: Uptime) -> Membership fails NoFreeId {
   number = @next_membership
   @next_membership += 1
   @members[tablet] = Member { number, power: :asleep, last_arrivals: [now; 2] }
-  Membership { tablet, number, beacon_interval: @settings.beacon_interval }
+  Membership { identity: @identity, tablet, number, beacon_interval: @settings.beacon_interval }
 }
 
 // Removes a tablet, and returns how many packets were dropped with it. Its id will be given out
@@ -351,6 +361,7 @@ pub fn AccessPoint.hold(
 
   edit member = @members[tablet] else fail NotJoined { tablet }
   header = Header {
+    identity: @identity,
     tablet,
     membership_number: member.number,
     kind,
@@ -427,12 +438,13 @@ pub fn AccessPoint.write_beacon(edit self, now: Uptime, edit out: BeaconBuffer) 
   claim never allocates
   claim only_sets_aside(old @store, @store, now)
   claim if (old @store).none_expired_early(now) { @store.none_expired_early(now) }
+  claim Beacon.read(out[..result]).identity == @identity
   claim every tablet in 0..max_tablets {
     Beacon.read(out[..result]).flags(tablet) == @has_waiting_for(tablet, now)
   }
 
   @set_aside_expired(now)
-  beacon.write(@marks.waiting, @until_next_beacon(now), edit out)
+  beacon.write(@identity, @marks.waiting, @until_next_beacon(now), edit out)
 }
 
 // Takes a tablet's notice that it has woken, or is about to doze. It fails if the notice's
@@ -471,7 +483,9 @@ pub fn AccessPoint.next_frame(self, now: Uptime) -> Frame? {
   claim if result is some(frame) { @power(frame.header.tablet) == :awake }
 
   // Nor is anything sent for a membership that has ended.
-  claim if result?.header is some(header) { @number_of(header.tablet) == header.membership_number }
+  claim if result?.header is some(header) {
+    header.identity == @identity and @number_of(header.tablet) == header.membership_number
+  }
 
   // A frame carries a held packet, byte for byte.
   claim if result is some(Frame { header, payload, .. }) {

@@ -1,14 +1,14 @@
 import ./beacon { Beacon, max_beacon_size }
 
 fn with_tablets(count: Int, slot_count: SlotCount = 8) -> AccessPoint {
-  var access_point = AccessPoint.new(AccessPointSettings { slot_count, max_packet_size: 8 })
+  var access_point = AccessPoint.new(1, AccessPointSettings { slot_count, max_packet_size: 8 })
   for _ in 0..count { _ = access_point.join(0s) }
   access_point
 }
 
 // Hears a notice from the first tablet to have this id.
 fn AccessPoint.hear(edit self, tablet: TabletId, power: Power) {
-  @hear_notice(tablet, Notice { membership_number: u64(tablet), power })
+  @hear_notice(tablet, Notice { identity: 1, membership_number: u64(tablet), power })
 }
 
 fn AccessPoint.flagged(edit self) -> List<Int> {
@@ -120,7 +120,12 @@ test "a tablet that takes over an id gets none of the last one's packets" {
 
   newcomer = access_point.join(0s)
   expect newcomer.tablet == 1
-  access_point.hear_notice(1, Notice { membership_number: newcomer.number, power: :awake })
+  access_point.hear_notice(1, Notice {
+    identity: 1,
+    membership_number: newcomer.number,
+    power: :awake,
+  })
+
   expect access_point.flagged() == [] and access_point.next_frame(0s) is none
 }
 

@@ -68,7 +68,8 @@ spec fn Network.held(self) -> Store { @access_point.held() }
 
 pub fn Network.new(settings: NetworkSettings = NetworkSettings {}) -> Network {
   Network {
-    access_point: AccessPoint.new(settings.access_point),
+    // It's alone on its channel, so any identity will do.
+    access_point: AccessPoint.new(identity: 0, settings: settings.access_point),
     airtime: settings.airtime,
     rng: random.new(settings.seed),
   }

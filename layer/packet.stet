@@ -1,6 +1,6 @@
 // What an access point and its tablets exchange, apart from beacons.
 
-import ./beacon { BeaconInterval }
+import ./beacon { BeaconInterval, Identity }
 import ./bitmap { TabletId }
 
 // A reading of a clock that never goes back, counted from any start. Each device can have its own.
@@ -16,6 +16,8 @@ pub type Lifetime = Duration where it > 0s
 pub type MembershipNumber = u64
 
 pub data Header {
+  // Ids, membership numbers and serials are only unique within one access point.
+  identity: Identity,
   tablet: TabletId,
   membership_number: MembershipNumber,
   kind: Kind,
@@ -35,10 +37,15 @@ pub data Frame { header: Header, payload: [u8], has_more: Bool }
 pub type Power = awake | asleep
 
 // What a tablet tells the access point about its radio.
-pub data Notice { membership_number: MembershipNumber, power: Power }
+pub data Notice { identity: Identity, membership_number: MembershipNumber, power: Power }
 
 // What a tablet is given when it joins.
-pub data Membership { tablet: TabletId, number: MembershipNumber, beacon_interval: BeaconInterval }
+pub data Membership {
+  identity: Identity,
+  tablet: TabletId,
+  number: MembershipNumber,
+  beacon_interval: BeaconInterval,
+}
 
 // How many times in a row something is sent without an answer before the sender gives up.
 pub type Tries = Int where it >= 1

@@ -111,7 +111,15 @@ pub fn Store.new(slot_count: SlotCount, max_packet_size: u32) -> Store {
   claim result.slot_count() == slot_count
   claim every slot in 0..slot_count { result.header_in(slot) is none }
 
-  header = Header { tablet: 0, membership_number: 0, kind: :background, serial: 0, gap: 0s }
+  header = Header {
+    identity: 0,
+    tablet: 0,
+    membership_number: 0,
+    kind: :background,
+    serial: 0,
+    gap: 0s,
+  }
+
   Store {
     slots: List.filled(slot_count, Slot { header, arrived: 0s, size: 0, has_lifetime: false }),
     payloads: List.filled(slot_count * max_packet_size, u8(0)),

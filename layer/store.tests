@@ -1,6 +1,6 @@
 // Adds a packet that arrives `serial` seconds in, and returns the serial that it displaced.
 fn Store.put(edit self, tablet: TabletId, kind: Kind, serial: u8, payload: [u8] = []) -> u64? {
-  header = Header { tablet, membership_number: 0, kind, serial, gap: 0s }
+  header = Header { identity: 0, tablet, membership_number: 0, kind, serial, gap: 0s }
   @add(Packet { header, payload }, Int(serial) * 1s, lifetime: none)?.header.serial
 }
 

@@ -369,7 +369,9 @@ pub fn Tablet.hear_frame(edit self, frame: Frame, now: Uptime) -> Reception {
 
 // Returns what the tablet has to tell the access point, if anything.
 pub fn Tablet.next_notice(self) -> Notice? {
-  claim if result is some(notice) { notice.membership_number == @membership.number }
+  claim if result is some(notice) {
+    notice.identity == @membership.identity and notice.membership_number == @membership.number
+  }
 
   power: Power = match @phase {
     :waking => :awake
@@ -377,7 +379,7 @@ pub fn Tablet.next_notice(self) -> Notice? {
     :dozing | :listening | :fetching | :lingering => return none
   }
 
-  Notice { membership_number: @membership.number, power }
+  Notice { identity: @membership.identity, membership_number: @membership.number, power }
 }
 
 // Records how the sending of a notice ended. It's ignored if the tablet has since changed its mind.

@@ -1,12 +1,12 @@
 import ./packet { Header }
 
-const membership = Membership { tablet: 3, number: 5, beacon_interval: 100ms }
-const wake_notice = Notice { membership_number: 5, power: :awake }
-const doze_notice = Notice { membership_number: 5, power: :asleep }
+const membership = Membership { identity: 1, tablet: 3, number: 5, beacon_interval: 100ms }
+const wake_notice = Notice { identity: 1, membership_number: 5, power: :awake }
+const doze_notice = Notice { identity: 1, membership_number: 5, power: :asleep }
 
 fn Tablet.hear(edit self, is_flagged: Bool, now: Uptime, until_next: Duration = 100ms) {
   slice = [if is_flagged { u8(0b1000) } else { 0b0100 }]
-  @hear_beacon(Beacon { until_next, offset: 0, slice }, now)
+  @hear_beacon(Beacon { identity: 1, until_next, offset: 0, slice }, now)
 }
 
 fn Tablet.get(
@@ -17,7 +17,7 @@ fn Tablet.get(
   gap: Duration = 20ms,
   now: Uptime = 0s,
 ) -> Reception {
-  header = Header { tablet: 3, membership_number: 5, kind, serial, gap }
+  header = Header { identity: 1, tablet: 3, membership_number: 5, kind, serial, gap }
   @hear_frame(Frame { header, payload: [], has_more }, now)
 }
 

@@ -21,7 +21,7 @@ data Link {
 }
 
 fn Link.new(drift: Int, offset: Duration = 0s, wake_cost: Duration = 200ms) -> Link {
-  var access_point = AccessPoint.new(AccessPointSettings { slot_count: 4, max_packet_size: 4 })
+  var access_point = AccessPoint.new(1, AccessPointSettings { slot_count: 4, max_packet_size: 4 })
   tablet = Tablet.new(access_point.join(0s), offset, TabletSettings { wake_cost })
   Link { access_point, tablet, offset, drift }
 }

@@ -4,7 +4,7 @@ pub fn with_tablets(
   count: Int,
   settings: AccessPointSettings = AccessPointSettings {},
 ) -> AccessPoint {
-  var access_point = AccessPoint.new(settings)
+  var access_point = AccessPoint.new(1, settings)
   for _ in 0..count { _ = access_point.join(0s) }
   access_point
 }
@@ -18,7 +18,7 @@ pub fn beacon(edit access_point: AccessPoint, now: Uptime) -> (Int, List<Int>) {
 }
 
 pub fn wake_first_tablet(edit access_point: AccessPoint) {
-  access_point.hear_notice(0, Notice { membership_number: 0, power: :awake })
+  access_point.hear_notice(0, Notice { identity: 1, membership_number: 0, power: :awake })
 }
 
 pub fn report(answer: Dropped?) -> (u64, DropReason)? {

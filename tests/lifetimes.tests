@@ -40,9 +40,9 @@ test "a lifetime that runs past the end of the clock never passes" {
 test "a packet expires at the very instant that its lifetime has passed" {
   var access_point = with_tablets(1)
   _ = access_point.hold(0, :call, "ring", 40ms, lifetime: 160ms)
-  expect beacon(edit access_point, 199.999ms) == (7, [0])
+  expect beacon(edit access_point, 199.999ms) == (11, [0])
   expect collect(edit access_point, 199.999ms) == []
-  expect beacon(edit access_point, 200ms) == (6, [])
+  expect beacon(edit access_point, 200ms) == (10, [])
   expect access_point.is_holding(0, :call)
   expect collect(edit access_point, 200ms) == [0]
   expect not access_point.is_holding(0, :call)
@@ -79,7 +79,7 @@ test "a packet that expires on its way is delivered or reported, whichever comes
   in_flight = (try access_point.next_frame(99ms)).header
   expect in_flight.serial == 0
 
-  if each(true, false) { expect beacon(edit access_point, 100ms) == (7, [0]) }
+  if each(true, false) { expect beacon(edit access_point, 100ms) == (11, [0]) }
   if was_collected { expect collect(edit access_point, 100ms) == [0] }
   access_point.frame_sent(in_flight, was_acknowledged, 101ms)
   if not was_acknowledged and not was_collected { expect collect(edit access_point, 101ms) == [0] }
@@ -96,10 +96,10 @@ test "hanging up takes a tablet's packets of one kind, expired or not" {
 
   expect access_point.withdraw(0, :call) == 3
   expect access_point.withdraw(0, :call) == 0
-  expect beacon(edit access_point, 1s) == (7, [0, 1])
+  expect beacon(edit access_point, 1s) == (11, [0, 1])
   expect collect(edit access_point, 1s) == []
   expect access_point.withdraw(0, :background) == 1
-  expect beacon(edit access_point, 1s) == (7, [1])
+  expect beacon(edit access_point, 1s) == (11, [1])
   expect access_point.withdraw(2, :call) fails NotJoined { tablet: 2 }
 }
 
@@ -110,7 +110,7 @@ test "a tablet that's removed takes its expired packets with it" {
 
   expect access_point.leave(0) == 2
   expect access_point.join(1s).tablet == 0
-  expect beacon(edit access_point, 1s) == (6, [])
+  expect beacon(edit access_point, 1s) == (10, [])
   expect collect(edit access_point, 1s) == []
 }
 
@@ -166,7 +166,7 @@ test "a call that expires while it's being fetched isn't sent, and the tablet so
   var (network, arrived) = call_a_lone_tablet(each(300.001ms, 300.4ms, 300.5ms))
 
   // The four beacons from 60s to 60.3s flag it.
-  expect network.counts.beacon_bytes == network.counts.beacons * 6 + 4
+  expect network.counts.beacon_bytes == network.counts.beacons * 10 + 4
   expect arrived is none and network.counts.frames == 0 and network.radio_time(0) < 400ms
   expect network.collect_expired()?.serial == 0
 }

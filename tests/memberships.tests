@@ -18,7 +18,7 @@ fn carry_notice(edit access_point: AccessPoint, edit tablet: Tablet, now: Uptime
 }
 
 test "a removed tablet can't fetch or hold up the call of the next one with its id" {
-  var access_point = AccessPoint.new()
+  var access_point = AccessPoint.new(identity: 1)
   var removed = Tablet.new(access_point.join(0s), 0s)
   _ = access_point.leave(0)
   var newcomer = Tablet.new(access_point.join(0s), 0s)
@@ -33,7 +33,7 @@ test "a removed tablet can't fetch or hold up the call of the next one with its 
   carry_notice(edit access_point, edit newcomer, 101ms)
   expect access_point.next_frame(101ms) is not none
 
-  removed.hear_beacon(Beacon { until_next: 98ms, offset: 0, slice: [] }, 102ms)
+  removed.hear_beacon(Beacon { identity: 1, until_next: 98ms, offset: 0, slice: [] }, 102ms)
   expect removed.phase == :leaving
   expect carry_notice(edit access_point, edit removed, 102ms) fails NotJoined { tablet: 0 }
 
@@ -43,7 +43,7 @@ test "a removed tablet can't fetch or hold up the call of the next one with its 
 }
 
 test "a frame that's on its way to a removed tablet does nothing to the next one with its id" {
-  var access_point = AccessPoint.new(AccessPointSettings { max_tries: 1 })
+  var access_point = AccessPoint.new(1, AccessPointSettings { max_tries: 1 })
   var removed = Tablet.new(access_point.join(0s), 0s)
   _ = access_point.hold(0, :call, "ring", 0s)
   carry_beacon(edit access_point, edit removed, 0s)
@@ -138,7 +138,7 @@ fn House.take_random_step(edit self, edit rng: Rng) {
 }
 
 test "however ids are passed on, only a packet's own tablet takes it, and only members are heard" {
-  access_point = AccessPoint.new(AccessPointSettings { slot_count: 32, max_packet_size: 1 })
+  access_point = AccessPoint.new(1, AccessPointSettings { slot_count: 32, max_packet_size: 1 })
   var house = House { access_point, sender: access_point }, rng = random.new(each(0..8))
   house.leave_or_join(0)
   while house.tablets.size < 256 { house.take_random_step(edit rng) }

@@ -8,6 +8,7 @@ import random { Rng }
 
 // The tablets that get traffic. They're at the edges of the bitmap's bytes and words.
 const busy_tablets = [0, 7, 63, 64, 2039]
+const identity = 77
 const max_packet_size = 3
 const max_tries = 2
 
@@ -88,7 +89,7 @@ fn Plain.to_send(self, now: Duration) -> Held? {
 data Pair { real: AccessPoint, plain: Plain, in_flight: Header? = none }
 
 fn Pair.new(slot_count: Int, call_lifetime: Lifetime?, background_lifetime: Lifetime?) -> Pair {
-  var real = AccessPoint.new(AccessPointSettings {
+  var real = AccessPoint.new(identity, AccessPointSettings {
     slot_count,
     max_packet_size,
     max_tries,
@@ -119,6 +120,7 @@ fn Pair.hold(edit self, tablet: Int, kind: Kind, payload: [u8], now: Duration, o
   } else {
     expect @real.hold(tablet, kind, payload, now, own) == dropped
     header = Header {
+      identity,
       tablet,
       membership_number: member.number,
       kind,
@@ -137,7 +139,7 @@ fn Pair.hold(edit self, tablet: Int, kind: Kind, payload: [u8], now: Duration, o
 fn Pair.hear_notice(edit self, tablet: Int, power: Power) {
   edit member = @plain.members.get(tablet) else return
   member = Member { ..member, power, misses: 0 }
-  @real.hear_notice(tablet, Notice { membership_number: member.number, power })
+  @real.hear_notice(tablet, Notice { identity, membership_number: member.number, power })
 }
 
 // Ends the sending of one frame and starts the next, so other steps happen while it's in flight.
@@ -211,6 +213,7 @@ fn Pair.expect_same_on_air(edit self, now: Duration) {
   var out = [u8(0); dozemail.max_beacon_size]
   size = @real.write_beacon(now, edit out)
   beacon = Beacon.read(out[..size])
+  expect beacon.identity == identity
   for tablet in busy_tablets {
     expect beacon.flags(tablet) == not @plain.waiting_for(tablet, now).is_empty()
     expect @real.power(tablet) == @plain.members.get(tablet)?.power

@@ -41,7 +41,7 @@ test "an idle tablet's radio is on for one margin in every nine beacons" {
   tablet = network.add_tablet()
   network.run_until(90s, (_, _) => {})
   expect network.radio_time(tablet) == 2ms * 100
-  expect network.counts.beacons == 900 and network.counts.beacon_bytes == 900 * 6
+  expect network.counts.beacons == 900 and network.counts.beacon_bytes == 900 * 10
 }
 
 test "a tablet that's refused takes no id" {
