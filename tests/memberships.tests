@@ -4,18 +4,7 @@ import dozemail {
   AccessPoint, AccessPointSettings, Beacon, Header, Kind, NotJoined, Power, Tablet, Uptime,
 }
 import random { Rng }
-
-fn carry_beacon(edit access_point: AccessPoint, edit tablet: Tablet, now: Uptime) {
-  var buffer = [u8(0); dozemail.max_beacon_size]
-  size = access_point.write_beacon(now, edit buffer)
-  tablet.hear_beacon(Beacon.read(buffer[..size]), now)
-}
-
-fn carry_notice(edit access_point: AccessPoint, edit tablet: Tablet, now: Uptime) {
-  notice = tablet.next_notice() else panic("the tablet has no notice")
-  access_point.hear_notice(tablet.membership.tablet, notice)
-  tablet.notice_sent(notice, was_acknowledged: true, now: now)
-}
+import ./helpers { carry_beacon, carry_notice }
 
 test "a removed tablet can't fetch or hold up the call of the next one with its id" {
   var access_point = AccessPoint.new(identity: 1)

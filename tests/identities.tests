@@ -1,0 +1,60 @@
+// Tablets that hear an access point other than their own, as after a restart or next door.
+
+import dozemail { AccessPoint, Header, Kind, NotJoined, Tablet }
+import ./helpers { carry_beacon, carry_notice }
+
+// Returns a tablet of the first access point that has a wake notice to send, and its first frame.
+fn tablet_from_before_a_restart() -> (Tablet, Header) {
+  var access_point = AccessPoint.new(identity: 1)
+  var tablet = Tablet.new(access_point.join(0s), 0s)
+  _ = access_point.hold(0, :call, "ring", 0s)
+  carry_beacon(edit access_point, edit tablet, 0s)
+  carry_notice(edit access_point, edit tablet, 1ms)
+  frame = access_point.next_frame(2ms) else panic("a call is waiting")
+  header = frame.header
+  expect tablet.hear_frame(frame, 2ms) == :fresh and header.serial == 0
+  access_point.frame_sent(header, was_acknowledged: true, now: 2ms)
+
+  _ = access_point.hold(0, :call, "voice", 50ms)
+  carry_beacon(edit access_point, edit tablet, 100ms)
+  expect tablet.next_notice()?.power == :awake
+  (tablet, header)
+}
+
+// Returns the second access point, which holds a packet of each kind, and the tablet they're for.
+fn replacement_with_mail() -> (AccessPoint, Tablet) {
+  var access_point = AccessPoint.new(identity: 2)
+  var tablet = Tablet.new(access_point.join(0s), 0s)
+  expect tablet.membership.identity == 2 and tablet.membership.tablet == 0
+  for kind in Kind.all { _ = access_point.hold(0, kind, "private", 50ms) }
+  carry_beacon(edit access_point, edit tablet, 100ms)
+  (access_point, tablet)
+}
+
+test "an access point refuses a notice that's meant for another" {
+  var edith = tablet_from_before_a_restart().0, replacement = replacement_with_mail().0
+  expect carry_notice(edit replacement, edit edith, 101ms) fails NotJoined { tablet: 0 }
+  expect replacement.power(0) == :asleep
+}
+
+test "reporting another access point's frame as sent neither removes a packet nor counts as a miss" {
+  (_, header) = tablet_from_before_a_restart()
+  var (replacement, walter) = replacement_with_mail()
+  carry_notice(edit replacement, edit walter, 101ms)
+  was_acknowledged = each(true, false)
+  for _ in 0..7 { replacement.frame_sent(header, was_acknowledged, 102ms) }
+  expect replacement.next_frame(102ms)?.header.serial == 0
+}
+
+test "a tablet that kept running takes none of the mail of the replacement's first tablet" {
+  (before, _) = tablet_from_before_a_restart()
+  var (replacement, walter) = replacement_with_mail()
+  var edith = copy before
+  carry_notice(edit replacement, edit walter, 101ms)
+  for kind in Kind.all {
+    frame = try replacement.next_frame(102ms)
+    expect edith.hear_frame(frame, 102ms) == :for_another and edith == before
+    expect walter.hear_frame(frame, 102ms) == :fresh and frame.header.kind == kind
+    replacement.frame_sent(frame.header, was_acknowledged: true, now: 102ms)
+  }
+}
