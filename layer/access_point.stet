@@ -451,7 +451,8 @@ pub fn AccessPoint.write_beacon(edit self, now: Uptime, edit out: BeaconBuffer) 
 // membership has ended, and then the notice shouldn't be acknowledged.
 pub fn AccessPoint.hear_notice(edit self, tablet: TabletId, notice: Notice) fails NotJoined {
   claim never allocates
-  claim succeeds == ((old self).number_of(tablet) == notice.membership_number)
+  claim succeeds
+    == (notice.identity == @identity and (old self).number_of(tablet) == notice.membership_number)
   claim if succeeds { @power(tablet) == notice.power } else { identical(self, old self) }
   claim every other in 0..max_tablets {
     other == tablet or @power(other) == (old self).power(other)
@@ -567,7 +568,8 @@ pub fn AccessPoint.frame_sent(edit self, header: Header, was_acknowledged: Bool,
     every slot in 0..@store.slot_count() { @store.header_in(slot)?.serial != header.serial }
   }
 
-  claim if (old self).number_of(header.tablet) != header.membership_number {
+  claim if header.identity != @identity
+      or (old self).number_of(header.tablet) != header.membership_number {
     identical(self, old self)
   }
 

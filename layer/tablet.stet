@@ -310,7 +310,8 @@ pub fn Tablet.hear_frame(edit self, frame: Frame, now: Uptime) -> Reception {
 
   // A tablet takes just the frames of its own membership.
   claim (result is not :for_another)
-    == (frame.header.tablet == @membership.tablet
+    == (frame.header.identity == @membership.identity
+      and frame.header.tablet == @membership.tablet
       and frame.header.membership_number == @membership.number)
 
   // Background packets never change the wait that's learned for calls, or the other way around.
