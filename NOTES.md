@@ -20,6 +20,7 @@ These take a link that keeps messages in order, and a clock that never goes back
 12. A packet for another tablet never displaces my tablet's only packet while some tablet holds two or more background packets.
 13. Nothing is displaced while a slot is free, or has an expired packet in it.
 14. On a link that loses nothing, once a call is under way, my tablet stays awake for at least `wake_cost` after each call packet.
+15. A packet that was accepted for me is never passed on or acknowledged away by a tablet of an access point with another identity.
 
 ## Other rules
 - The packets of one kind reach a tablet in the order in which they were accepted.

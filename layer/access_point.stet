@@ -447,8 +447,8 @@ pub fn AccessPoint.write_beacon(edit self, now: Uptime, edit out: BeaconBuffer) 
   beacon.write(@identity, @marks.waiting, @until_next_beacon(now), edit out)
 }
 
-// Takes a tablet's notice that it has woken, or is about to doze. It fails if the notice's
-// membership has ended, and then the notice shouldn't be acknowledged.
+// Takes a tablet's notice that it has woken, or is about to doze. It fails if the notice is meant
+// for another access point or its membership has ended, and then it shouldn't be acknowledged.
 pub fn AccessPoint.hear_notice(edit self, tablet: TabletId, notice: Notice) fails NotJoined {
   claim never allocates
   claim succeeds
@@ -459,7 +459,10 @@ pub fn AccessPoint.hear_notice(edit self, tablet: TabletId, notice: Notice) fail
   }
 
   edit member = @members[tablet] else fail NotJoined { tablet }
-  if member.number != notice.membership_number { fail NotJoined { tablet } }
+  if notice.identity != @identity or member.number != notice.membership_number {
+    fail NotJoined { tablet }
+  }
+
   member.power = notice.power
   member.misses = 0
   @marks.refresh(tablet, @store, @members)
@@ -557,6 +560,7 @@ fn AccessPoint.first_packet_from(self, start: TabletId?, kind: Kind, now: Uptime
 
 // Records how the sending of a frame ended. It's fine if its packet has been dropped meanwhile, or
 // its tablet has left. One that has expired, but hasn't been reported, can still be acknowledged.
+// Another access point's frame changes nothing.
 pub fn AccessPoint.frame_sent(edit self, header: Header, was_acknowledged: Bool, now: Uptime) {
   claim never allocates
   claim keeps_all_but(old @store, @store, if was_acknowledged { header.serial } else { none })
@@ -574,7 +578,7 @@ pub fn AccessPoint.frame_sent(edit self, header: Header, was_acknowledged: Bool,
   }
 
   Header { tablet, kind, .. } = header
-  if @members[tablet]?.number != header.membership_number { return }
+  if header.identity != @identity or @members[tablet]?.number != header.membership_number { return }
   @set_aside_expired(now)
 
   edit member = @members[tablet] else panic("its number has just been read")

@@ -347,7 +347,9 @@ pub fn Tablet.hear_frame(edit self, frame: Frame, now: Uptime) -> Reception {
   }
 
   header = frame.header
-  if header.tablet != @membership.tablet or header.membership_number != @membership.number {
+  if header.identity != @membership.identity
+      or header.tablet != @membership.tablet
+      or header.membership_number != @membership.number {
     return :for_another
   }
 
