@@ -1,6 +1,6 @@
 // Tablets that hear an access point other than their own, as after a restart or next door.
 
-import dozemail { AccessPoint, Header, Kind, NotJoined, Tablet }
+import dozemail { AccessPoint, Beacon, Header, Kind, NotJoined, Tablet, Uptime }
 import ./helpers { carry_beacon, carry_notice }
 
 // Returns a tablet of the first access point that has a wake notice to send, and its first frame.
@@ -57,4 +57,40 @@ test "a tablet that kept running takes none of the mail of the replacement's fir
     expect walter.hear_frame(frame, 102ms) == :fresh and frame.header.kind == kind
     replacement.frame_sent(frame.header, was_acknowledged: true, now: 102ms)
   }
+}
+
+type Neighbor = absent | idle | busy
+
+// A tablet misses its own beacon at 9s, and is called at 60s. Returns when it starts its wake
+// notice, and each millisecond until then in which its radio is on.
+fn wake_for_a_call(neighbor: Neighbor) -> (Uptime?, List<Uptime>) {
+  var own = AccessPoint.new(identity: 1), other = AccessPoint.new(identity: 2)
+  var tablet = Tablet.new(own.join(0s), 0s), radio_on = List<Uptime>()
+  expect other.join(0s).tablet == tablet.membership.tablet
+  if neighbor is :busy { _ = other.hold(0, :call, "ring", 0s) }
+
+  for step in 0..62_000 {
+    now = step * 1ms
+    if now == 60s { _ = own.hold(0, :call, "ring", now) }
+    tablet.tick(now)
+    if not tablet.is_radio_on() { continue }
+    if now % 100ms == 0s and now != 9s { carry_beacon(edit own, edit tablet, now) }
+    if now % 100ms == 50ms and neighbor is not :absent {
+      // The neighbor's clock is 50ms behind.
+      var buffer = [u8(0); dozemail.max_beacon_size]
+      size = other.write_beacon(now - 50ms, edit buffer)
+      tablet.hear_beacon(Beacon.read(buffer[..size]), now)
+    }
+
+    if tablet.next_notice()?.power == :awake { return (now, radio_on) }
+    if tablet.is_radio_on() { radio_on.push(now) }
+  }
+
+  (none, radio_on)
+}
+
+test "a neighbor's beacons change neither when a tablet rings nor when its radio is on" {
+  (woke, radio_on) = wake_for_a_call(each(Neighbor.all))
+  expect woke == 60.4s
+  expect radio_on == wake_for_a_call(:absent).1
 }
