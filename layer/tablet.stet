@@ -261,10 +261,17 @@ pub fn Tablet.hear_beacon(edit self, heard: Beacon, now: Uptime) {
   claim sets_no_past_deadline(old self, self, now)
   claim aims_at_a_beacon(old self, self, now)
   claim stays_up_for_a_call(old self, self, now)
-  claim if heard.flags(@membership.tablet) { @is_radio_on() and @next_notice()?.power == :awake }
+
+  // A tablet heeds its own access point's beacons, and no others.
+  spec is_own = heard.identity == old @membership.identity
+
+  claim is_own or identical(self, old self)
+  claim if is_own and heard.flags(@membership.tablet) {
+    @is_radio_on() and @next_notice()?.power == :awake
+  }
 
   // With nothing waiting, a tablet stays awake only for the time that it has learned.
-  claim if not heard.flags(@membership.tablet) {
+  claim if is_own and not heard.flags(@membership.tablet) {
     if (old @phase is :fetching and (old self).expects_traffic(now))
         or (old @phase is :waking and (old self).is_staying_up() and @is_waiting_in_a_call(now)) {
       @phase is :lingering and @deadline == @awake_until(now)
@@ -279,7 +286,7 @@ pub fn Tablet.hear_beacon(edit self, heard: Beacon, now: Uptime) {
   }
 
   // Each beacon sets the schedule anew, so that drift doesn't add up.
-  claim @beacon_time == now + heard.until_next
+  claim if is_own { @beacon_time == now + heard.until_next }
 
   @beacon_time = now + heard.until_next
   if heard.flags(@membership.tablet) {
