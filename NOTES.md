@@ -21,6 +21,7 @@ These take a link that keeps messages in order, and a clock that never goes back
 13. Nothing is displaced while a slot is free, or has an expired packet in it.
 14. On a link that loses nothing, once a call is under way, my tablet stays awake for at least `wake_cost` after each call packet.
 15. A packet that was accepted for me is never passed on or acknowledged away by a tablet of an access point with another identity.
+16. Nothing from an access point with another identity changes what my tablet does.
 
 ## Other rules
 - The packets of one kind reach a tablet in the order in which they were accepted.

@@ -75,10 +75,10 @@ A packet whose lifetime is shorter than the ring limit can expire during a doze.
 ## How it behaves
 - **Beacons** go out every 100 ms by default. One takes 10 bytes, plus the slice of the bitmap from its first flagged tablet to its last (layer/beacon.stet).
 - **An access point's identity** is any 32-bit number, which you give to `AccessPoint.new`. It's the `identity` of its beacons, memberships and frames, and of its tablets' notices. **It's up to you to give a different one to each access point in earshot, and at each restart.** A `Network` needs none from you.
+- **Anything with another identity changes nothing.** A tablet ignores such a beacon, even if it flags its id, and such a frame is `for_another`. An access point fails such a notice with `NotJoined`, and ignores a report that such a frame was sent. So after a restart, a tablet acts as if it's out of range until it joins the replacement. To join, make a new `Tablet` with the membership that the replacement gives it.
 - **The store** has 1,024 slots of 1,500 bytes by default. There's no quota, so one tablet can use it all while nobody else needs it. Once it's [full](#when-the-store-is-full), whoever is using the most is the first to give way.
 - **A packet is kept** until it's acknowledged, displaced or reported as expired, or you remove it with `withdraw`, `drop_stale` or `leave`. Give packets lifetimes, or call `drop_stale` now and then, so that a tablet that has been away doesn't get old calls, and its calls don't fill the store. By default, 21 seconds of voice at 50 packets a second would. The others' calls would still get their share, but background packets would be refused while it's full.
 - **An id is given out again** after `leave`, but each join is a membership of its own, whose number is in its frames and notices. A notice from one that has ended fails with `NotJoined`, reporting its frame as sent changes nothing, and to a tablet any other membership's frame is `for_another`. A removed tablet isn't told, so it may wake for its old bit, and go unanswered.
-- **What has another identity** is treated in the same way. A frame is `for_another`, a notice fails with `NotJoined`, and reporting a frame as sent changes nothing.
 - **A tablet dozes** until just before the last beacon that's within its `ring_limit`. Each tablet has its own, which is 1 s by default. The limit bounds the doze, and [a later section](#when-a-call-rings-within-the-limit) says when it bounds the ring too.
 - **It learns a wait for each kind** of packet, which `linger(kind)` returns. A packet's gap is the time since that tablet's previous accepted packet of the same kind, or since it joined. The wait is no time, or twice one of the kind's last 16 gaps, whichever would have cost the least over those gaps. Each call packet that it wouldn't have waited for counts as `wake_cost`, 200 ms by default, and each background packet as `background_wake_cost`, 20 ms by default.
 - **A call is under way** while any of the tablet's last 16 call gaps is shorter than `wake_cost`. That includes a gap of zero, and a first gap that counts from joining. The wait for calls is then `wake_cost`, or the one above if that's longer. So jitter, bursts and a few missing packets don't interrupt a call, but **a break as long as the wait, or longer, can still cost a doze.** That's the break as the tablet hears it, so it includes any time that the next packet waits for the channel.
@@ -152,6 +152,7 @@ These tell access points apart only if you give them different identities.
 - No two joins at an access point get the same membership number. A frame has the number of the membership that its packet was accepted for.
 - `hear_notice` succeeds exactly when the notice has this access point's identity, and is from the membership that now has the id that you pass in. Any other notice changes nothing, and nor does `frame_sent` for another identity or a membership that has ended.
 - A tablet keeps the membership that it was given, and its notices have that identity and number. A frame is `for_another` exactly when it has another identity or is for another membership, and then it changes nothing.
+- A beacon with another identity changes nothing in a tablet. Below, a beacon means one of its own access point's.
 
 **When a tablet dozes**
 - A doze's deadline is at most `ring_limit` after its start, and is never put off. A `tick` at that deadline turns the radio on. Calling it on time is up to you.

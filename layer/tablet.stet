@@ -288,6 +288,7 @@ pub fn Tablet.hear_beacon(edit self, heard: Beacon, now: Uptime) {
   // Each beacon sets the schedule anew, so that drift doesn't add up.
   claim if is_own { @beacon_time == now + heard.until_next }
 
+  if heard.identity != @membership.identity { return }
   @beacon_time = now + heard.until_next
   if heard.flags(@membership.tablet) {
     // Even a tablet that's awake says so again, as the access point may have given up on it.
