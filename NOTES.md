@@ -1,15 +1,12 @@
 # Notes
 
-## Open questions
-- Should a tablet that fills the store with calls give way to other tablets' mail? The order of displacing speaks of all held packets, but taking calls in that order would break rules 4 and 8. So it passes over calls, though they count toward their tablet's total. A tablet that holds only calls therefore keeps them all, even while others lose their only background packet.
-
 ## Rules that must always hold
 These take a link that keeps messages in order, and a clock that never goes back. A packet is waiting if it's held and hasn't expired.
 
 1. My tablet's bit in a beacon is set exactly when a packet that hasn't expired is held for it.
 2. Nothing is sent to my tablet while the access point knows that it's asleep.
 3. My tablet never dozes for longer than its ringing delay limit.
-4. Background traffic never pushes out a call that's waiting for me, and never keeps one out.
+4. Background traffic never pushes out a call that's waiting for me, even if my tablet holds the most, and never keeps one out.
 5. Every packet that was accepted for me arrives once and intact, unless the access point's owner is told that it was dropped, expired or was withdrawn.
 6. Held packets never take more memory than the store that was set aside at the start.
 7. A packet that was accepted for me is never passed on by another tablet, even one that had my id before me or gets it after me.
@@ -17,7 +14,7 @@ These take a link that keeps messages in order, and a clock that never goes back
 9. Background packets never change the wait that my tablet has learned for calls.
 10. No packet is sent to my tablet once it has expired or been withdrawn, and none expires early.
 11. Every accepted packet is still held, was acknowledged, or was reported to the access point's owner, and none is reported twice.
-12. A packet for another tablet never displaces my tablet's only packet while some tablet holds two or more background packets.
+12. A packet for another tablet never displaces my tablet's only packet, counting both kinds, while some tablet holds two or more background packets.
 13. Nothing is displaced while a slot is free, or has an expired packet in it.
 14. On a link that loses nothing, once a call is under way, my tablet stays awake for at least `wake_cost` after each call packet.
 15. A packet that was accepted for me is never passed on or acknowledged away by a tablet of an access point with another identity.
