@@ -176,12 +176,12 @@ These tell access points apart only if you give them different identities.
 - `join` succeeds while an id is free, and a beacon gives the right time until the next.
 - A `Network` passes on the right lifetimes and times, so that none of its packets expires early or arrives late.
 - Which packet of a kind is stale, and whose turn is next. These are compared with a plain version.
-- In a `Network` that loses nothing, neither of the exceptions above cuts a call's wait short, however crowded the channel is.
+- In a `Network` that loses nothing, a radio stays on for `wake_cost` after each packet of a call that's under way, however crowded the channel is.
 - A call stays prompt through jitter, missing packets, key frames and bursts of background traffic. A tablet dozes once the wait after a call is over, and through a trickle of background traffic.
 - A frame finds a radio off only on a channel that loses things. `frames_to_dozing` is compared with the time that each radio was on.
 - A call rings within the limit on the terms above. That's tried at the least margin, with up to five tablets, and on both sides of the edge for a lone tablet's airtime and for a slow clock.
 - A tablet whose clock drifts keeps hearing its beacons. A `Network` has one clock, so that's tried on a simpler link.
-- The access point gives up after `max_tries`, a tablet picks the cheapest of its candidate waits and saves power, and the rest of the simulation is right.
+- The access point gives up after `max_tries`, a tablet picks the cheapest of its candidate waits, lengthens it only as far as a call that's under way needs, and saves power, and the rest of the simulation is right.
 
 Indexes and sums that aren't proved safe are checked at run time.
 

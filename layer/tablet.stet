@@ -328,6 +328,7 @@ pub fn Tablet.hear_frame(edit self, frame: Frame, now: Uptime) -> Reception {
       @last_heard[Int(kind)] == now
     } else {
       @linger(kind) == (old self).linger(kind)
+        and @gaps[Int(kind)] == (old @gaps)[Int(kind)]
         and @last_heard[Int(kind)] == (old self).last_heard[Int(kind)]
     }
   }
