@@ -37,6 +37,17 @@ test "a break that's just shorter than wake_cost doesn't silence a call" {
   expect count_prompt(times, lifetime: none, start: 3s, limit: 1ms) == 1350
 }
 
+test "a break that's exactly as long as the wait costs a doze" {
+  var network = Network.new(), arrivals = List<Uptime>()
+  tablet = network.add_tablet()
+  for n in 0..600 {
+    network.run_until(n * 20ms + if n >= 500 { 180ms } else { 0s }, (_, now) => arrivals.push(now))
+    _ = network.hold(tablet, :call, "voice")
+  }
+
+  expect arrivals[499] == 9.98s and arrivals[500] == 11.1005s
+}
+
 test "a call that's missing every tenth packet loses no others" {
   offset = each(0..20) * 1ms
   times = List.filled_by(3500, n => n).filter(n => n % 10 != 9).map(n => offset + n * 20ms)

@@ -119,3 +119,20 @@ test "a large store is shared out evenly among as many tablets as can join" {
 
   for tablet in 0..count { expect access_point.withdraw(tablet, :background) == share }
 }
+
+test "calls for a tablet that's out of range keep out everything but another tablet's call" {
+  var network = Network.new(), arrivals = List<(Int, Uptime)>()
+  for _ in 0..2 { _ = network.add_tablet() }
+  network.set_loss(0, 1.0)
+  for _ in 0..1024 {
+    expect network.hold(0, :call, "voice") is none
+    network.run_until(network.now + 20ms, (_, _) => {})
+  }
+
+  expect network.now == 20.48s
+  expect network.hold(0, :call, "voice") fails :store_full
+  expect network.hold(1, :background, "news") fails :store_full
+  expect report(network.hold(1, :call, "ring")) == (1023, :displaced)
+  network.run_until(30s, (frame, now) => arrivals.push((frame.header.tablet, now)))
+  expect arrivals == [(1, 20.7005s)]
+}

@@ -1,7 +1,7 @@
 // Tablets that hear an access point other than their own, as after a restart or next door.
 
 import dozemail { AccessPoint, Beacon, Header, Kind, NotJoined, Tablet, Uptime }
-import ./helpers { carry_beacon, carry_notice }
+import ./helpers { beacon, carry_beacon, carry_notice }
 
 // Returns a tablet of the first access point that has a wake notice to send, and its first frame.
 fn tablet_from_before_a_restart() -> (Tablet, Header) {
@@ -93,4 +93,45 @@ test "a neighbor's beacons change neither when a tablet rings nor when its radio
   (woke, radio_on) = wake_for_a_call(each(Neighbor.all))
   expect woke == 60.4s
   expect radio_on == wake_for_a_call(:absent).1
+}
+
+// Runs a tablet for a minute, and returns each millisecond in which its radio is on.
+fn minute_beside(
+  edit other: AccessPoint,
+  edit tablet: Tablet,
+  is_in_earshot: Bool,
+) -> List<Uptime> {
+  var radio_on = List<Uptime>()
+  for step in 0..60_000 {
+    now = step * 1ms
+    tablet.tick(now)
+    if is_in_earshot and now % 100ms == 0s and tablet.is_radio_on() {
+      carry_beacon(edit other, edit tablet, now)
+    }
+
+    expect tablet.next_notice() is none
+    if tablet.is_radio_on() { radio_on.push(now) }
+  }
+
+  radio_on
+}
+
+test "a tablet that hears only another access point is as if out of range, until it joins that one" {
+  var first = AccessPoint.new(identity: 1), second = AccessPoint.new(identity: 2)
+  _ = second.hold(second.join(0s).tablet, :background, "news", 0s)
+  membership = first.join(0s)
+  expect membership.tablet == 0 and beacon(edit second, 0s).1 == [0]
+
+  var stray = Tablet.new(membership, 0s), alone = Tablet.new(membership, 0s)
+  radio_on = minute_beside(edit second, edit stray, is_in_earshot: true)
+  expect radio_on == minute_beside(edit second, edit alone, is_in_earshot: false)
+  expect radio_on.size * 1ms == 5.72s
+
+  var joined = Tablet.new(second.join(60s), 60s)
+  expect joined.membership.tablet == 1
+  _ = second.hold(1, :call, "ring", 60s)
+  expect beacon(edit second, 60s).1 == [0, 1]
+  carry_beacon(edit second, edit joined, 60s)
+  carry_notice(edit second, edit joined, 60s)
+  expect joined.hear_frame(try second.next_frame(60s), 60s) == :fresh
 }

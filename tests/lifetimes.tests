@@ -180,3 +180,19 @@ test "a packet that expires while the channel is busy takes no airtime" {
   network.run_until(1s, (_, now) => arrivals.push(now))
   expect arrivals == [501us]
 }
+
+test "acknowledging a frame again removes neither an expired packet nor the one behind it" {
+  var access_point = with_tablets(1)
+  wake_first_tablet(edit access_point)
+  _ = access_point.hold(0, :call, "voice", 0s)
+  _ = access_point.hold(0, :call, "voice", 0s, lifetime: 10ms)
+  _ = access_point.hold(0, :call, "voice", 0s)
+  first = (try access_point.next_frame(0s)).header
+  for now in [2ms, 20ms] {
+    access_point.frame_sent(first, was_acknowledged: true, now: now)
+  }
+
+  frame = try access_point.next_frame(20ms)
+  expect frame.header.serial == 2 and not frame.has_more
+  expect collect(edit access_point, 20ms) == [1]
+}
