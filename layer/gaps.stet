@@ -2,6 +2,11 @@
 
 const remembered = 16
 
+// A wait is always priced over 16 gaps, with this one standing in for each that hasn't been heard.
+// So a new tablet acts as if its traffic had been sparse, and one short gap can't decide its wait.
+const assumed_gap = 24h
+
+// `gaps` is a ring, and `recorded` counts the gaps that were really heard.
 pub type RecentGaps { gaps: [Duration; remembered], recorded: Size }
 
 // The gap that came this many before the latest, if there was one and it's still remembered.
@@ -13,11 +18,10 @@ pub spec fn RecentGaps.gap_at(self, age: Int) -> Duration? {
   }
 }
 
-// A new tablet starts as if its traffic had been sparse.
 pub fn RecentGaps.new() -> RecentGaps {
   claim every age in 0..16 { result.gap_at(age) is none }
 
-  RecentGaps { gaps: [24h; remembered], recorded: 0 }
+  RecentGaps { gaps: [assumed_gap; remembered], recorded: 0 }
 }
 
 pub fn RecentGaps.record(edit self, gap: Duration) {
@@ -28,7 +32,8 @@ pub fn RecentGaps.record(edit self, gap: Duration) {
   @recorded += 1
 }
 
-// The gaps that a new tablet starts with don't count.
+// Unlike pricing, this looks only at gaps that were heard. The limit can be longer than
+// `assumed_gap`, and a tablet that has heard nothing still has no call under way.
 pub fn RecentGaps.has_shorter_than(self, limit: Duration) -> Bool {
   claim result == any age in 0..16 { @gap_at(age) is some(gap) and gap < limit }
 

@@ -46,6 +46,14 @@ pub type Phase =
 // frame for another mustn't be.
 pub type Reception = fresh | repeat | for_another
 
+// What a tablet has heard of one kind of packet.
+type Traffic {
+  last_serial: u64? = none,
+  // When it last heard a frame, fresh or repeated.
+  last_heard: Uptime? = none,
+  gaps: RecentGaps = RecentGaps.new(),
+}
+
 pub type Tablet {
   pub readonly membership: Membership,
   pub readonly settings: TabletSettings,
@@ -57,10 +65,7 @@ pub type Tablet {
   // A time at which a beacon is due, by this tablet's clock.
   beacon_time: Uptime,
   failed_notices: Int = 0,
-  // These three are kept for each kind.
-  last_serials: [u64?; 2] = [none; 2],
-  last_heard: [Uptime?; 2] = [none; 2],
-  gaps: [RecentGaps; 2] = [RecentGaps.new(); 2],
+  traffic: [Traffic; 2] = [Traffic {}; 2],
 }
   claim has_room_to_doze(@membership, @settings)
   claim (@deadline is none) == (@phase is :waking | :leaving)
@@ -82,9 +87,7 @@ pub type Tablet {
   claim every pub method except [notice_sent] {
     @next_notice() is none or @tries_left() == (old self).tries_left()
   }
-  claim every pub method except [hear_frame] {
-    @gaps == old @gaps and @last_heard == old @last_heard
-  }
+  claim every pub method except [hear_frame] { @traffic == old @traffic }
   claim every pub method { @waits_out_its_call() or not (old self).waits_out_its_call() }
   // Each of these says when it may give up on a call.
   claim every pub method except [tick, hear_beacon, notice_sent] {
@@ -122,7 +125,7 @@ pub fn Tablet.is_radio_on(self) -> Bool { @phase is not :dozing }
 
 // How long the tablet has learned to stay awake after its last packet of this kind.
 pub fn Tablet.linger(self, kind: Kind) -> Duration {
-  recent = @gaps[Int(kind)]
+  recent = @traffic[Int(kind)].gaps
   if kind is :background { return recent.best_linger(@settings.background_wake_cost) }
 
   // A call's next gap can be much longer than any so far, and a tablet can't know when it's over.
@@ -131,7 +134,9 @@ pub fn Tablet.linger(self, kind: Kind) -> Duration {
 }
 
 // When that wait runs out, or none if the tablet has heard no frame of this kind.
-fn Tablet.linger_end(self, kind: Kind) -> Uptime? { (try @last_heard[Int(kind)]) + @linger(kind) }
+fn Tablet.linger_end(self, kind: Kind) -> Uptime? {
+  (try @traffic[Int(kind)].last_heard) + @linger(kind)
+}
 
 // When both waits have run out.
 fn Tablet.awake_until(self, now: Uptime) -> Uptime {
@@ -139,7 +144,7 @@ fn Tablet.awake_until(self, now: Uptime) -> Uptime {
 }
 
 fn Tablet.is_call_under_way(self) -> Bool {
-  @gaps[Int(Kind.call)].has_shorter_than(@settings.wake_cost)
+  @traffic[Int(Kind.call)].gaps.has_shorter_than(@settings.wake_cost)
 }
 
 fn Tablet.is_waiting_in_a_call(self, now: Uptime) -> Bool {
@@ -189,13 +194,13 @@ pub spec fn Tablet.expects_traffic(self, now: Uptime) -> Bool {
 // One of the last 16 call gaps is shorter than `wake_cost`.
 pub spec fn Tablet.has_a_short_call_gap(self) -> Bool {
   any age in 0..16 {
-    @gaps[Int(Kind.call)].gap_at(age) is some(gap) and gap < @settings.wake_cost
+    @traffic[Int(Kind.call)].gaps.gap_at(age) is some(gap) and gap < @settings.wake_cost
   }
 }
 
 // A call is under way, and its last frame was heard less than `wake_cost` ago.
 pub spec fn Tablet.is_in_a_call(self, now: Uptime) -> Bool {
-  heard = @last_heard[Int(Kind.call)] else return false
+  heard = @traffic[Int(Kind.call)].last_heard else return false
   @has_a_short_call_gap() and now < heard + @settings.wake_cost
 }
 
@@ -325,22 +330,21 @@ pub fn Tablet.hear_frame(edit self, frame: Frame, now: Uptime) -> Reception {
   // Background packets never change the wait that's learned for calls, or the other way around.
   claim every kind: Kind {
     if kind == frame.header.kind and result is not :for_another {
-      @last_heard[Int(kind)] == now
+      @traffic[Int(kind)].last_heard == now
     } else {
-      @linger(kind) == (old self).linger(kind)
-        and @gaps[Int(kind)] == (old @gaps)[Int(kind)]
-        and @last_heard[Int(kind)] == (old self).last_heard[Int(kind)]
+      @linger(kind) == (old self).linger(kind) and @traffic[Int(kind)] == (old @traffic)[Int(kind)]
     }
   }
 
   // It learns the gap of each fresh frame, and nothing from a repeat.
   spec at = Int(frame.header.kind)
+  spec known = (old @traffic)[at].gaps
 
   claim if result is :fresh {
-    @gaps[at].gap_at(0) == frame.header.gap
-      and every age in 1..16 { @gaps[at].gap_at(age) == (old @gaps)[at].gap_at(age - 1) }
+    @traffic[at].gaps.gap_at(0) == frame.header.gap
+      and every age in 1..16 { @traffic[at].gaps.gap_at(age) == known.gap_at(age - 1) }
   } else {
-    @gaps == old @gaps
+    @traffic[at].gaps == known
   }
 
   // With nothing behind the frame, the tablet stays awake until both waits have run out.
@@ -351,7 +355,7 @@ pub fn Tablet.hear_frame(edit self, frame: Frame, now: Uptime) -> Reception {
 
   claim if result is not :for_another and not frame.has_more and @deadline is some(end) {
     every kind: Kind {
-      if @last_heard[Int(kind)] is some(heard) { heard + @linger(kind) <= end }
+      if @traffic[Int(kind)].last_heard is some(heard) { heard + @linger(kind) <= end }
     }
   }
 
@@ -363,13 +367,14 @@ pub fn Tablet.hear_frame(edit self, frame: Frame, now: Uptime) -> Reception {
   }
 
   // A packet is only sent again while it's the oldest of its kind, so one serial each is enough.
-  is_fresh = @last_serials[Int(header.kind)] != header.serial
+  edit traffic = @traffic[Int(header.kind)]
+  is_fresh = traffic.last_serial != header.serial
   if is_fresh {
-    @last_serials[Int(header.kind)] = header.serial
-    @gaps[Int(header.kind)].record(header.gap)
+    traffic.last_serial = header.serial
+    traffic.gaps.record(header.gap)
   }
 
-  @last_heard[Int(header.kind)] = now
+  traffic.last_heard = now
   if frame.has_more {
     @wait(:fetching, until: now + @beacon_window)
   } else {
