@@ -90,7 +90,9 @@ pub type Tablet {
     @next_notice() is none or @tries_left() == (old self).tries_left()
   }
   claim every pub method except [hear_frame] { @traffic == old @traffic }
-  claim every pub method { @waits_out_its_call() or not (old self).waits_out_its_call() }
+  claim every pub method {
+    @lingers_for_wake_cost() or not (old self).lingers_for_wake_cost()
+  }
   // Each of these says when it may give up on a call.
   claim every pub method except [tick, hear_beacon, notice_sent] {
     @is_staying_up() or not (old self).is_staying_up()
@@ -146,11 +148,9 @@ fn Tablet.awake_until(self, now: Uptime) -> Uptime {
 }
 
 fn Tablet.is_call_under_way(self) -> Bool {
-  @traffic[Int(Kind.call)].gaps.has_shorter_than(@settings.wake_cost)
-}
+  claim result == @has_a_short_call_gap()
 
-fn Tablet.is_waiting_in_a_call(self, now: Uptime) -> Bool {
-  @is_call_under_way() and @linger_end(:call) is some(end) and now < end
+  @traffic[Int(Kind.call)].gaps.has_shorter_than(@settings.wake_cost)
 }
 
 // Ends the current wait, if its deadline has come.
@@ -168,8 +168,8 @@ pub fn Tablet.tick(edit self, now: Uptime) {
   claim (old @deadline is some(end) and now >= end) or identical(self, old self)
 
   // Time alone ends a call early only if neither a promised packet nor a beacon has come.
-  claim if old @phase is not :fetching and (old self).waits_out_its_call() {
-    stays_up_for_a_call(old self, self, now)
+  claim if old @phase is not :fetching and (old self).lingers_for_wake_cost() {
+    stays_up_for_wake_cost(old self, self, now)
   }
 
   // A tablet that has waited in vain doesn't wait again.
@@ -191,7 +191,7 @@ pub fn Tablet.hear_beacon(edit self, heard: Beacon, now: Uptime) {
   claim keeps_ring_limit(old self, self, now)
   claim sets_no_past_deadline(old self, self, now)
   claim aims_at_a_beacon(old self, self, now)
-  claim stays_up_for_a_call(old self, self, now)
+  claim stays_up_for_wake_cost(old self, self, now)
 
   // A tablet heeds its own access point's beacons, and no others.
   spec is_own = heard.identity == old @membership.identity
@@ -203,8 +203,7 @@ pub fn Tablet.hear_beacon(edit self, heard: Beacon, now: Uptime) {
 
   // With nothing waiting, a tablet stays awake only for the time that it has learned.
   claim if is_own and not heard.flags(@membership.tablet) {
-    if (old @phase is :fetching and (old self).expects_traffic(now))
-        or (old @phase is :waking and (old self).is_staying_up() and @is_waiting_in_a_call(now)) {
+    if (old self).has_reason_to_linger(now) {
       @phase is :lingering and @deadline == @awake_until(now)
     } else {
       @phase is :dozing | :leaving or (old @phase is :lingering and @deadline == old @deadline)
@@ -227,15 +226,23 @@ pub fn Tablet.hear_beacon(edit self, heard: Beacon, now: Uptime) {
   } else {
     match @phase {
       :listening => @doze(now, @longest_doze())
-      // The packet that was promised is gone, but a conversation may still be under way.
-      :fetching if now < @awake_until(now) => @wait(:lingering, until: @awake_until(now))
-      // A wake notice that's still waiting for the channel hasn't gone unanswered.
-      :waking if @failed_notices == 0 and @is_waiting_in_a_call(now) =>
-        @wait(:lingering, until: @awake_until(now))
+      :waking | :fetching if @should_linger(now) => @wait(:lingering, until: @awake_until(now))
       :waking | :fetching => @announce(:asleep)
       :dozing | :lingering | :leaving => {}
     }
   }
+}
+
+// Whether to stay awake for other packets, now that the one that was promised is gone.
+fn Tablet.should_linger(self, now: Uptime) -> Bool {
+  proved require @phase is :waking | :fetching
+
+  claim result == @has_reason_to_linger(now)
+
+  if @phase is :fetching { return now < @awake_until(now) }
+
+  // A wake notice that's still waiting for the channel hasn't gone unanswered.
+  @failed_notices == 0 and @is_call_under_way() and @linger_end(:call) is some(end) and now < end
 }
 
 pub fn Tablet.hear_frame(edit self, frame: Frame, now: Uptime) -> Reception {
@@ -330,7 +337,7 @@ pub fn Tablet.notice_sent(edit self, notice: Notice, was_acknowledged: Bool, now
   claim keeps_ring_limit(old self, self, now)
   claim sets_no_past_deadline(old self, self, now)
   claim aims_at_a_beacon(old self, self, now)
-  claim if was_acknowledged { stays_up_for_a_call(old self, self, now) }
+  claim if was_acknowledged { stays_up_for_wake_cost(old self, self, now) }
   claim if (old self).next_notice() != notice {
     identical(self, old self)
   } else if not was_acknowledged and (old self).tries_left() > 1 {
