@@ -3,6 +3,12 @@
 // A packet starts out queued for sending. Once it has expired, searches step over it, until
 // `set_aside_expired` takes it out of their way. It keeps its slot until it's reported.
 
+part specs/store_contents
+part specs/store_expiry
+part specs/store_counts
+part specs/store_displacing
+part specs/store_steps
+
 import ./bitmap { TabletId, max_tablets }
 import ./expiries { Expiries, Expiry }
 import ./packet { Header, Kind, Lifetime, Packet, Uptime }
@@ -477,354 +483,4 @@ fn Store.release(edit self, slot: Size) -> Header {
   }
 
   header
-}
-
-// The claims are written in terms of what the slots hold.
-
-pub spec fn Store.slot_count(self) -> Int { @slots.size }
-
-pub spec fn Store.header_in(self, slot: Int) -> Header? {
-  if @by_kind.queue_of(slot) == free_queue { none } else { @slots.get(slot)?.header }
-}
-
-pub spec fn Store.expiry_in(self, slot: Int) -> Expiry? {
-  @queued_expiries.of(slot) else @aside_expiries.of(slot)
-}
-
-pub spec fn Store.is_aside(self, slot: Int) -> Bool { @aside_expiries.of(slot) is not none }
-
-// A packet that has been set aside stays expired, even if the clock goes back. Otherwise
-// `none_expired_early` holds, and only the time counts.
-pub spec fn Store.has_expired(self, slot: Int, now: Uptime) -> Bool {
-  @expiry_in(slot) is some(expiry) and (expiry.micros <= now.micros() or @is_aside(slot))
-}
-
-// Every packet that has been set aside has reached the end of its lifetime by this time.
-pub spec fn Store.none_expired_early(self, now: Uptime) -> Bool {
-  every slot in 0..@slot_count() {
-    if @is_aside(slot) {
-      @expiry_in(slot) is some(expiry) and expiry.micros <= now.micros()
-    }
-  }
-}
-
-pub spec fn Store.queues_nothing_expired(self, now: Uptime) -> Bool {
-  every slot in 0..@slot_count() { @is_aside(slot) == @has_expired(slot, now) }
-}
-
-pub spec fn Store.has_any_expired(self, now: Uptime) -> Bool {
-  any slot in 0..@slot_count() { @has_expired(slot, now) }
-}
-
-// The slot's packet has expired. None did so sooner, or at the same time with a lower serial.
-spec fn Store.expired_first(self, slot: Int, now: Uptime) -> Bool {
-  first = @expiry_in(slot) else return false
-  @has_expired(slot, now) and every other in 0..@slot_count() {
-    if @has_expired(other, now) and @expiry_in(other) is some(rival) {
-      first.micros < rival.micros or (first.micros == rival.micros and first.serial <= rival.serial)
-    }
-  }
-}
-
-pub spec fn Store.is_next_to_report(self, header: Header, now: Uptime) -> Bool {
-  any slot in 0..@slot_count() { @header_in(slot) == header and @expired_first(slot, now) }
-}
-
-// Only a full store gives up a packet, and it displaces one only if none has expired.
-pub spec fn Store.may_drop(self, dropped: Dropped, now: Uptime) -> Bool {
-  (every slot in 0..@slot_count() { @header_in(slot) is not none }) and match dropped.reason {
-    :expired => @is_next_to_report(dropped.header, now)
-    :displaced => not @has_any_expired(now)
-  }
-}
-
-// The packet with this serial expires just as the lifetime has passed, or never if there's none.
-pub spec fn Store.gives_lifetime(self, serial: u64, start: Uptime, lifetime: Lifetime?) -> Bool {
-  every slot in 0..@slot_count() {
-    if @header_in(slot)?.serial == serial {
-      if lifetime is some(span) {
-        @expiry_in(slot) is some(expiry) and expiry.micros - start.micros() == span.micros()
-      } else {
-        @expiry_in(slot) is none
-      }
-    }
-  }
-}
-
-// One byte of a slot's payload, or none past its end.
-pub spec fn Store.byte_in(self, slot: Int, at: Int) -> u8? {
-  size = try @slots.get(slot)?.size
-  if 0 <= at < size { @payloads.get(slot * @max_packet_size + at) } else { none }
-}
-
-pub spec fn Store.holds(self, tablet: Int, kind: Kind) -> Bool {
-  any slot in 0..@slot_count() {
-    @header_in(slot) is some(header) and header.tablet == tablet and header.kind == kind
-  }
-}
-
-pub spec fn Store.holds_queued(self, tablet: Int, kind: Kind) -> Bool {
-  any slot in 0..@slot_count() {
-    @header_in(slot) is some(header)
-      and header.tablet == tablet
-      and header.kind == kind
-      and not @is_aside(slot)
-  }
-}
-
-// The packet is held, and no older one of its kind is waiting for its tablet.
-pub spec fn Store.is_at_front(self, header: Header, now: Uptime) -> Bool {
-  (any slot in 0..@slot_count() { @header_in(slot) == header })
-    and every slot in 0..@slot_count() { @has_expired(slot, now) or not @is_ahead_of(slot, header) }
-}
-
-// The same, but every older one has been set aside too.
-pub spec fn Store.is_within_reach(self, header: Header) -> Bool {
-  (any slot in 0..@slot_count() { @header_in(slot) == header })
-    and every slot in 0..@slot_count() { @is_aside(slot) or not @is_ahead_of(slot, header) }
-}
-
-spec fn Store.is_ahead_of(self, slot: Int, header: Header) -> Bool {
-  @header_in(slot) is some(held)
-    and held.tablet == header.tablet
-    and held.kind == header.kind
-    and held.serial < header.serial
-}
-
-pub spec fn Store.is_waiting(self, header: Header, now: Uptime) -> Bool {
-  any slot in 0..@slot_count() { @header_in(slot) == header and not @has_expired(slot, now) }
-}
-
-pub spec fn Store.has_waiting(self, tablet: Int, kind: Kind, now: Uptime) -> Bool {
-  any slot in 0..@slot_count() {
-    @header_in(slot) is some(header)
-      and header.tablet == tablet
-      and header.kind == kind
-      and not @has_expired(slot, now)
-  }
-}
-
-pub spec fn Store.has_waiting_besides(self, header: Header, now: Uptime) -> Bool {
-  any slot in 0..@slot_count() {
-    @header_in(slot) is some(held)
-      and held.tablet == header.tablet
-      and held.serial != header.serial
-      and not @has_expired(slot, now)
-  }
-}
-
-pub spec fn Store.holds_packet(self, tablet: Int, kind: Kind, serial: u64, payload: [u8]) -> Bool {
-  any slot in 0..@slot_count() {
-    @header_in(slot) is some(header)
-      and (header.tablet, header.kind, header.serial) == (tablet, kind, serial)
-      and every at: Int { @byte_in(slot, at) == payload.get(at) }
-  }
-}
-
-// Every slot holds a call that's waiting.
-pub spec fn Store.is_full_of_calls(self, now: Uptime) -> Bool {
-  every slot in 0..@slot_count() {
-    @header_in(slot)?.kind == :call and not @has_expired(slot, now)
-  }
-}
-
-// How many slots hold a packet of this kind for the tablet.
-pub spec fn Store.count_for(self, tablet: TabletId, kind: Kind) -> Int {
-  claim result >= 0 and (result > 0) == @holds(tablet, kind)
-
-  @by_tablet.length(tablet_queue(tablet, kind)) + @by_tablet.length(aside_queue(tablet, kind))
-}
-
-pub spec fn Store.slots_used_by(self, tablet: TabletId) -> Int {
-  claim result == @count_for(tablet, :call) + @count_for(tablet, :background)
-
-  total_length(@by_tablet, tablet)
-}
-
-spec fn total_length(by_tablet: Queues, tablet: TabletId) -> Int {
-  by_tablet.length(tablet_queue(tablet, :call))
-    + by_tablet.length(aside_queue(tablet, :call))
-    + by_tablet.length(tablet_queue(tablet, :background))
-    + by_tablet.length(aside_queue(tablet, :background))
-}
-
-// A change to one of a tablet's four queues changes its total, and no other tablet's.
-proof fn counts_a_move(before: Queues, after: Queues, tablet: TabletId, queue: Int, change: Int) {
-  require any kind: Kind {
-    queue == tablet_queue(tablet, kind) or queue == aside_queue(tablet, kind)
-  }
-
-  require every other in 1..=4 * max_tablets {
-    after.length(other) == before.length(other) + if other == queue { change } else { 0 }
-  }
-
-  claim every id in 0..max_tablets {
-    total_length(after, id) == total_length(before, id) + if id == tablet { change } else { 0 }
-  }
-}
-
-// No background packet comes before this one in the order of displacing, with the new packet
-// counted toward the taker.
-pub spec fn Store.is_first_to_go(self, header: Header, taker: TabletId) -> Bool {
-  claim if result and header.tablet != taker {
-    every id in 0..max_tablets { @count_for(id, :background) <= @slots_used_by(header.tablet) }
-  }
-
-  most = @slots_used_by(header.tablet) + Int(header.tablet == taker)
-  every slot in 0..@slot_count() {
-    if @header_in(slot) is some(other) and other.kind is :background {
-      theirs = @slots_used_by(other.tablet) + Int(other.tablet == taker)
-      theirs < most or (theirs == most and header.serial <= other.serial)
-    }
-  }
-}
-
-// How many call packets are queued for the tablet. If nothing has expired, that's all that it has.
-pub spec fn Store.calls_for(self, tablet: TabletId) -> Int {
-  claim result >= 0 and (result > 0) == @holds_queued(tablet, :call)
-
-  @by_tablet.length(tablet_queue(tablet, :call))
-}
-
-// No tablet holds two more call packets than this one.
-pub spec fn Store.has_its_share(self, tablet: Int) -> Bool {
-  every other in 0..max_tablets { @calls_for(other) <= @calls_for(tablet) + 1 }
-}
-
-// The giver holds the most call packets, with the lowest id on a tie, and two more than the taker.
-pub spec fn Store.gives_way(self, giver: Int, taker: Int) -> Bool {
-  most = @calls_for(giver)
-  most >= @calls_for(taker) + 2 and every other in 0..max_tablets {
-    if other < giver { @calls_for(other) < most } else { @calls_for(other) <= most }
-  }
-}
-
-// None of the packets that are held for its tablet, of its kind, was accepted after it.
-pub spec fn Store.is_newest(self, header: Header) -> Bool {
-  every slot in 0..@slot_count() {
-    if @header_in(slot) is some(held)
-        and held.tablet == header.tablet
-        and held.kind == header.kind {
-      held.serial <= header.serial
-    }
-  }
-}
-
-// One of the packets that are held for its tablet, of its kind, was accepted before it.
-pub spec fn Store.holds_older_than(self, header: Header) -> Bool {
-  any slot in 0..@slot_count() { @is_ahead_of(slot, header) }
-}
-
-pub spec fn keeps_slot(before: Store, after: Store, slot: Int) -> Bool {
-  after.header_in(slot) == before.header_in(slot)
-    and after.expiry_in(slot) == before.expiry_in(slot)
-    and every at: Int { after.byte_in(slot, at) == before.byte_in(slot, at) }
-}
-
-spec fn changes_only(before: Store, after: Store, slot: Int) -> Bool {
-  every other in 0..before.slot_count() {
-    other == slot
-      or (keeps_slot(before, after, other) and after.is_aside(other) == before.is_aside(other))
-  }
-}
-
-// Every call that was waiting is still in its slot, byte for byte.
-pub spec fn keeps_waiting_calls(before: Store, after: Store, now: Uptime) -> Bool {
-  every slot in 0..before.slot_count() {
-    if before.header_in(slot)?.kind == :call and not before.has_expired(slot, now) {
-      keeps_slot(before, after, slot)
-    }
-  }
-}
-
-// So is every call that had expired.
-pub spec fn keeps_calls(before: Store, after: Store) -> Bool {
-  every slot in 0..before.slot_count() {
-    if before.header_in(slot)?.kind == :call { keeps_slot(before, after, slot) }
-  }
-}
-
-// Every packet is still in its slot, byte for byte, unless it has this serial.
-pub spec fn keeps_all_but(before: Store, after: Store, serial: u64?) -> Bool {
-  every slot in 0..before.slot_count() {
-    if before.header_in(slot) is some(header) and header.serial != serial {
-      keeps_slot(before, after, slot)
-    }
-  }
-}
-
-pub spec fn keeps_other_tablets(before: Store, after: Store, tablet: TabletId) -> Bool {
-  every slot in 0..before.slot_count() {
-    if before.header_in(slot) is some(header) and header.tablet != tablet {
-      keeps_slot(before, after, slot)
-    }
-  }
-}
-
-pub spec fn keeps_other_queues(before: Store, after: Store, tablet: TabletId, kind: Kind) -> Bool {
-  every slot in 0..before.slot_count() {
-    if before.header_in(slot) is some(header) and (header.tablet != tablet or header.kind != kind) {
-      keeps_slot(before, after, slot)
-    }
-  }
-}
-
-// The packet was held, and its slot no longer has it.
-pub spec fn removes(before: Store, after: Store, header: Header) -> Bool {
-  any slot in 0..before.slot_count() {
-    before.header_in(slot) == header and after.header_in(slot)?.serial != header.serial
-  }
-}
-
-pub spec fn frees(before: Store, after: Store, serial: u64) -> Bool {
-  any slot in 0..before.slot_count() {
-    before.header_in(slot)?.serial == serial and after.header_in(slot) is none
-  }
-}
-
-pub spec fn adds_nothing(before: Store, after: Store) -> Bool {
-  every slot in 0..before.slot_count() {
-    after.header_in(slot) is none or after.header_in(slot) == before.header_in(slot)
-  }
-}
-
-pub spec fn sets_nothing_aside(before: Store, after: Store) -> Bool {
-  every slot in 0..before.slot_count() {
-    if after.is_aside(slot) {
-      before.is_aside(slot) and after.expiry_in(slot) == before.expiry_in(slot)
-    }
-  }
-}
-
-// The same packets are held, and any that has been set aside had expired.
-pub spec fn only_sets_aside(before: Store, after: Store, now: Uptime) -> Bool {
-  every slot in 0..before.slot_count() {
-    keeps_slot(before, after, slot)
-      and after.has_expired(slot, now) == before.has_expired(slot, now)
-  }
-}
-
-// One slot now has this header, and the others have the headers that they had.
-pub spec fn adds_only(before: Store, after: Store, header: Header) -> Bool {
-  any slot in 0..before.slot_count() {
-    every other in 0..before.slot_count() {
-      after.header_in(other) == if other == slot { some(header) } else { before.header_in(other) }
-    }
-  }
-}
-
-// Apart from these two, every tablet has the same kinds of packet queued as before.
-pub spec fn differs_only_for(
-  before: Store,
-  after: Store,
-  one: TabletId?,
-  another: TabletId?,
-) -> Bool {
-  every tablet in 0..max_tablets {
-    if one != tablet and another != tablet {
-      every kind: Kind {
-        after.holds_queued(tablet, kind) == before.holds_queued(tablet, kind)
-      }
-    }
-  }
 }

@@ -1,0 +1,45 @@
+// How many of a store's slots each tablet is using.
+
+part of store
+
+// How many slots hold a packet of this kind for the tablet.
+pub spec fn Store.count_for(self, tablet: TabletId, kind: Kind) -> Int {
+  claim result >= 0 and (result > 0) == @holds(tablet, kind)
+
+  @by_tablet.length(tablet_queue(tablet, kind)) + @by_tablet.length(aside_queue(tablet, kind))
+}
+
+// How many call packets are queued for the tablet. If nothing has expired, that's all that it has.
+pub spec fn Store.calls_for(self, tablet: TabletId) -> Int {
+  claim result >= 0 and (result > 0) == @holds_queued(tablet, :call)
+
+  @by_tablet.length(tablet_queue(tablet, :call))
+}
+
+pub spec fn Store.slots_used_by(self, tablet: TabletId) -> Int {
+  claim result == @count_for(tablet, :call) + @count_for(tablet, :background)
+
+  total_length(@by_tablet, tablet)
+}
+
+spec fn total_length(by_tablet: Queues, tablet: TabletId) -> Int {
+  by_tablet.length(tablet_queue(tablet, :call))
+    + by_tablet.length(aside_queue(tablet, :call))
+    + by_tablet.length(tablet_queue(tablet, :background))
+    + by_tablet.length(aside_queue(tablet, :background))
+}
+
+// A change to one of a tablet's four queues changes its total, and no other tablet's.
+proof fn counts_a_move(before: Queues, after: Queues, tablet: TabletId, queue: Int, change: Int) {
+  require any kind: Kind {
+    queue == tablet_queue(tablet, kind) or queue == aside_queue(tablet, kind)
+  }
+
+  require every other in 1..=4 * max_tablets {
+    after.length(other) == before.length(other) + if other == queue { change } else { 0 }
+  }
+
+  claim every id in 0..max_tablets {
+    total_length(after, id) == total_length(before, id) + if id == tablet { change } else { 0 }
+  }
+}
