@@ -1,9 +1,11 @@
-// Counts the slots that each tablet is using, and knows whose background packet should give way.
+// Counts the slots that each tablet is using, and knows whose packet a full store should give up.
+// A packet counts for as long as it has its slot, even once it has expired.
 //
 // A change only marks its tablet as unranked, so that a store with room to spare spends no time on
 // ranking.
 
 import ./bitmap { Bitmap, TabletId, max_tablets }
+import ./packet { Kind }
 import ./tournament { Entrant, Tournament, first_of }
 
 // The packet that a tablet would give up, which is its oldest background packet.
@@ -22,6 +24,8 @@ pub Share is Entrant {
 
 pub type Shares {
   pub readonly slots_used: [u32; max_tablets],
+  // How many of those hold calls.
+  pub readonly calls: [u32; max_tablets],
   pub readonly unranked: Bitmap,
   ranking: Tournament<Share>,
 }
@@ -39,31 +43,36 @@ pub spec fn Shares.candidate_of(self, tablet: Int) -> Candidate? { @ranking.of(t
 
 pub fn Shares.new() -> Shares {
   claim every tablet in 0..max_tablets {
-    result.slots_used[tablet] == 0 and result.candidate_of(tablet) is none
+    result.slots_used[tablet] == 0
+      and result.calls[tablet] == 0
+      and result.candidate_of(tablet) is none
   }
 
   Shares {
     slots_used: [0; max_tablets],
+    calls: [0; max_tablets],
     unranked: Bitmap.new(),
     ranking: Tournament.new(max_tablets),
   }
 }
 
-pub fn Shares.add_slot(edit self, tablet: TabletId) {
+pub fn Shares.add_slot(edit self, tablet: TabletId, kind: Kind) {
   claim every id in 0..max_tablets {
     @is_ranked(id) == (id != tablet and (old self).is_ranked(id))
   }
 
   @slots_used[tablet] += 1
+  if kind is :call { @calls[tablet] += 1 }
   @unranked.set(tablet, true)
 }
 
-pub fn Shares.remove_slot(edit self, tablet: TabletId) {
+pub fn Shares.remove_slot(edit self, tablet: TabletId, kind: Kind) {
   claim every id in 0..max_tablets {
     @is_ranked(id) == (id != tablet and (old self).is_ranked(id))
   }
 
   @slots_used[tablet] -= 1
+  if kind is :call { @calls[tablet] -= 1 }
   @unranked.set(tablet, true)
 }
 
@@ -103,4 +112,11 @@ spec fn Shares.gives_way(self, giver: TabletId, taker: TabletId) -> Bool {
       theirs < most or (theirs == most and first.serial <= rival.serial)
     }
   }
+}
+
+// Returns the tablet that holds the most calls (the lowest id on a tie), if that's at least two
+// more than the taker holds.
+pub fn Shares.call_giver(self, taker: TabletId) -> TabletId? {
+  giver = @calls.find_max_by(count => count) else panic("every tablet has a count")
+  if @calls[giver] >= Int(@calls[taker]) + 2 { giver } else { none }
 }

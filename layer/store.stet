@@ -44,7 +44,6 @@ pub type Store {
   pub readonly max_packet_size: Size,
   by_tablet: Queues,  // The order for sending, with other queues for packets that are set aside.
   by_kind: Queues,    // The order for dropping stale packets.
-  call_counts: [u32; max_tablets],
   shares: Shares,
   queued_expiries: Expiries,
   aside_expiries: Expiries,
@@ -74,7 +73,7 @@ pub type Store {
       slot.has_lifetime and @header_in(at)?.serial == expiry.serial
     }
   }
-  claim every tablet in 0..max_tablets { @call_counts[tablet] == @calls_for(tablet) }
+  claim every tablet in 0..max_tablets { @shares.calls[tablet] == @count_for(tablet, :call) }
   claim every tablet in 0..max_tablets { @shares.slots_used[tablet] == @slots_used_by(tablet) }
   // A ranked tablet's candidate is one of its background packets, and none that's queued is older.
   claim every tablet in 0..max_tablets {
@@ -132,7 +131,6 @@ pub fn Store.new(slot_count: SlotCount, max_packet_size: u32) -> Store {
     max_packet_size,
     by_tablet: Queues.new(slot_count, 1 + 4 * max_tablets),
     by_kind: Queues.new(slot_count, 1 + 2),
-    call_counts: [0; max_tablets],
     shares: Shares.new(),
     queued_expiries: Expiries.new(slot_count),
     aside_expiries: Expiries.new(slot_count),
@@ -274,7 +272,7 @@ fn Store.fill(edit self, slot: Size, packet: Packet, now: Uptime, lifetime: Life
 
   @by_tablet.move_to_back(slot, tablet_queue(header.tablet, header.kind))
   @by_kind.move_to_back(slot, kind_queue(header.kind))
-  @shares.add_slot(header.tablet)
+  @shares.add_slot(header.tablet, header.kind)
   proof counts_a_move(
     old @by_tablet,
     @by_tablet,
@@ -282,7 +280,6 @@ fn Store.fill(edit self, slot: Size, packet: Packet, now: Uptime, lifetime: Life
     tablet_queue(header.tablet, header.kind),
     1,
   )
-  if header.kind is :call { @call_counts[header.tablet] += 1 }
   if lifetime is some(span) {
     @queued_expiries.set(slot, Expiry {
       micros: now.micros() + span.micros(),
@@ -314,7 +311,6 @@ pub fn Store.set_aside_expired(edit self, now: Uptime) -> TabletId? {
   due = try @first_due(now)
   Header { tablet, kind, .. } = @slots[due.slot].header
   @by_tablet.move_to_back(due.slot, aside_queue(tablet, kind))
-  if kind is :call { @call_counts[tablet] -= 1 }
   @queued_expiries.set(due.slot, none)
   @aside_expiries.set(due.slot, due)
   tablet
@@ -349,10 +345,9 @@ fn Store.slot_to_displace(edit self, tablet: TabletId, kind: Kind) -> Size? {
   if kind is :background { return none }
 
   // A call to a tablet that's out of range can fill the store, and the others still need room.
-  longest = @call_counts.find_max_by(count => count) else panic("every tablet has a count")
-  if @call_counts[longest] < Int(@call_counts[tablet]) + 2 { return none }
-  newest = @by_tablet.last(tablet_queue(longest, :call))
-  proof has_another(@by_tablet, tablet_queue(longest, :call), newest)
+  giver = try @shares.call_giver(tablet)
+  newest = @by_tablet.last(tablet_queue(giver, :call))
+  proof has_another(@by_tablet, tablet_queue(giver, :call), newest)
   newest
 }
 
@@ -467,7 +462,7 @@ fn Store.release(edit self, slot: Size) -> Header {
   prove is_aside or @by_tablet.queue_of(slot) == tablet_queue(header.tablet, header.kind)
   @by_tablet.move_to_back(slot, free_queue)
   @by_kind.move_to_back(slot, free_queue)
-  @shares.remove_slot(header.tablet)
+  @shares.remove_slot(header.tablet, header.kind)
   proof counts_a_move(
     old @by_tablet,
     @by_tablet,
@@ -477,9 +472,8 @@ fn Store.release(edit self, slot: Size) -> Header {
   )
   if is_aside {
     @aside_expiries.set(slot, none)
-  } else {
-    if header.kind is :call { @call_counts[header.tablet] -= 1 }
-    if @slots[slot].has_lifetime { @queued_expiries.set(slot, none) }
+  } else if @slots[slot].has_lifetime {
+    @queued_expiries.set(slot, none)
   }
 
   header

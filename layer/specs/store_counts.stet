@@ -1,4 +1,5 @@
-// How many of a store's slots each tablet is using.
+// How many of a store's slots each tablet is using. A packet counts until it leaves its slot, even
+// if it has expired or been set aside.
 
 part of store
 
@@ -7,13 +8,6 @@ pub spec fn Store.count_for(self, tablet: TabletId, kind: Kind) -> Int {
   claim result >= 0 and (result > 0) == @holds(tablet, kind)
 
   @by_tablet.length(tablet_queue(tablet, kind)) + @by_tablet.length(aside_queue(tablet, kind))
-}
-
-// How many call packets are queued for the tablet. If nothing has expired, that's all that it has.
-pub spec fn Store.calls_for(self, tablet: TabletId) -> Int {
-  claim result >= 0 and (result > 0) == @holds_queued(tablet, :call)
-
-  @by_tablet.length(tablet_queue(tablet, :call))
 }
 
 pub spec fn Store.slots_used_by(self, tablet: TabletId) -> Int {

@@ -35,13 +35,13 @@ pub spec fn Store.is_full_of_calls(self, now: Uptime) -> Bool {
 
 // The giver holds the most call packets, with the lowest id on a tie, and two more than the taker.
 pub spec fn Store.gives_way(self, giver: Int, taker: Int) -> Bool {
-  most = @calls_for(giver)
-  most >= @calls_for(taker) + 2 and every other in 0..max_tablets {
-    if other < giver { @calls_for(other) < most } else { @calls_for(other) <= most }
+  most = @count_for(giver, :call)
+  most >= @count_for(taker, :call) + 2 and every other in 0..max_tablets {
+    if other < giver { @count_for(other, :call) < most } else { @count_for(other, :call) <= most }
   }
 }
 
 // No tablet holds two more call packets than this one.
 pub spec fn Store.has_its_share(self, tablet: Int) -> Bool {
-  every other in 0..max_tablets { @calls_for(other) <= @calls_for(tablet) + 1 }
+  every other in 0..max_tablets { @count_for(other, :call) <= @count_for(tablet, :call) + 1 }
 }
