@@ -35,7 +35,14 @@ pub data Dropped { header: Header, reason: DropReason }
 
 pub type DropReason = expired | displaced
 
-type Slot { header: Header, arrived: Uptime, size: u32, has_lifetime: Bool }
+type Slot {
+  header: Header,
+  arrived: Uptime,
+  size: u32,
+  // The expiries know this too, but they're elsewhere in memory. Asking them about each packet that
+  // has no lifetime makes delivering it about 9% slower.
+  has_lifetime: Bool,
+}
 
 // Every slot is in two queues, which both have the packet that entered them first at the front.
 pub type Store {
@@ -49,7 +56,7 @@ pub type Store {
   aside_expiries: Expiries,
 }
   claim @by_tablet.item_count == @slots.size and @by_kind.item_count == @slots.size
-  claim @by_tablet.queue_count() == 1 + 4 * max_tablets
+  claim @by_tablet.queue_count() == tablet_queue_count
   claim @payloads.size == @slots.size * @max_packet_size
   claim every slot in @slots { slot.size <= @max_packet_size }
   // A slot is either free in both orders, or in the two queues that its header names.
@@ -102,14 +109,22 @@ pub type Store {
     }
   }
 
+// In both orders, queue 0 has the free slots.
 const free_queue = 0
+
+// After it, `by_kind` has a queue for each kind.
+const kind_queue_count = 1 + 2
+
+// `by_tablet` has a queue for each tablet and kind, and then as many again for what's set aside.
+const sending_queue_count = 2 * max_tablets
+const tablet_queue_count = 1 + 2 * sending_queue_count
 
 fn kind_queue(kind: Kind) -> Size { 1 + Int(kind) }
 
 fn tablet_queue(tablet: TabletId, kind: Kind) -> Size { 2 * tablet + kind_queue(kind) }
 
 fn aside_queue(tablet: TabletId, kind: Kind) -> Size {
-  2 * max_tablets + tablet_queue(tablet, kind)
+  sending_queue_count + tablet_queue(tablet, kind)
 }
 
 pub fn Store.new(slot_count: SlotCount, max_packet_size: u32) -> Store {
@@ -129,8 +144,8 @@ pub fn Store.new(slot_count: SlotCount, max_packet_size: u32) -> Store {
     slots: List.filled(slot_count, Slot { header, arrived: 0s, size: 0, has_lifetime: false }),
     payloads: List.filled(slot_count * max_packet_size, u8(0)),
     max_packet_size,
-    by_tablet: Queues.new(slot_count, 1 + 4 * max_tablets),
-    by_kind: Queues.new(slot_count, 1 + 2),
+    by_tablet: Queues.new(slot_count, tablet_queue_count),
+    by_kind: Queues.new(slot_count, kind_queue_count),
     shares: Shares.new(),
     queued_expiries: Expiries.new(slot_count),
     aside_expiries: Expiries.new(slot_count),

@@ -29,7 +29,7 @@ proof fn counts_a_move(before: Queues, after: Queues, tablet: TabletId, queue: I
     queue == tablet_queue(tablet, kind) or queue == aside_queue(tablet, kind)
   }
 
-  require every other in 1..=4 * max_tablets {
+  require every other in 1..tablet_queue_count {
     after.length(other) == before.length(other) + if other == queue { change } else { 0 }
   }
 
