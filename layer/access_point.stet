@@ -12,7 +12,7 @@ import ./store {
 }
 
 pub data AccessPointSettings {
-  // The store holds this many packets, and sets aside max_packet_size bytes for each.
+  // The store holds this many packets, and reserves max_packet_size bytes for each.
   slot_count: SlotCount = 1024,
   max_packet_size: u32 = 1500,
   beacon_interval: BeaconInterval = 100ms,
@@ -57,7 +57,8 @@ pub type AccessPoint {
   pub readonly settings: AccessPointSettings,
   members: Members,
   next_membership: MembershipNumber,
-  store: Store,
+  // A `Network`'s claims speak of this.
+  internal readonly store: Store,
   next_serial: u64,
   marks: Marks,
   // For each kind, the tablet that had the last turn.
@@ -82,7 +83,7 @@ pub type AccessPoint {
     }
   }
   claim every tablet in 0..max_tablets {
-    @marks.waiting.has(tablet)
+    @marks.queued.has(tablet)
       == (@store.holds_queued(tablet, :call) or @store.holds_queued(tablet, :background))
   }
   claim every tablet in 0..max_tablets {
@@ -151,9 +152,6 @@ pub spec fn AccessPoint.gap_start(self, tablet: TabletId, kind: Kind) -> Uptime?
   (try @members[tablet]).last_arrivals[Int(kind)]
 }
 
-// Lets the claims of other modules speak of the store.
-internal spec fn AccessPoint.held(self) -> Store { @store }
-
 // Whether any slot of the store holds a packet for the tablet.
 pub spec fn AccessPoint.has_packets_for(self, tablet: TabletId) -> Bool {
   @store.holds(tablet, :call) or @store.holds(tablet, :background)
@@ -176,7 +174,7 @@ spec fn AccessPoint.can_offer(self, packet: Packet, now: Uptime) -> Bool {
     and @store.holds_packet(header.tablet, header.kind, header.serial, payload)
 }
 
-// Sets aside all the memory that the access point will use. Give a different identity to each
+// Reserves all the memory that the access point will use. Give a different identity to each
 // access point in earshot, and at each restart.
 pub fn AccessPoint.new(
   identity: Identity,
@@ -334,7 +332,7 @@ pub fn AccessPoint.hold(
   claim if succeeds
       and result is some(Dropped { header: dropped, reason: :displaced })
       and dropped.kind is :call {
-    (old @store).gives_way(dropped.tablet, tablet)
+    (old @store).must_give_up_a_call(dropped.tablet, tablet)
       and (old @store).is_newest(dropped)
       and @store.holds_older_than(dropped)
   } else {
@@ -344,8 +342,8 @@ pub fn AccessPoint.hold(
   // A packet's gap owes nothing to other tablets' packets, or to those of the other kind.
   claim if succeeds and (old self).gap_start(tablet, kind) is some(start) {
     every slot in 0..@store.slot_count() {
-      if @store.header_in(slot) is some(held) and held.serial == old @next_serial {
-        held.gap == now - start
+      if @store.header_in(slot) is some(header) and header.serial == old @next_serial {
+        header.gap == now - start
       }
     }
   }
@@ -443,8 +441,10 @@ pub fn AccessPoint.write_beacon(edit self, now: Uptime, edit out: BeaconBuffer) 
     Beacon.read(out[..result]).flags(tablet) == @has_waiting_for(tablet, now)
   }
 
-  @set_aside_expired(now)
-  beacon.write(@identity, @marks.waiting, @until_next_beacon(now), edit out)
+  @set_aside_all_expired(now)
+
+  // With the expired ones set aside, the packets that are queued are just those that are waiting.
+  beacon.write(@identity, @marks.queued, @until_next_beacon(now), edit out)
 }
 
 // Takes a tablet's notice that it has woken, or is about to doze. It fails if the notice is meant
@@ -517,7 +517,7 @@ internal fn AccessPoint.has_frame(edit self, now: Uptime) -> Bool {
   claim result
     == any id in 0..max_tablets { @can_send(id, :call, now) or @can_send(id, :background, now) }
 
-  @set_aside_expired(now)
+  @set_aside_all_expired(now)
   (@marks.ready[Int(Kind.call)].first() else @marks.ready[Int(Kind.background)].first()) is not none
 }
 
@@ -579,7 +579,7 @@ pub fn AccessPoint.frame_sent(edit self, header: Header, was_acknowledged: Bool,
 
   Header { tablet, kind, .. } = header
   if header.identity != @identity or @members[tablet]?.number != header.membership_number { return }
-  @set_aside_expired(now)
+  @set_aside_all_expired(now)
 
   edit member = @members[tablet] else panic("its number has just been read")
   @last_served[Int(kind)] = tablet
@@ -597,39 +597,42 @@ pub fn AccessPoint.frame_sent(edit self, header: Header, was_acknowledged: Bool,
 
 // Catches up with the clock. `next_frame` can't, since it lends out the store, so it steps over
 // whatever has expired since the last beacon or frame.
-fn AccessPoint.set_aside_expired(edit self, now: Uptime) {
+fn AccessPoint.set_aside_all_expired(edit self, now: Uptime) {
   claim only_sets_aside(old @store, @store, now) and @store.queues_nothing_expired(now)
 
-  while @store.set_aside_expired(now) is some(tablet) { @marks.refresh(tablet, @store, @members) }
+  while @store.set_aside_one_expired(now) is some(tablet) {
+    @marks.refresh(tablet, @store, @members)
+  }
 }
 
 // What the store and the members say about each tablet, as bitmaps that are quick to search.
 type Marks {
-  waiting: Bitmap = Bitmap.new(),
-  // For each kind, the tablets that are awake and have a packet of it.
+  // The tablets that have a packet queued. That may have expired, until it's set aside.
+  queued: Bitmap = Bitmap.new(),
+  // For each kind, the tablets that are awake and have a packet of it queued.
   ready: [Bitmap; 2] = [Bitmap.new(); 2],
 }
 
 // Brings a tablet's bits up to date, after any change to its packets or its power.
-fn Marks.refresh(edit self, tablet: TabletId, held: Store, members: Members) {
-  claim @waiting.has(tablet)
-    == (held.holds_queued(tablet, :call) or held.holds_queued(tablet, :background))
-  claim every id in 0..max_tablets { id == tablet or @waiting.has(id) == (old @waiting).has(id) }
+fn Marks.refresh(edit self, tablet: TabletId, store: Store, members: Members) {
+  claim @queued.has(tablet)
+    == (store.holds_queued(tablet, :call) or store.holds_queued(tablet, :background))
+  claim every id in 0..max_tablets { id == tablet or @queued.has(id) == (old @queued).has(id) }
   claim every id in 0..max_tablets {
     every kind: Kind {
       @ready[Int(kind)].has(id)
         == if id == tablet {
-          members[tablet]?.power == :awake and held.holds_queued(tablet, kind)
+          members[tablet]?.power == :awake and store.holds_queued(tablet, kind)
         } else {
           (old @ready)[Int(kind)].has(id)
         }
     }
   }
 
-  has_call = held.has_queued(tablet, :call)
-  has_background = held.has_queued(tablet, :background)
+  has_call = store.has_queued(tablet, :call)
+  has_background = store.has_queued(tablet, :background)
   is_awake = members[tablet]?.power == :awake
-  @waiting.set(tablet, has_call or has_background)
+  @queued.set(tablet, has_call or has_background)
   @ready[Int(Kind.call)].set(tablet, has_call and is_awake)
   @ready[Int(Kind.background)].set(tablet, has_background and is_awake)
 }

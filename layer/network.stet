@@ -61,10 +61,10 @@ pub type Network {
   busy_until: Uptime = 0s,
 }
   claim every pub method except [hold, collect_expired, drop_stale, withdraw, run_until] {
-    keeps_all_but((old self).held(), @held(), none)
+    keeps_all_but((old self).store(), @store(), none)
   }
 
-spec fn Network.held(self) -> Store { @access_point.held() }
+spec fn Network.store(self) -> Store { @access_point.store }
 
 pub fn Network.new(settings: NetworkSettings = NetworkSettings {}) -> Network {
   Network {
@@ -110,15 +110,15 @@ pub fn Network.hold(
 ) -> Dropped? fails NotJoined | Refusal {
   claim if fails { identical(self, old self) } else { @access_point.is_holding(id, kind) }
   claim if succeeds {
-    keeps_all_but((old self).held(), @held(), result?.header.serial)
+    keeps_all_but((old self).store(), @store(), result?.header.serial)
   }
 
-  claim if kind is :background { keeps_waiting_calls((old self).held(), @held(), @now) }
-  claim keeps_waiting_calls((old self).held(), @held(), @now)
-    or (old self).held().is_full_of_calls(@now)
+  claim if kind is :background { keeps_waiting_calls((old self).store(), @store(), @now) }
+  claim keeps_waiting_calls((old self).store(), @store(), @now)
+    or (old self).store().is_full_of_calls(@now)
   claim if @access_point.power(id) is not none
       and payload.size <= @access_point.settings.max_packet_size {
-    succeeds or @held().is_full_of_calls(@now)
+    succeeds or @store().is_full_of_calls(@now)
   }
 
   @access_point.hold(id, kind, payload, @now, lifetime)
@@ -126,11 +126,11 @@ pub fn Network.hold(
 
 // See `AccessPoint.collect_expired`.
 pub fn Network.collect_expired(edit self) -> Header? {
-  claim keeps_all_but((old self).held(), @held(), result?.serial)
+  claim keeps_all_but((old self).store(), @store(), result?.serial)
   claim if result is some(header) {
-    (old self).held().is_next_to_report(header, @now)
+    (old self).store().is_next_to_report(header, @now)
   } else {
-    not (old self).held().has_any_expired(@now)
+    not (old self).store().has_any_expired(@now)
   }
 
   @access_point.collect_expired(@now)
@@ -138,9 +138,9 @@ pub fn Network.collect_expired(edit self) -> Header? {
 
 // See `AccessPoint.drop_stale`.
 pub fn Network.drop_stale(edit self, kind: Kind, cutoff: Uptime) -> Header? {
-  claim keeps_all_but((old self).held(), @held(), result?.serial)
+  claim keeps_all_but((old self).store(), @store(), result?.serial)
   claim if result is some(dropped) { dropped.kind == kind }
-  claim if kind is :background { keeps_calls((old self).held(), @held()) }
+  claim if kind is :background { keeps_calls((old self).store(), @store()) }
 
   @access_point.drop_stale(kind, cutoff)
 }
@@ -148,7 +148,7 @@ pub fn Network.drop_stale(edit self, kind: Kind, cutoff: Uptime) -> Header? {
 // See `AccessPoint.withdraw`.
 pub fn Network.withdraw(edit self, id: TabletId, kind: Kind) -> Int fails NotJoined {
   claim if fails { identical(self, old self) } else { not @access_point.is_holding(id, kind) }
-  claim keeps_other_queues((old self).held(), @held(), id, kind)
+  claim keeps_other_queues((old self).store(), @store(), id, kind)
 
   @access_point.withdraw(id, kind)
 }

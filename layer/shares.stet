@@ -76,7 +76,7 @@ pub fn Shares.remove_slot(edit self, tablet: TabletId, kind: Kind) {
   @unranked.set(tablet, true)
 }
 
-// A tablet with no candidate never gives way.
+// A tablet with no candidate has no background packet to give up.
 pub fn Shares.rank(edit self, tablet: TabletId, oldest: Candidate?) {
   claim every id in 0..max_tablets {
     @is_ranked(id) == (id == tablet or (old self).is_ranked(id))
@@ -88,12 +88,14 @@ pub fn Shares.rank(edit self, tablet: TabletId, oldest: Candidate?) {
   @unranked.set(tablet, false)
 }
 
-// Returns the candidate that gives way to a new packet, which counts toward the taker's slots.
+// Returns the candidate that makes room for a new packet, which counts toward the taker's slots.
 pub fn Shares.first_to_go(self, taker: TabletId) -> Candidate? {
   proved require every tablet in 0..max_tablets { @is_ranked(tablet) }
 
   claim if result is some(first) {
-    any giver in 0..max_tablets { @candidate_of(giver) == first and @gives_way(giver, taker) }
+    any giver in 0..max_tablets {
+      @candidate_of(giver) == first and @must_give_up_its_candidate(giver, taker)
+    }
   } else {
     every tablet in 0..max_tablets { @candidate_of(tablet) is none }
   }
@@ -103,7 +105,7 @@ pub fn Shares.first_to_go(self, taker: TabletId) -> Candidate? {
 }
 
 // Of the tablets that have a candidate, none uses more slots, or as many with an older candidate.
-spec fn Shares.gives_way(self, giver: TabletId, taker: TabletId) -> Bool {
+spec fn Shares.must_give_up_its_candidate(self, giver: TabletId, taker: TabletId) -> Bool {
   first = @candidate_of(giver) else return false
   most = Int(@slots_used[giver]) + Int(giver == taker)
   every other in 0..max_tablets {

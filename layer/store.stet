@@ -1,7 +1,7 @@
 // The fixed store that all held packets share. Each packet takes one slot.
 //
 // A packet starts out queued for sending. Once it has expired, searches step over it, until
-// `set_aside_expired` takes it out of their way. It keeps its slot until it's reported.
+// `set_aside_one_expired` takes it out of their way. It keeps its slot until it's reported.
 
 part specs/store_contents
 part specs/store_expiry
@@ -200,7 +200,7 @@ fn Store.is_due(self, slot: Size, now: Uptime) -> Bool {
 pub fn Store.add(edit self, packet: Packet, now: Uptime, lifetime: Lifetime?) -> Dropped?
     fails Refusal {
   proved require every slot in 0..@slot_count() {
-    if @header_in(slot) is some(held) { held.serial < packet.header.serial }
+    if @header_in(slot) is some(stored) { stored.serial < packet.header.serial }
   }
 
   claim if fails { identical(self, old self) }
@@ -231,7 +231,7 @@ pub fn Store.add(edit self, packet: Packet, now: Uptime, lifetime: Lifetime?) ->
   claim if succeeds
       and result is some(Dropped { header: dropped, reason: :displaced })
       and dropped.kind is :call {
-    (old self).gives_way(dropped.tablet, packet.header.tablet)
+    (old self).must_give_up_a_call(dropped.tablet, packet.header.tablet)
       and (old self).is_newest(dropped)
       and @holds_older_than(dropped)
   } else {
@@ -267,7 +267,7 @@ fn Store.fill(edit self, slot: Size, packet: Packet, now: Uptime, lifetime: Life
   proved require slot < @slots.size and @header_in(slot) is none
   proved require packet.payload.size <= @max_packet_size
   proved require every other in 0..@slots.size {
-    if @header_in(other) is some(held) { held.serial < packet.header.serial }
+    if @header_in(other) is some(stored) { stored.serial < packet.header.serial }
   }
 
   claim @header_in(slot) == packet.header and changes_only(old self, self, slot)
@@ -318,7 +318,7 @@ fn Store.first_due(self, now: Uptime) -> Expiry? {
 }
 
 // Sets aside one queued packet that has expired, if there is one, and returns its tablet.
-pub fn Store.set_aside_expired(edit self, now: Uptime) -> TabletId? {
+pub fn Store.set_aside_one_expired(edit self, now: Uptime) -> TabletId? {
   claim only_sets_aside(old self, self, now)
   claim differs_only_for(old self, self, result, none)
   claim if result is none { @queues_nothing_expired(now) }
@@ -343,7 +343,7 @@ fn Store.slot_to_displace(edit self, tablet: TabletId, kind: Kind) -> Size? {
 
   claim if result is some(slot) and @header_in(slot) is some(header) and header.kind is :call {
     (every other in 0..@slots.size { @header_in(other)?.kind == :call })
-      and @gives_way(header.tablet, tablet)
+      and @must_give_up_a_call(header.tablet, tablet)
       and @is_newest(header)
       and @holds_older_than(header)
   }
@@ -366,7 +366,7 @@ fn Store.slot_to_displace(edit self, tablet: TabletId, kind: Kind) -> Size? {
   newest
 }
 
-// Finds the oldest background packet of the tablet that has to give way to the taker.
+// Finds the oldest background packet of the tablet that has to make room for the taker.
 fn Store.background_to_displace(edit self, taker: TabletId) -> Size? {
   proved require every slot in 0..@slots.size { not @is_aside(slot) }
 

@@ -29,10 +29,10 @@ pub spec fn Store.holds_packet(self, tablet: Int, kind: Kind, serial: u64, paylo
 }
 
 spec fn Store.is_ahead_of(self, slot: Int, header: Header) -> Bool {
-  @header_in(slot) is some(held)
-    and held.tablet == header.tablet
-    and held.kind == header.kind
-    and held.serial < header.serial
+  @header_in(slot) is some(stored)
+    and stored.tablet == header.tablet
+    and stored.kind == header.kind
+    and stored.serial < header.serial
 }
 
 // One of the packets that are held for its tablet, of its kind, was accepted before it.
@@ -43,10 +43,10 @@ pub spec fn Store.holds_older_than(self, header: Header) -> Bool {
 // None of the packets that are held for its tablet, of its kind, was accepted after it.
 pub spec fn Store.is_newest(self, header: Header) -> Bool {
   every slot in 0..@slot_count() {
-    if @header_in(slot) is some(held)
-        and held.tablet == header.tablet
-        and held.kind == header.kind {
-      held.serial <= header.serial
+    if @header_in(slot) is some(stored)
+        and stored.tablet == header.tablet
+        and stored.kind == header.kind {
+      stored.serial <= header.serial
     }
   }
 }

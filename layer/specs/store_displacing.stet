@@ -34,7 +34,7 @@ pub spec fn Store.is_full_of_calls(self, now: Uptime) -> Bool {
 }
 
 // The giver holds the most call packets, with the lowest id on a tie, and two more than the taker.
-pub spec fn Store.gives_way(self, giver: Int, taker: Int) -> Bool {
+pub spec fn Store.must_give_up_a_call(self, giver: Int, taker: Int) -> Bool {
   most = @count_for(giver, :call)
   most >= @count_for(taker, :call) + 2 and every other in 0..max_tablets {
     if other < giver { @count_for(other, :call) < most } else { @count_for(other, :call) <= most }

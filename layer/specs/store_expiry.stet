@@ -82,9 +82,9 @@ pub spec fn Store.has_waiting(self, tablet: Int, kind: Kind, now: Uptime) -> Boo
 
 pub spec fn Store.has_waiting_besides(self, header: Header, now: Uptime) -> Bool {
   any slot in 0..@slot_count() {
-    @header_in(slot) is some(held)
-      and held.tablet == header.tablet
-      and held.serial != header.serial
+    @header_in(slot) is some(stored)
+      and stored.tablet == header.tablet
+      and stored.serial != header.serial
       and not @has_expired(slot, now)
   }
 }
