@@ -1,14 +1,17 @@
 // The access point holds packets, flags them in beacons, and sends them to tablets that are awake.
 // It has no radio or clock. Its owner passes in the time and what was heard, and does the sending.
 
+part specs/access_point
+
 import ./beacon { Beacon, BeaconBuffer, BeaconInterval, Identity }
 import ./bitmap { Bitmap, TabletId, max_tablets }
 import ./packet {
   Frame, Header, Kind, Lifetime, Membership, MembershipNumber, Notice, Packet, Power, Tries, Uptime,
 }
 import ./store {
-  Dropped, Refusal, SlotCount, Store, adds_nothing, keeps_all_but, keeps_calls, keeps_other_queues,
-  keeps_other_tablets, keeps_waiting_calls, only_sets_aside, removes, sets_nothing_aside,
+  Dropped, Refusal, SlotCount, Store, adds_nothing, is_a_displaced_call, keeps_all_but, keeps_calls,
+  keeps_other_queues, keeps_other_tablets, keeps_waiting_calls, leaves_each_a_call, only_sets_aside,
+  removes, sets_nothing_aside,
 }
 
 pub data AccessPointSettings {
@@ -142,38 +145,6 @@ pub type AccessPoint {
     }
   }
 
-// The number of the membership that has this id, if one does.
-pub spec fn AccessPoint.number_of(self, tablet: TabletId) -> MembershipNumber? {
-  @members[tablet]?.number
-}
-
-// The time from which the gap of the tablet's next packet of this kind will count.
-pub spec fn AccessPoint.gap_start(self, tablet: TabletId, kind: Kind) -> Uptime? {
-  (try @members[tablet]).last_arrivals[Int(kind)]
-}
-
-// Whether any slot of the store holds a packet for the tablet.
-pub spec fn AccessPoint.has_packets_for(self, tablet: TabletId) -> Bool {
-  @store.holds(tablet, :call) or @store.holds(tablet, :background)
-}
-
-// Whether any of those hasn't expired.
-pub spec fn AccessPoint.has_waiting_for(self, tablet: TabletId, now: Uptime) -> Bool {
-  @store.has_waiting(tablet, :call, now) or @store.has_waiting(tablet, :background, now)
-}
-
-pub spec fn AccessPoint.can_send(self, tablet: TabletId, kind: Kind, now: Uptime) -> Bool {
-  @members[tablet]?.power == :awake and @store.has_waiting(tablet, kind, now)
-}
-
-spec fn AccessPoint.can_offer(self, packet: Packet, now: Uptime) -> Bool {
-  Packet { header, payload } = packet
-  @power(header.tablet) == :awake
-    and @store.is_waiting(header, now)
-    and @store.is_at_front(header, now)
-    and @store.holds_packet(header.tablet, header.kind, header.serial, payload)
-}
-
 // Reserves all the memory that the access point will use. Give a different identity to each
 // access point in earshot, and at each restart.
 pub fn AccessPoint.new(
@@ -272,14 +243,15 @@ pub fn AccessPoint.hold(
   lifetime: Lifetime? = none,
 ) -> Dropped? fails NotJoined | Refusal {
   claim never allocates
-  claim if fails { identical(self, old self) } else { @is_holding(tablet, kind) }
-  claim if succeeds { @store.holds_packet(tablet, kind, old @next_serial, payload) }
-  claim if succeeds { keeps_all_but(old @store, @store, result?.header.serial) }
-  claim every slot in 0..@store.slot_count() {
-    @store.header_in(slot) == (old @store).header_in(slot)
-      or @store.header_in(slot)?.serial == old @next_serial
+
+  // What's refused.
+  claim if fails { identical(self, old self) }
+  claim if fails and @power(tablet) is not none and payload.size <= @settings.max_packet_size {
+    @store.may_refuse(tablet, kind, now)
   }
 
+  // What's stored.
+  spec serial = old @next_serial
   spec usual = if kind is :call {
     old @settings.call_lifetime
   } else {
@@ -287,74 +259,34 @@ pub fn AccessPoint.hold(
   }
 
   claim if succeeds {
-    @store.gives_lifetime(old @next_serial, now, lifetime else usual)
+    @is_holding(tablet, kind)
+      and @store.holds_packet(tablet, kind, serial, payload)
+      and @store.gives_lifetime(serial, now, lifetime else usual)
+      and measures_its_gap(old self, self, tablet, kind, now)
   }
 
-  // The packet that expired first gives up its slot before any is displaced.
-  claim if succeeds and result is some(dropped) {
-    (old @store).may_drop(dropped, now) and removes(old @store, @store, dropped.header)
+  claim every slot in 0..@store.slot_count() {
+    @store.header_in(slot) == (old @store).header_in(slot)
+      or @store.header_in(slot)?.serial == serial
   }
 
-  // Whoever is using the most of the store is the first to give up a background packet.
-  claim if succeeds and result is some(Dropped { header: dropped, reason: :displaced }) {
-    dropped.kind is :call or (old @store).is_first_to_go(dropped, tablet)
+  // What's given up for it.
+  claim if succeeds and result is some(gone) {
+    (old @store).may_drop(gone, tablet, kind, now) and removes(old @store, @store, gone.header)
   }
 
-  // No tablet loses its only packet to another while some tablet holds two background packets.
-  claim if succeeds
-      and result is some(Dropped { header: dropped, reason: :displaced })
-      and dropped.tablet != tablet
-      and (old @store).slots_used_by(dropped.tablet) <= 1 {
-    every id in 0..max_tablets { (old @store).count_for(id, :background) < 2 }
+  // What's kept.
+  claim if succeeds {
+    keeps_all_but(old @store, @store, result?.header.serial)
+      and (keeps_waiting_calls(old @store, @store, now) or is_a_displaced_call(result))
   }
 
-  // Background traffic never displaces a call, and never keeps one out.
+  // What must never be lost, whatever the rules of displacing are.
   claim if kind is :background { keeps_waiting_calls(old @store, @store, now) }
   claim keeps_waiting_calls(old @store, @store, now) or (old @store).is_full_of_calls(now)
-  claim if @power(tablet) is not none and payload.size <= @settings.max_packet_size {
-    succeeds or @store.is_full_of_calls(now)
-  }
-
-  // Other tablets' calls never keep a tablet from its share of the store.
-  claim if @power(tablet) is not none
-      and payload.size <= @settings.max_packet_size
-      and kind is :call {
-    succeeds or @store.has_its_share(tablet)
-  }
-
-  // No new packet, even a call, takes away a tablet's only waiting call.
-  claim every id in 0..max_tablets {
-    @store.has_waiting(id, :call, now) or not (old @store).has_waiting(id, :call, now)
-  }
-
-  // A call displaces another only from a tablet that holds at least two more. It takes that
-  // tablet's newest, and so never its oldest.
-  claim if succeeds
-      and result is some(Dropped { header: dropped, reason: :displaced })
-      and dropped.kind is :call {
-    (old @store).must_give_up_a_call(dropped.tablet, tablet)
-      and (old @store).is_newest(dropped)
-      and @store.holds_older_than(dropped)
-  } else {
-    keeps_waiting_calls(old @store, @store, now)
-  }
-
-  // A packet's gap owes nothing to other tablets' packets, or to those of the other kind.
-  claim if succeeds and (old self).gap_start(tablet, kind) is some(start) {
-    every slot in 0..@store.slot_count() {
-      if @store.header_in(slot) is some(header) and header.serial == old @next_serial {
-        header.gap == now - start
-      }
-    }
-  }
-
-  claim if succeeds {
-    every id in 0..max_tablets {
-      every which: Kind {
-        @gap_start(id, which)
-          == if (id, which) == (tablet, kind) { some(now) } else { (old self).gap_start(id, which) }
-      }
-    }
+  claim leaves_each_a_call(old @store, @store, now)
+  claim if succeeds and result is some(Dropped { header: dropped, reason: :displaced }) {
+    (old @store).spares_an_only_packet(dropped.tablet, tablet)
   }
 
   edit member = @members[tablet] else fail NotJoined { tablet }

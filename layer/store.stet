@@ -203,51 +203,35 @@ pub fn Store.add(edit self, packet: Packet, now: Uptime, lifetime: Lifetime?) ->
     if @header_in(slot) is some(stored) { stored.serial < packet.header.serial }
   }
 
-  claim if fails { identical(self, old self) }
+  spec new = packet.header
+
   claim @slot_count() == (old self).slot_count() and @max_packet_size == old @max_packet_size
-  claim if succeeds { @holds(packet.header.tablet, packet.header.kind) }
-  claim if succeeds {
-    @holds_packet(packet.header.tablet, packet.header.kind, packet.header.serial, packet.payload)
-  }
-
-  claim if succeeds { keeps_all_but(old self, self, result?.header.serial) }
-  claim if succeeds { @gives_lifetime(packet.header.serial, now, lifetime) }
-  claim if succeeds { adds_only(old self, self, packet.header) }
   claim sets_nothing_aside(old self, self)
+
+  // What's refused.
+  claim if fails { identical(self, old self) }
+  claim if fails and packet.payload.size <= @max_packet_size {
+    @may_refuse(new.tablet, new.kind, now)
+  }
+
+  // What's stored.
   claim if succeeds {
-    differs_only_for(old self, self, packet.header.tablet, result?.header.tablet)
+    @holds_packet(new.tablet, new.kind, new.serial, packet.payload)
+      and @gives_lifetime(new.serial, now, lifetime)
+      and adds_only(old self, self, new)
   }
 
-  claim if succeeds and result is some(dropped) {
-    (old self).may_drop(dropped, now) and removes(old self, self, dropped.header)
+  // What's given up for it.
+  claim if succeeds and result is some(gone) {
+    (old self).may_drop(gone, new.tablet, new.kind, now) and removes(old self, self, gone.header)
   }
 
-  claim if succeeds and result is some(Dropped { header: dropped, reason: :displaced }) {
-    dropped.kind is :call or (old self).is_first_to_go(dropped, packet.header.tablet)
-  }
-
-  claim if packet.header.kind is :background { keeps_waiting_calls(old self, self, now) }
-  claim keeps_waiting_calls(old self, self, now) or (old self).is_full_of_calls(now)
-  claim if succeeds
-      and result is some(Dropped { header: dropped, reason: :displaced })
-      and dropped.kind is :call {
-    (old self).must_give_up_a_call(dropped.tablet, packet.header.tablet)
-      and (old self).is_newest(dropped)
-      and @holds_older_than(dropped)
-  } else {
-    keeps_waiting_calls(old self, self, now)
-  }
-
-  claim every tablet in 0..max_tablets {
-    @has_waiting(tablet, :call, now) or not (old self).has_waiting(tablet, :call, now)
-  }
-
-  claim if packet.payload.size <= @max_packet_size and not (old self).is_full_of_calls(now) {
-    succeeds
-  }
-
-  claim if packet.payload.size <= @max_packet_size and packet.header.kind is :call {
-    succeeds or @has_its_share(packet.header.tablet)
+  // What's kept.
+  claim leaves_each_a_call(old self, self, now)
+  claim if succeeds {
+    keeps_all_but(old self, self, result?.header.serial)
+      and (keeps_waiting_calls(old self, self, now) or is_a_displaced_call(result))
+      and differs_only_for(old self, self, new.tablet, result?.header.tablet)
   }
 
   Packet { header, payload } = packet
@@ -338,18 +322,7 @@ fn Store.slot_to_displace(edit self, tablet: TabletId, kind: Kind) -> Size? {
   }
 
   claim if result is some(slot) {
-    @header_in(slot) is some(header) and (kind is :call or header.kind is :background)
-  }
-
-  claim if result is some(slot) and @header_in(slot) is some(header) and header.kind is :call {
-    (every other in 0..@slots.size { @header_in(other)?.kind == :call })
-      and @must_give_up_a_call(header.tablet, tablet)
-      and @is_newest(header)
-      and @holds_older_than(header)
-  }
-
-  claim if result is some(slot) and @header_in(slot) is some(header) {
-    header.kind is :call or @is_first_to_go(header, tablet)
+    @header_in(slot) is some(header) and @may_displace(header, tablet, kind)
   }
 
   claim if result is none { identical(self, old self) }
@@ -362,6 +335,9 @@ fn Store.slot_to_displace(edit self, tablet: TabletId, kind: Kind) -> Size? {
   // A call to a tablet that's out of range can fill the store, and the others still need room.
   giver = try @shares.call_giver(tablet)
   newest = @by_tablet.last(tablet_queue(giver, :call))
+
+  // Nothing is set aside, so all the calls that were counted are queued.
+  prove @by_tablet.length(aside_queue(giver, :call)) == 0
   proof has_another(@by_tablet, tablet_queue(giver, :call), newest)
   newest
 }

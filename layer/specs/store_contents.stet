@@ -36,12 +36,12 @@ spec fn Store.is_ahead_of(self, slot: Int, header: Header) -> Bool {
 }
 
 // One of the packets that are held for its tablet, of its kind, was accepted before it.
-pub spec fn Store.holds_older_than(self, header: Header) -> Bool {
+spec fn Store.holds_older_than(self, header: Header) -> Bool {
   any slot in 0..@slot_count() { @is_ahead_of(slot, header) }
 }
 
 // None of the packets that are held for its tablet, of its kind, was accepted after it.
-pub spec fn Store.is_newest(self, header: Header) -> Bool {
+spec fn Store.is_newest(self, header: Header) -> Bool {
   every slot in 0..@slot_count() {
     if @header_in(slot) is some(stored)
         and stored.tablet == header.tablet

@@ -49,10 +49,17 @@ pub spec fn keeps_waiting_calls(before: Store, after: Store, now: Uptime) -> Boo
   }
 }
 
-// So is every call that had expired.
+// Every call is still in its slot, byte for byte, even if it had expired.
 pub spec fn keeps_calls(before: Store, after: Store) -> Bool {
   every slot in 0..before.slot_count() {
     if before.header_in(slot)?.kind == :call { keeps_slot(before, after, slot) }
+  }
+}
+
+// Every tablet that had a call waiting still has one.
+pub spec fn leaves_each_a_call(before: Store, after: Store, now: Uptime) -> Bool {
+  every tablet in 0..max_tablets {
+    after.has_waiting(tablet, :call, now) or not before.has_waiting(tablet, :call, now)
   }
 }
 
