@@ -390,11 +390,8 @@ pub fn AccessPoint.hear_notice(edit self, tablet: TabletId, notice: Notice) fail
     other == tablet or @power(other) == (old self).power(other)
   }
 
-  edit member = @members[tablet] else fail NotJoined { tablet }
-  if notice.identity != @identity or member.number != notice.membership_number {
-    fail NotJoined { tablet }
-  }
-
+  edit member = @member_with(notice.identity, tablet, notice.membership_number)
+    else fail NotJoined { tablet }
   member.power = notice.power
   member.misses = 0
   @marks.refresh(tablet, @store, @members)
@@ -509,22 +506,35 @@ pub fn AccessPoint.frame_sent(edit self, header: Header, was_acknowledged: Bool,
     identical(self, old self)
   }
 
-  Header { tablet, kind, .. } = header
-  if header.identity != @identity or @members[tablet]?.number != header.membership_number { return }
-  @set_aside_all_expired(now)
-
-  edit member = @members[tablet] else panic("its number has just been read")
-  @last_served[Int(kind)] = tablet
+  Header { identity, tablet, membership_number, kind, .. } = header
+  max_tries = @settings.max_tries
+  edit member = @member_with(identity, tablet, membership_number) else return
   if was_acknowledged {
     member.misses = 0
-    @store.remove_sent(header)
-  } else if member.misses + 1 < @settings.max_tries {
+  } else if member.misses + 1 < max_tries {
     member.misses += 1
   } else {
     member.power = :asleep
+    @marks.refresh(tablet, @store, @members)
   }
 
-  @marks.refresh(tablet, @store, @members)
+  @last_served[Int(kind)] = tablet
+  @set_aside_all_expired(now)
+  if was_acknowledged {
+    @store.remove_sent(header)
+    @marks.refresh(tablet, @store, @members)
+  }
+}
+
+// Finds the member that a notice or a frame names, unless it's another access point's or has left.
+fn AccessPoint.member_with(
+  self,
+  identity: Identity,
+  tablet: TabletId,
+  number: MembershipNumber,
+) -> edit Member? {
+  edit member = @members[tablet] else return none
+  if identity == @identity and member.number == number { member } else { none }
 }
 
 // Catches up with the clock. `next_frame` can't, since it lends out the store, so it steps over
