@@ -247,7 +247,8 @@ pub fn Store.add(edit self, packet: Packet, now: Uptime, lifetime: Lifetime?) ->
   dropped
 }
 
-fn Store.fill(edit self, slot: Size, packet: Packet, now: Uptime, lifetime: Lifetime?) {
+// Without `inline`, the compiler makes this a call, which slows every `hold` a little.
+inline fn Store.fill(edit self, slot: Size, packet: Packet, now: Uptime, lifetime: Lifetime?) {
   proved require slot < @slots.size and @header_in(slot) is none
   proved require packet.payload.size <= @max_packet_size
   proved require every other in 0..@slots.size {
