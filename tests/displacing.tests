@@ -1,7 +1,7 @@
 // Which packet a full store gives up for a new one.
 
 import dozemail { AccessPoint, AccessPointSettings, DropReason, Kind, Network, Uptime }
-import ./helpers { beacon, report, wake_first_tablet, with_tablets }
+import ./helpers { beacon, drain, notify, report, with_tablets }
 
 // Sends a background packet to each of these tablets, in order.
 fn with_mail(slot_count: Int, tablets: [Int]) -> AccessPoint {
@@ -25,13 +25,8 @@ test "a download makes room at its own expense, and then for others" {
   expect send(edit access_point, 2) == (2, :displaced)
   expect beacon(edit access_point, 0s).1 == [0, 1, 2]
 
-  wake_first_tablet(edit access_point)
-  var offered = List<(u64, Bool)>()
-  while access_point.next_frame(0s) is some(frame) {
-    offered.push((frame.header.serial, frame.has_more))
-    access_point.frame_sent(frame.header, was_acknowledged: true, now: 0s)
-  }
-
+  notify(edit access_point, 0, :awake)
+  offered = drain(edit access_point, 0s, frame => (frame.header.serial, frame.has_more))
   expect offered == [(3, true), (4, false)]
 }
 

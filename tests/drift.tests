@@ -1,9 +1,8 @@
 // A tablet whose clock disagrees with the access point's. A `Network` has only one clock, so these
 // tests carry the messages themselves, on a link that takes no time.
 
-import dozemail {
-  AccessPoint, AccessPointSettings, Beacon, Tablet, TabletSettings, Uptime, max_beacon_size,
-}
+import dozemail { AccessPoint, AccessPointSettings, Beacon, Tablet, TabletSettings, Uptime }
+import ./helpers { beacon_bytes }
 
 data Link {
   access_point: AccessPoint,
@@ -49,11 +48,10 @@ fn Link.run_for(edit self, length: Duration) {
 }
 
 fn Link.carry_beacon(edit self) {
-  var buffer = [u8(0); max_beacon_size]
-  size = @access_point.write_beacon(@now, edit buffer)
+  bytes = beacon_bytes(edit @access_point, @now)
   @next_beacon += 100ms
   if @is_in_range and @tablet.is_radio_on() {
-    @tablet.hear_beacon(Beacon.read(buffer[..size]), @tablet_clock())
+    @tablet.hear_beacon(Beacon.read(bytes), @tablet_clock())
     @beacons_heard += 1
   }
 }

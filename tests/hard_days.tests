@@ -5,7 +5,7 @@ import dozemail {
 }
 import random
 
-fn with_tablets(count: Int, slot_count: Int, seed: Int = 0) -> Network {
+fn network_of(count: Int, slot_count: Int, seed: Int = 0) -> Network {
   access_point = AccessPointSettings { slot_count, max_packet_size: 16 }
   var network = Network.new(NetworkSettings { access_point, seed })
   for _ in 0..count { _ = network.add_tablet() }
@@ -57,7 +57,7 @@ test "every packet arrives once, intact and in order, or is reported as dropped"
   loss = each(0.0, 0.2, 0.6)
   seed = each(0..4)
   stale_kind: Kind? = each(none, some(Kind.background), some(Kind.call))
-  var network = with_tablets(6, slot_count: 24, seed: seed), rng = random.new(seed + 100)
+  var network = network_of(6, slot_count: 24, seed: seed), rng = random.new(seed + 100)
   for tablet in 0..6 { network.set_loss(tablet, loss) }
 
   var ledger = Ledger { loss }, stale_count = 0
@@ -100,7 +100,7 @@ test "every packet arrives once, intact and in order, or is reported as dropped"
 test "every packet with a lifetime arrives within it, or is reported once" {
   loss = each(0.0, 0.2, 0.6)
   seed = each(0..4)
-  var network = with_tablets(6, slot_count: 24, seed: seed), rng = random.new(seed + 200)
+  var network = network_of(6, slot_count: 24, seed: seed), rng = random.new(seed + 200)
   for tablet in 0..6 { network.set_loss(tablet, loss) }
 
   var ledger = Ledger { loss }, expiries = List<Duration>(), reported = Set<u64>()
@@ -143,7 +143,7 @@ test "every packet with a lifetime arrives within it, or is reported once" {
 // and a radio that's on for a frame is on for its whole step.
 test "a frame finds a radio off only after a loss, and every such frame is counted" {
   loss = each(0.0, 0.6, 0.8)
-  var network = with_tablets(3, slot_count: 24), rng = random.new(7), unheard = 0
+  var network = network_of(3, slot_count: 24), rng = random.new(7), unheard = 0
   for tablet in 0..3 { network.set_loss(tablet, loss) }
   for _ in 0..100s / 250us {
     if rng.chance(0.001) { _ = network.hold(rng.below(3), :background, "news") }
@@ -168,7 +168,7 @@ test "a frame finds a radio off only after a loss, and every such frame is count
 }
 
 test "a call rings in time through a flood that's more than the channel can carry" {
-  var network = with_tablets(5, slot_count: 32), rings = 0
+  var network = network_of(5, slot_count: 32), rings = 0
   for _ in 0..20 {
     _ = network.hold(4, :call, "ring")
     called = network.now
@@ -184,7 +184,7 @@ test "a call rings in time through a flood that's more than the channel can carr
 }
 
 test "a tablet stays awake through a jittery conversation, and dozes after it" {
-  var network = with_tablets(1, slot_count: 128), rng = random.new(1)
+  var network = network_of(1, slot_count: 128), rng = random.new(1)
   var sent = List<Duration>(), prompt = 0
   for _ in 0..3000 {
     sent.push(network.now)
@@ -201,7 +201,7 @@ test "a tablet stays awake through a jittery conversation, and dozes after it" {
 }
 
 test "a tablet that's out of range saves power, blocks nobody, and rings when it's back" {
-  var network = with_tablets(2, slot_count: 8), heard = List<Text>()
+  var network = network_of(2, slot_count: 8), heard = List<Text>()
   network.set_loss(0, 1.0)
   for number in 0..8 { _ = network.hold(0, :call, "a{number}") }
   _ = network.hold(1, :call, "b")
@@ -214,7 +214,7 @@ test "a tablet that's out of range saves power, blocks nobody, and rings when it
 }
 
 test "voice for a tablet that's out of range costs another tablet none of its call" {
-  var network = with_tablets(2, slot_count: 1024), heard = List<Text>()
+  var network = network_of(2, slot_count: 1024), heard = List<Text>()
   network.set_loss(0, 1.0)
   for _ in 0..1500 {
     _ = network.hold(0, :call, "unheard") catch :store_full { none }
@@ -233,7 +233,7 @@ test "voice for a tablet that's out of range costs another tablet none of its ca
 }
 
 test "every tablet of a full access point can be called at once" {
-  var network = with_tablets(2040, slot_count: 2040), rang = Set<Int>()
+  var network = network_of(2040, slot_count: 2040), rang = Set<Int>()
   for tablet in 0..2040 { _ = network.hold(tablet, :call, "ring") }
   network.run_until(2s, (frame, _) => { expect rang.add(frame.header.tablet) })
   expect rang.size == 2040 and network.counts.frames == 2040

@@ -1,5 +1,6 @@
 import dozemail {
-  AccessPoint, AccessPointSettings, Beacon, DropReason, Dropped, Notice, Tablet, Uptime,
+  AccessPoint, AccessPointSettings, Beacon, DropReason, Dropped, Frame, Notice, Power, Tablet,
+  TabletId, Uptime,
 }
 
 pub fn with_tablets(
@@ -11,18 +12,21 @@ pub fn with_tablets(
   access_point
 }
 
+pub fn beacon_bytes(edit access_point: AccessPoint, now: Uptime) -> List<u8> {
+  var buffer = [u8(0); dozemail.max_beacon_size]
+  size = access_point.write_beacon(now, edit buffer)
+  copy buffer[..size]
+}
+
 // Writes a beacon, and returns its size and the tablets that it flags.
 pub fn beacon(edit access_point: AccessPoint, now: Uptime) -> (Int, List<Int>) {
-  var out = [u8(0); dozemail.max_beacon_size]
-  size = access_point.write_beacon(now, edit out)
-  heard = Beacon.read(out[..size])
-  (size, List.filled_by(dozemail.max_tablets, id => id).filter(id => heard.flags(id)))
+  bytes = beacon_bytes(edit access_point, now)
+  heard = Beacon.read(bytes)
+  (bytes.size, List.filled_by(dozemail.max_tablets, id => id).filter(id => heard.flags(id)))
 }
 
 pub fn carry_beacon(edit access_point: AccessPoint, edit tablet: Tablet, now: Uptime) {
-  var buffer = [u8(0); dozemail.max_beacon_size]
-  size = access_point.write_beacon(now, edit buffer)
-  tablet.hear_beacon(Beacon.read(buffer[..size]), now)
+  tablet.hear_beacon(Beacon.read(beacon_bytes(edit access_point, now)), now)
 }
 
 pub fn carry_notice(edit access_point: AccessPoint, edit tablet: Tablet, now: Uptime) {
@@ -31,8 +35,24 @@ pub fn carry_notice(edit access_point: AccessPoint, edit tablet: Tablet, now: Up
   tablet.notice_sent(notice, was_acknowledged: true, now: now)
 }
 
-pub fn wake_first_tablet(edit access_point: AccessPoint) {
-  access_point.hear_notice(0, Notice { identity: 1, membership_number: 0, power: :awake })
+// Gives an access point from `with_tablets` a notice from the first tablet to have had this id.
+pub fn notify(edit access_point: AccessPoint, tablet: TabletId, power: Power) {
+  access_point.hear_notice(tablet, Notice { identity: 1, membership_number: u64(tablet), power })
+}
+
+// Sends and acknowledges all that can be sent, and returns what `describe` makes of each frame.
+pub fn drain<T: Owned>(
+  edit access_point: AccessPoint,
+  now: Uptime,
+  describe: fn(Frame) -> T,
+) -> List<T> {
+  var sent = List<T>()
+  while access_point.next_frame(now) is some(frame) {
+    sent.push(describe(frame))
+    access_point.frame_sent(frame.header, was_acknowledged: true, now: now)
+  }
+
+  sent
 }
 
 pub fn report(answer: Dropped?) -> (u64, DropReason)? {

@@ -1,7 +1,7 @@
 // Tablets that hear an access point other than their own, as after a restart or next door.
 
 import dozemail { AccessPoint, Beacon, Header, Kind, NotJoined, Tablet, Uptime }
-import ./helpers { beacon, carry_beacon, carry_notice }
+import ./helpers { beacon, beacon_bytes, carry_beacon, carry_notice }
 
 // Returns a tablet of the first access point that has a wake notice to send, and its first frame.
 fn tablet_from_before_a_restart() -> (Tablet, Header) {
@@ -77,9 +77,7 @@ fn wake_for_a_call(neighbor: Neighbor) -> (Uptime?, List<Uptime>) {
     if now % 100ms == 0s and now != 9s { carry_beacon(edit own, edit tablet, now) }
     if now % 100ms == 50ms and neighbor is not :absent {
       // The neighbor's clock is 50ms behind.
-      var buffer = [u8(0); dozemail.max_beacon_size]
-      size = other.write_beacon(now - 50ms, edit buffer)
-      tablet.hear_beacon(Beacon.read(buffer[..size]), now)
+      tablet.hear_beacon(Beacon.read(beacon_bytes(edit other, now - 50ms)), now)
     }
 
     if tablet.next_notice()?.power == :awake { return (now, radio_on) }

@@ -1,7 +1,7 @@
 // Packets that expire, and how the access point's owner is told of them.
 
 import dozemail { AccessPoint, AccessPointSettings, Lifetime, Network, NotJoined, Uptime }
-import ./helpers { beacon, report, wake_first_tablet, with_tablets }
+import ./helpers { beacon, drain, notify, report, with_tablets }
 
 // Collects all that has expired, and returns the serials.
 fn collect(edit access_point: AccessPoint, now: Uptime) -> List<u64> {
@@ -48,7 +48,7 @@ test "a packet expires at the very instant that its lifetime has passed" {
   expect not access_point.is_holding(0, :call)
 
   _ = access_point.hold(0, :call, "ring", 300ms)
-  wake_first_tablet(edit access_point)
+  notify(edit access_point, 0, :awake)
   expect access_point.next_frame(300ms)?.header.gap == 260ms
 }
 
@@ -58,14 +58,9 @@ test "expired packets hold up no others, and don't count as being behind them" {
   _ = access_point.hold(0, :call, "voice", 0s)
   _ = access_point.hold(0, :call, "voice", 0s, lifetime: 1s)
   _ = access_point.hold(0, :background, "news", 0s, lifetime: 100ms)
-  wake_first_tablet(edit access_point)
+  notify(edit access_point, 0, :awake)
 
-  var offered = List<(u64, Bool)>()
-  while access_point.next_frame(500ms) is some(frame) {
-    offered.push((frame.header.serial, frame.has_more))
-    access_point.frame_sent(frame.header, was_acknowledged: true, now: 500ms)
-  }
-
+  offered = drain(edit access_point, 500ms, frame => (frame.header.serial, frame.has_more))
   expect offered == [(0, true), (2, false)]
   expect collect(edit access_point, 500ms) == [3, 1]
 }
@@ -73,7 +68,7 @@ test "expired packets hold up no others, and don't count as being behind them" {
 test "a packet that expires on its way is delivered or reported, whichever comes first" {
   (was_acknowledged, was_collected) = (each(true, false), each(true, false))
   var access_point = with_tablets(1)
-  wake_first_tablet(edit access_point)
+  notify(edit access_point, 0, :awake)
   _ = access_point.hold(0, :call, "voice", 0s, lifetime: 100ms)
   _ = access_point.hold(0, :call, "voice", 0s)
   in_flight = (try access_point.next_frame(99ms)).header
@@ -183,7 +178,7 @@ test "a packet that expires while the channel is busy takes no airtime" {
 
 test "acknowledging a frame again removes neither an expired packet nor the one behind it" {
   var access_point = with_tablets(1)
-  wake_first_tablet(edit access_point)
+  notify(edit access_point, 0, :awake)
   _ = access_point.hold(0, :call, "voice", 0s)
   _ = access_point.hold(0, :call, "voice", 0s, lifetime: 10ms)
   _ = access_point.hold(0, :call, "voice", 0s)

@@ -5,6 +5,7 @@ import dozemail {
   Power,
 }
 import random { Rng }
+import ./helpers { beacon_bytes }
 
 // The tablets that get traffic. They're at the edges of the bitmap's bytes and words.
 const busy_tablets = [0, 7, 63, 64, 2039]
@@ -210,9 +211,8 @@ fn Pair.take_random_step(edit self, edit rng: Rng, now: Duration, lifetime: Life
 }
 
 fn Pair.expect_same_on_air(edit self, now: Duration) {
-  var out = [u8(0); dozemail.max_beacon_size]
-  size = @real.write_beacon(now, edit out)
-  beacon = Beacon.read(out[..size])
+  bytes = beacon_bytes(edit @real, now)
+  beacon = Beacon.read(bytes)
   expect beacon.identity == identity
   for tablet in busy_tablets {
     expect beacon.flags(tablet) == not @plain.waiting_for(tablet, now).is_empty()
