@@ -10,7 +10,8 @@ test "sparse traffic isn't worth waiting for" {
   expect linger_after(List.filled(16, 201ms)) == 0s
 }
 
-test "a voice stream is learned from three gaps" {
+// A tablet needs only one, since it also waits `wake_cost` while a call is under way.
+test "waiting is the cheapest choice once three of the gaps are those of voice" {
   expect linger_after([20ms, 20ms]) == 0s
   expect linger_after([20ms, 20ms, 20ms]) == 40ms
 }

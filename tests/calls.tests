@@ -1,9 +1,10 @@
-// Calls as they come from the internet, on a channel that loses nothing.
+// How a tablet stays awake in a call, on a channel that loses nothing.
 
 import dozemail {
   AccessPointSettings, Kind, Lifetime, Network, NetworkSettings, TabletSettings, Uptime,
 }
 import random
+import ./helpers { network_of }
 
 // Holds a call packet at each of the times, and counts those from `start` on that arrive promptly.
 fn count_prompt(times: [Uptime], lifetime: Lifetime?, start: Uptime, limit: Duration) -> Int {
@@ -13,8 +14,8 @@ fn count_prompt(times: [Uptime], lifetime: Lifetime?, start: Uptime, limit: Dura
   for at, time in times {
     _ = network.hold(tablet, :call, "voice", lifetime)
     network.run_until(times.get(at + 1) else (time + 2s), (frame, now) => {
-      held = times[Int(frame.header.serial)]
-      if held >= start and now - held <= limit { prompt += 1 }
+      held_at = times[Int(frame.header.serial)]
+      if held_at >= start and now - held_at <= limit { prompt += 1 }
     })
   }
 
@@ -61,6 +62,61 @@ test "key frames don't freeze video" {
   }
 
   expect count_prompt(times, lifetime: 200ms, start: 3s, limit: 5ms) == 6064
+}
+
+test "a tablet stays awake through a jittery conversation, and dozes after it" {
+  var network = network_of(1, slot_count: 128), rng = random.new(1)
+  var sent = List<Duration>(), prompt = 0
+  for _ in 0..3000 {
+    sent.push(network.now)
+    _ = network.hold(0, :call, "voice")
+    network.run_until(network.now + 15ms + rng.below(10_000) * 1us, (frame, now) => {
+      if frame.header.serial >= 100 and now - sent[Int(frame.header.serial)] < 1ms { prompt += 1 }
+    })
+  }
+
+  expect prompt == 2900
+  during_call = network.radio_time(0)
+  network.run_until(network.now + 10s, (_, _) => {})
+  expect network.radio_time(0) - during_call < 240ms
+}
+
+test "bursts of background traffic don't make a tablet doze in mid-conversation" {
+  var network = Network.new(), times = List<Duration>(), prompt = 0
+  tablet = network.add_tablet()
+  while network.now < 60s {
+    if network.now % 20ms == 0s {
+      _ = network.hold(tablet, :call, "voice")
+      times.push(network.now)
+    } else if network.now > 5s and network.now % 5s == 5ms {
+      for _ in 0..20 { _ = network.hold(tablet, :background, "news") }
+      times.grow_by(20, network.now)
+    }
+
+    network.run_until(network.now + 5ms, (frame, now) => {
+      held_at = times[Int(frame.header.serial)]
+      if frame.header.kind is :call and held_at >= 3s and now - held_at <= 20ms { prompt += 1 }
+    })
+  }
+
+  expect prompt == 57s / 20ms
+}
+
+test "a background packet that's promised and then dropped doesn't end a conversation" {
+  var network = Network.new(), heard = 0
+  tablet = network.add_tablet()
+  network.run_until(5ms, (_, _) => {})
+  for _ in 0..160 {
+    _ = network.hold(tablet, :call, "voice")
+    if network.now == 3085ms { _ = network.hold(tablet, :background, "news") }
+
+    // This is time for just one frame.
+    network.run_until(network.now + 250us, (_, _) => { heard += 1 })
+    _ = network.drop_stale(:background, network.now)
+    network.run_until(network.now + 19.75ms, (_, _) => { heard += 1 })
+  }
+
+  expect heard == 160
 }
 
 test "a tablet stays awake for wake_cost after a call's last packet, and then dozes" {

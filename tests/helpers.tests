@@ -1,6 +1,6 @@
 import dozemail {
-  AccessPoint, AccessPointSettings, Beacon, DropReason, Dropped, Frame, Notice, Power, Tablet,
-  TabletId, Uptime,
+  AccessPoint, AccessPointSettings, Beacon, DropReason, Dropped, Frame, Network, NetworkSettings,
+  Notice, Power, Tablet, TabletId, Uptime,
 }
 
 pub fn with_tablets(
@@ -10,6 +10,13 @@ pub fn with_tablets(
   var access_point = AccessPoint.new(1, settings)
   for _ in 0..count { _ = access_point.join(0s) }
   access_point
+}
+
+pub fn network_of(count: Int, slot_count: Int, seed: Int = 0) -> Network {
+  access_point = AccessPointSettings { slot_count, max_packet_size: 16 }
+  var network = Network.new(NetworkSettings { access_point, seed })
+  for _ in 0..count { _ = network.add_tablet() }
+  network
 }
 
 pub fn beacon_bytes(edit access_point: AccessPoint, now: Uptime) -> List<u8> {

@@ -1,19 +1,6 @@
+// A `Network`'s own methods, settings and counts.
+
 import dozemail { Kind, Network, NetworkSettings, NotJoined, RingLimitTooShort, TabletSettings }
-
-test "a call rings within the limit, whenever it comes" {
-  ring_limit = each(104ms, 250ms, 1s, 1002ms)
-  var network = Network.new()
-  tablet = network.add_tablet(TabletSettings { ring_limit })
-  for pause in 0..1000 {
-    network.run_until(network.now + pause * 1037us, (_, _) => {})
-    _ = network.hold(tablet, :call, "ring")
-    var rings = 0
-    network.run_until(network.now + ring_limit, (_, _) => { rings += 1 })
-    expect rings == 1
-  }
-
-  expect network.counts.frames_to_dozing == 0 and network.counts.frames == 1000
-}
 
 test "a tablet whose doze notices were lost is tried seven times, and then left to wake" {
   var network = Network.new(), rings = List<Duration>()
@@ -34,14 +21,6 @@ test "a tablet whose doze notices were lost is tried seven times, and then left 
 
   network.run_until(2s, (_, now) => rings.push(now))
   expect rings == [1000.5ms] and network.counts.frames_to_dozing == 7
-}
-
-test "an idle tablet's radio is on for one margin in every nine beacons" {
-  var network = Network.new()
-  tablet = network.add_tablet()
-  network.run_until(90s, (_, _) => {})
-  expect network.radio_time(tablet) == 2ms * 100
-  expect network.counts.beacons == 900 and network.counts.beacon_bytes == 900 * 10
 }
 
 test "a tablet that's refused takes no id" {

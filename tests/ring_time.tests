@@ -2,6 +2,7 @@
 
 import dozemail { AccessPointSettings, Network, NetworkSettings, TabletSettings }
 import random { Rng }
+import ./helpers { network_of }
 
 fn empty_network(airtime: Duration, beacon_interval: Duration = 100ms) -> Network {
   access_point = AccessPointSettings { slot_count: 32, max_packet_size: 4, beacon_interval }
@@ -18,6 +19,37 @@ fn time_to_ring(edit network: Network, tablet: Int) -> Duration {
   })
 
   delay else panic("it never rang")
+}
+
+test "a call rings within the limit, whenever it comes" {
+  ring_limit = each(104ms, 250ms, 1s, 1002ms)
+  var network = Network.new()
+  tablet = network.add_tablet(TabletSettings { ring_limit })
+  for pause in 0..1000 {
+    network.run_until(network.now + pause * 1037us, (_, _) => {})
+    _ = network.hold(tablet, :call, "ring")
+    var rings = 0
+    network.run_until(network.now + ring_limit, (_, _) => { rings += 1 })
+    expect rings == 1
+  }
+
+  expect network.counts.frames_to_dozing == 0 and network.counts.frames == 1000
+}
+
+test "a call rings in time through a flood that's more than the channel can carry" {
+  var network = network_of(5, slot_count: 32), rings = 0
+  for _ in 0..20 {
+    _ = network.hold(4, :call, "ring")
+    called = network.now
+    for step in 0..10_370 {
+      _ = network.hold(step % 4, :background, "update")
+      network.run_until(network.now + 100us, (frame, now) => {
+        if frame.header.kind is :call and now - called <= 1s { rings += 1 }
+      })
+    }
+  }
+
+  expect rings == 20
 }
 
 fn ring_after_a_beacon(airtime: Duration, margin: Duration, ring_limit: Duration) -> Duration {

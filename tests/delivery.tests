@@ -1,16 +1,8 @@
-// Whole networks under loss, floods and long calls.
+// Whether packets arrive, from end to end, through loss and with tablets out of range.
 
-import dozemail {
-  AccessPoint, AccessPointSettings, Dropped, Frame, Header, Kind, Network, NetworkSettings,
-}
+import dozemail { AccessPoint, Dropped, Frame, Header, Kind }
 import random
-
-fn network_of(count: Int, slot_count: Int, seed: Int = 0) -> Network {
-  access_point = AccessPointSettings { slot_count, max_packet_size: 16 }
-  var network = Network.new(NetworkSettings { access_point, seed })
-  for _ in 0..count { _ = network.add_tablet() }
-  network
-}
+import ./helpers { network_of }
 
 // This includes any that have arrived but whose acknowledgment was lost.
 fn calls_held(take access_point: AccessPoint) -> Int {
@@ -165,39 +157,6 @@ test "a frame finds a radio off only after a loss, and every such frame is count
   }
 
   expect network.counts.frames > 300 and (unheard > 0) == (loss > 0.0)
-}
-
-test "a call rings in time through a flood that's more than the channel can carry" {
-  var network = network_of(5, slot_count: 32), rings = 0
-  for _ in 0..20 {
-    _ = network.hold(4, :call, "ring")
-    called = network.now
-    for step in 0..10_370 {
-      _ = network.hold(step % 4, :background, "update")
-      network.run_until(network.now + 100us, (frame, now) => {
-        if frame.header.kind is :call and now - called <= 1s { rings += 1 }
-      })
-    }
-  }
-
-  expect rings == 20
-}
-
-test "a tablet stays awake through a jittery conversation, and dozes after it" {
-  var network = network_of(1, slot_count: 128), rng = random.new(1)
-  var sent = List<Duration>(), prompt = 0
-  for _ in 0..3000 {
-    sent.push(network.now)
-    _ = network.hold(0, :call, "voice")
-    network.run_until(network.now + 15ms + rng.below(10_000) * 1us, (frame, now) => {
-      if frame.header.serial >= 100 and now - sent[Int(frame.header.serial)] < 1ms { prompt += 1 }
-    })
-  }
-
-  expect prompt == 2900
-  during_call = network.radio_time(0)
-  network.run_until(network.now + 10s, (_, _) => {})
-  expect network.radio_time(0) - during_call < 240ms
 }
 
 test "a tablet that's out of range saves power, blocks nobody, and rings when it's back" {

@@ -1,9 +1,12 @@
 import random
+import ./expiries { Expiry }
 
 // There are few times, so that many tie. The sizes give trees with leaves at one depth, and at two.
-test "the first expiry is the least of a plain list" {
+test "the first entrant is the least of a plain list" {
   slot_count = each(1, 2, 3, 7, 8, 9, 100)
-  var tree = Expiries.new(slot_count), plain = List<Expiry>(), rng = random.new(slot_count)
+  var tree = Tournament<Expiry>.new(slot_count)
+  var plain = List<Expiry>()
+  var rng = random.new(slot_count)
   for serial in 0..2000 {
     slot = rng.below(slot_count)
     plain.retain(expiry => expiry.slot != slot)
@@ -19,4 +22,4 @@ test "the first expiry is the least of a plain list" {
   }
 }
 
-expect Expiries.new(3).first() is none
+expect Tournament<Expiry>.new(3).first() is none
