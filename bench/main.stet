@@ -28,7 +28,11 @@ fn time<E>(name: Str, rounds: Int, job: fn(Int) -> Int fails E) fails E {
   start = Clock.monotonic()
   var total = 0
   for round in 0..rounds { total += job(round) }
-  nanoseconds = (Clock.monotonic() - start).micros() * 1000 / rounds
+  report(name, Clock.monotonic() - start, rounds, total)
+}
+
+fn report(name: Str, elapsed: Duration, rounds: Int, total: Int) {
+  nanoseconds = elapsed.micros() * 1000 / rounds
   Console.print("{name}: {nanoseconds.with_commas()} ns (count {total})")
 }
 
@@ -66,6 +70,25 @@ fn time_download() {
   time("hold a download in a full store", 10_000_000, _ => {
     Int(access_point.hold(0, :background, payload, 0s) is not none)
   })
+}
+
+// Every tablet's packets change between one displacing and the next. Only the displacing is timed.
+fn time_ranking() {
+  rounds = 2000
+  var access_point = full_house(), elapsed = 0s, displaced = 0
+  for _ in 0..slot_count { _ = access_point.hold(0, :background, payload, 0s) }
+  for _ in 0..rounds {
+    for tablet in 1..max_tablets {
+      _ = access_point.withdraw(tablet, :background)
+      _ = access_point.hold(tablet, :background, payload, 0s)
+    }
+
+    start = Clock.monotonic()
+    displaced += Int(access_point.hold(0, :background, payload, 0s) is not none)
+    elapsed += Clock.monotonic() - start
+  }
+
+  report("rank every tablet again", elapsed, rounds, displaced)
 }
 
 // Tablet 0 keeps the store full of calls.
@@ -111,6 +134,7 @@ fn main() {
   time_delivery()
   time_full_store()
   time_download()
+  time_ranking()
   time_store_of_calls()
   time_expiry()
   time_simulation()
