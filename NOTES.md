@@ -23,6 +23,7 @@ These take a link that keeps messages in order, and a clock that never goes back
 - A packet that's too large, or is for an id that hasn't joined, is refused without taking an expired packet's slot.
 - A tablet that misses `max_tries` frames in a row is taken to be asleep, and its packets are kept. A missed frame counts even if its packet has since expired or been withdrawn.
 - A tablet that gives up on a wake notice dozes until the next beacon that's more than a margin away.
+- A tablet that hears neither a promised packet nor a beacon heads for a doze, even if a wait is still running.
 - If a beacon doesn't flag a tablet that's still sending its wake notice, the tablet heads for a doze, even if a wait is still running. But if a call is under way, its wait is still running and no try has gone unanswered yet, the tablet drops the notice and stays awake until both waits have run out.
 - A ring limit is refused if it's shorter than one beacon interval and two margins.
 - A tablet that joins gets the lowest free id, and counts as asleep.

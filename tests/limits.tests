@@ -1,4 +1,4 @@
-// The limits that README.md warns of.
+// Some of the limits that README.md warns of.
 
 import dozemail { Network, Tablet, Uptime }
 import ./helpers { carry_beacon, carry_notice, with_tablets }
